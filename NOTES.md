@@ -1,0 +1,19 @@
+# Notes
+
+## Open questions
+SPEC.md is a short brief, so these were decided here. The owner may want another answer.
+
+- **Who marks a species sensitive?** The operator does, in a species file that's read at startup. No request can mark or unmark one.
+- **Who may use the server?** Guides, whose phones share one key. Nobody else can ask or submit.
+- **How is a shared outing recognized?** Its checklists carry the same outing number, which the phones agree on. The server doesn't guess from places and dates, since two parties can walk one trail on one morning.
+- **What's said about a claimed sighting of a sensitive species?** That the answer is withheld, the same everywhere. This shows that the species is sensitive, but not where it lives.
+- **Do old checklists count for less?** No. Only the time of year matters, and not the year.
+
+## Rules that must always hold
+1. Nobody can find a sensitive bird through this server. Every answer is the same as if its records had never been made.
+2. I'm never told to look for a bird that my guests have already seen.
+3. A bird that's left off an incomplete checklist isn't taken to be absent.
+4. An outing counts once, however many of us send a checklist for it, and however often.
+5. I get the likeliest new birds, likeliest first, and the search widens only when there are too few checklists close by.
+6. A checklist that the server confirmed is never lost.
+7. Nobody without the guides' key can get an answer or change the records.
