@@ -1,0 +1,38 @@
+# The protocol
+A request is one UDP datagram, and so is its reply. Numbers are big-endian. Every request is safe to repeat, so a phone that gets no reply sends it again.
+
+A datagram that isn't a request gets no reply, and nor does one of over 8,192 bytes. On a mobile network, stay under 1,200.
+
+## Requests
+| Bytes | Field |
+|-|-|
+| 4 | `BRQ1` |
+| 8 | an id, which the phone chooses at random and the reply repeats |
+| 1 | the kind of request |
+| 4 | latitude, signed, in millionths of a degree north |
+| 4 | longitude, signed, in millionths of a degree east |
+| 2 | elevation, signed, from -500 to 9,000 meters |
+| 2, 1, 1 | the year, month and day, in local time |
+| | the fields for that kind, as below |
+
+A species is a number from 1 to 65,535. A **species list** is in rising order, and gives each species by how far it is past the one before, as an unsigned LEB128 number. So 3, 5, 300 is `03 02 a7 02`. That's about a byte for each species. The list has no count, and may be empty.
+
+### Kind 1: submit a checklist
+| Bytes | Field |
+|-|-|
+| 8 | the outing: a random number, which everyone on a shared outing uses |
+| 4 | the observer, which tells apart the checklists of one outing |
+| 2 | the revision: 0 at first, and higher for each correction, which replaces the whole checklist |
+| 2 | minutes spent looking, from 1 to 1,440 |
+| 1 | 1 if the checklist is complete (it has every bird that was identified), or else 0 |
+| | the species list |
+
+## Replies
+A reply is `BRA1`, the request's id, and a status byte.
+
+| Status | Meaning |
+|-|-|
+| 1 | The checklist is on disk. |
+| 128 | The request is malformed, or a field is out of range. |
+| 129 | A different checklist is saved for this outing and observer, with this revision or a later one. |
+| 130 | The server can't do that now. A checklist may or may not have been saved, so send it again later. |

@@ -1,0 +1,63 @@
+// What the tests share: sample values, and a phone's side of PROTOCOL.md.
+import leb128
+import time
+import ./checklist { Checklist, ChecklistId, Minutes }
+import ./species { Species }
+import ./visit { Visit }
+
+pub const monteverde = Visit {
+  latitude: 10_302_000,
+  longitude: -84_796_000,
+  elevation: 1_500,
+  date: time.Date { year: 2020, month: 3, day: 15 },
+}
+
+// A checklist as it's written on a phone.
+pub data Draft {
+  outing: u64 = 1,
+  observer: u32 = 1,
+  revision: u16 = 0,
+  visit: Visit = monteverde,
+  minutes: Minutes = 60,
+  is_complete: Bool = true,
+  species: List<Species> = [],
+}
+
+pub fn Draft.id(self) -> ChecklistId { ChecklistId { outing: @outing, observer: @observer } }
+
+pub fn Draft.checklist(self) -> Checklist {
+  Checklist(@revision, @visit, @minutes, @is_complete, in_order(@species))
+}
+
+fn in_order(species: [Species]) -> List<Species> { Set.of(species).keys().sorted() }
+
+fn begin_body(kind: u8, visit: Visit) -> List<u8> {
+  var body: List<u8> = [kind]
+  body.put_be32(u32.wrap(visit.latitude))
+  body.put_be32(u32.wrap(visit.longitude))
+  body.put_be16(u16.wrap(visit.elevation))
+  body.put_be16(u16(visit.date.year))
+  body.extend([u8(visit.date.month), u8(visit.date.day)])
+  body
+}
+
+fn put_species_list(edit body: List<u8>, species: [Species]) {
+  var previous = 0
+  for each_species in in_order(species) {
+    leb128.put(edit body, u64(each_species - previous))
+    previous = each_species
+  }
+}
+
+pub fn submit_body(draft: Draft) -> List<u8> {
+  var body = begin_body(1, draft.visit)
+  body.put_be64(draft.outing)
+  body.put_be32(draft.observer)
+  body.put_be16(draft.revision)
+  body.put_be16(u16(draft.minutes))
+  body.push(if draft.is_complete { 1 } else { 0 })
+  put_species_list(edit body, draft.species)
+  body
+}
+
+pub fn datagram(id: u64, body: [u8]) -> List<u8> { concat(["BRQ1", id.be_bytes(), body]) }

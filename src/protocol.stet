@@ -1,0 +1,97 @@
+// Reads requests and writes replies, each of which is one datagram. PROTOCOL.md has the layouts.
+must not panic
+
+import cursor { Cursor }
+import time
+import ./checklist { Checklist, ChecklistId, Minutes }
+import ./species { Species }
+import ./visit { Elevation, Latitude, Longitude, Visit }
+
+pub const max_request_size = 8_192
+
+const request_magic = "BRQ1"
+const reply_magic = "BRA1"
+
+// The phone chooses `id`, and the reply repeats it.
+pub data Envelope { id: u64, body: [u8] }
+
+pub type Request = submit(ChecklistId, Checklist)
+
+pub table Refusal | status: u8 {
+  malformed       | 128
+  superseded      | 129
+  unavailable     | 130
+}
+
+pub type Reply = saved | refused(Refusal)
+
+// ## Requests
+
+// Returns none if the datagram isn't a request at all. That mustn't get a reply, or two servers
+// could be made to refuse each other's refusals forever.
+pub fn open_envelope(datagram: [u8]) -> Envelope? {
+  rest = try datagram.strip_prefix(request_magic)
+  Envelope { id: try rest.be64(0), body: rest[8..] }
+}
+
+pub fn parse_request(body: [u8]) -> Request fails Refusal {
+  var input = cursor.new(body)
+  read_request(edit input) catch cursor.Error(_) { fail Refusal.malformed }
+}
+
+fn read_request(edit input: Cursor) -> Request {
+  kind = input.u8()
+  visit = read_visit(edit input)
+  match kind {
+    1 => read_submission(edit input, visit)
+    else => fail Refusal.malformed
+  }
+}
+
+fn read_visit(edit input: Cursor) -> Visit {
+  latitude = Latitude.of(i32.wrap(input.be32())) else fail Refusal.malformed
+  longitude = Longitude.of(i32.wrap(input.be32())) else fail Refusal.malformed
+  elevation = Elevation.of(i16.wrap(input.be16())) else fail Refusal.malformed
+  date = time.Date.of(input.be16(), input.u8(), input.u8()) else fail Refusal.malformed
+  Visit { latitude, longitude, elevation, date }
+}
+
+fn read_submission(edit input: Cursor, visit: Visit) -> Request {
+  id = ChecklistId { outing: input.be64(), observer: input.be32() }
+  revision = input.be16()
+  minutes = Minutes.of(input.be16()) else fail Refusal.malformed
+  is_complete = match input.u8() {
+    0 => false
+    1 => true
+    else => fail Refusal.malformed
+  }
+
+  :submit(id, Checklist(revision, visit, minutes, is_complete, read_species_list(edit input)))
+}
+
+// The list fills the rest of the body. It's in rising order, and each species is given by how far
+// it is past the one before, which usually takes one byte.
+fn read_species_list(edit input: Cursor) -> List<Species> {
+  var list = List<Species>()
+  while not input.is_at_end() {
+    gap = u16.of(input.varint()) else fail Refusal.malformed
+    if gap == 0 { fail Refusal.malformed }
+    previous: Int = list.last() else 0
+    list.push(Species.of(previous + gap) else fail Refusal.malformed)
+  }
+
+  list
+}
+
+// ## Replies
+
+pub fn encode_reply(id: u64, reply: Reply) -> List<u8> {
+  var out = copy reply_magic.bytes
+  out.put_be64(id)
+  match reply {
+    :saved => out.push(1)
+    :refused(refusal) => out.push(refusal.status)
+  }
+
+  out
+}

@@ -1,0 +1,35 @@
+import ./phone { Draft }
+
+// Returns a valid submission, with `bytes` written over it from `at` on.
+fn damaged(at: Size, bytes: [u8]) -> List<u8> {
+  body = phone.submit_body(Draft {})
+  concat([body[..at], bytes, body[min(at + bytes.size, body.size)..]])
+}
+
+test "a checklist reads back as it was sent" (draft: Draft) {
+  if draft.visit.date.year < 0 { return }  // A request's year has no sign.
+  expect parse_request(phone.submit_body(draft)) == :submit(draft.id(), draft.checklist())
+}
+
+test "a field that's out of range is refused" {
+  (at, bytes) = each<(Size, List<u8>)>(
+    (0, [9]),                       // an unknown kind
+    (1, [0x05, 0x5d, 0x4a, 0x81]),  // just past the North Pole
+    (5, [0xf5, 0x45, 0x6a, 0xff]),  // just past 180 degrees west
+    (9, [0x23, 0x29]),              // 9,001 meters
+    (13, [2, 30]),                  // February 30
+    (29, [0, 0]),                   // no minutes
+    (29, [0x05, 0xa1]),             // a day and a minute
+    (31, [2]),                      // neither complete nor incomplete
+    (32, [5, 0]),                   // a species twice
+    (32, [0xff, 0xff, 0x03, 1]),    // species 65,536
+    (32, [0x80]),                   // half of a number
+  )
+  expect parse_request(damaged(at, bytes)) fails :malformed
+}
+
+test "a request that's cut short is refused" {
+  expect parse_request(phone.submit_body(Draft {})[..each(0..32)]) fails :malformed
+}
+
+expect encode_reply(7, :saved) == concat(["BRA1", [0, 0, 0, 0, 0, 0, 0, 7, 1]])
