@@ -14,6 +14,7 @@ A datagram that isn't a request gets no reply, and nor does one of over 8,192 by
 | 2 | elevation, signed, from -500 to 9,000 meters |
 | 2, 1, 1 | the year, month and day, in local time |
 | | the fields for that kind, as below |
+| 32 | the HMAC-SHA-256 of all that comes before, under the guides' key |
 
 A species is a number from 1 to 65,535. A **species list** is in rising order, and gives each species by how far it is past the one before, as an unsigned LEB128 number. So 3, 5, 300 is `03 02 a7 02`. That's about a byte for each species. The list has no count, and may be empty.
 
@@ -36,3 +37,4 @@ A reply is `BRA1`, the request's id, and a status byte.
 | 128 | The request is malformed, or a field is out of range. |
 | 129 | A different checklist is saved for this outing and observer, with this revision or a later one. |
 | 130 | The server can't do that now. A checklist may or may not have been saved, so send it again later. |
+| 131 | The signature is wrong. |

@@ -1,7 +1,8 @@
-// birds --listen HOST:PORT --data FOLDER
+// BIRDS_KEY=SECRET birds --listen HOST:PORT --data FOLDER
 //
 // A UDP server that estimates which birds are likely at a place, height and season.
 import cli
+import keys
 import net
 import serving
 import system
@@ -31,8 +32,8 @@ fn next_datagram(socket: net.Socket) -> tasks.Next<Datagram> {
   }
 }
 
-fn handle_datagram(socket: net.Socket, datagram: Datagram) {
-  reply = requests.respond(datagram.bytes) else return
+fn handle_datagram(socket: net.Socket, key: keys.Key, datagram: Datagram) {
+  reply = requests.respond(key, datagram.bytes) else return
 
   // If this is lost, the phone asks again, and every request is safe to repeat.
   _ = Udp.reply(socket, datagram.sender, reply)
@@ -40,22 +41,29 @@ fn handle_datagram(socket: net.Socket, datagram: Datagram) {
 
 // Gives each datagram a task of its own. Returns true if it was canceled, and false if the socket
 // failed.
-fn serve(socket: net.Socket) -> Bool {
+fn serve(socket: net.Socket, key: keys.Key) -> Bool {
   tasks.workers<Datagram>(
     max_tasks: max_requests_at_once,
     limits: tasks.request_limits,
     () => next_datagram(socket),
-    datagram => handle_datagram(socket, datagram),
+    datagram => handle_datagram(socket, key, datagram),
   )
   tasks.is_canceled()
 }
 
-fn serve_until_stopped(address: net.Address) {
+fn serve_until_stopped(address: net.Address, key: keys.Key) {
   _serving = serving.begin()
   socket = net.listen_udp(address.host, address.port)
   Console.line("listening on {address}")
-  was_told_to_stop = tasks.cancel_when(() => serve(socket), () => { _ = Signal.wait_for_term() })
+  was_told_to_stop =
+    tasks.cancel_when(() => serve(socket, key), () => { _ = Signal.wait_for_term() })
   if not was_told_to_stop { fail config.exit_error(1, "the socket failed") }
+}
+
+fn read_key() -> keys.Key {
+  key = config.key("BIRDS_KEY")
+  if not keys.has_min_size(key, 16) { fail config.invalid("BIRDS_KEY", "must be 16 bytes or more") }
+  key
 }
 
 // The exit code is 2 for a bad setting, 3 if the data is in use, 4 if it's damaged, and 1 for any
@@ -63,7 +71,8 @@ fn serve_until_stopped(address: net.Address) {
 fn main() {
   system.private_file_modes()  // so that this machine's other users can't read the checklists
   options = cli.read<Options>("birds")
+  key = read_key()
   with saved_state.Store = database.open_in(options.data.path()) {
-    database.upkeep().run(() => serve_until_stopped(options.listen))
+    database.upkeep().run(() => serve_until_stopped(options.listen, key))
   }
 }

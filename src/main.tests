@@ -10,9 +10,13 @@ const saved: List<u8> = [1]
 const malformed: List<u8> = [128]
 const superseded: List<u8> = [129]
 const unavailable: List<u8> = [130]
+const bad_signature: List<u8> = [131]
+
+const arguments = "--listen 127.0.0.1:8090 --data data"
+const key_setting: Text = "BIRDS_KEY={phone.guides_key}"
 
 fn with_server(scenario: fn()) {
-  scenarios.run(main, settings: ["--listen", "127.0.0.1:8090", "--data", "data"], scenario)
+  scenarios.run(main, settings: arguments.words().list() + [key_setting], scenario)
 }
 
 // Returns the datagram that comes back, which is empty if none does.
@@ -52,6 +56,22 @@ test "a bad request is refused, and a datagram that isn't a request gets no repl
   })
 }
 
+test "a request that's signed with another key, or changed on the way, does nothing" {
+  with_server(() => {
+    body = phone.submit_body(Draft { revision: 9 })
+    expect exchange(phone.datagram(7, body, "a stranger's guess at the key"))[12..] == bad_signature
+
+    genuine = phone.datagram(7, body)
+    for at in 4..genuine.size {
+      var changed = copy genuine
+      changed[at] ^= 1
+      expect exchange(changed)[12..] == bad_signature
+    }
+
+    expect submit(Draft { revision: 0 }) == saved
+  })
+}
+
 test "of the phones that send different checklists under one id at once, only one succeeds" {
   with_server(() => {
     replies = simulate(only: [], () => {
@@ -86,5 +106,11 @@ test "SIGTERM stops the server promptly" {
     since = checkpoint()
     send_sigterm()
     expect since.exit_codes() == [0] and checkpoint().at - since.at < 1000
+  })
+}
+
+test "the server doesn't start without a key that's long enough" {
+  scenarios.run(main, autostart: false, () => {
+    expect scenarios.run_command("{each("", "BIRDS_KEY=short")} {arguments}").exit_code == 2
   })
 }

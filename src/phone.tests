@@ -1,9 +1,12 @@
 // What the tests share: sample values, and a phone's side of PROTOCOL.md.
 import leb128
+import sha256
 import time
 import ./checklist { Checklist, ChecklistId, Minutes }
 import ./species { Species }
 import ./visit { Visit }
+
+pub const guides_key = "the guides' key, which is for tests alone"
 
 pub const monteverde = Visit {
   latitude: 10_302_000,
@@ -60,4 +63,7 @@ pub fn submit_body(draft: Draft) -> List<u8> {
   body
 }
 
-pub fn datagram(id: u64, body: [u8]) -> List<u8> { concat(["BRQ1", id.be_bytes(), body]) }
+pub fn datagram(id: u64, body: [u8], key: Str = guides_key) -> List<u8> {
+  signed = concat(["BRQ1", id.be_bytes(), body])
+  concat([signed, sha256.hmac_bytes(key, signed)])
+}

@@ -11,9 +11,11 @@ pub const max_request_size = 8_192
 
 const request_magic = "BRQ1"
 const reply_magic = "BRA1"
+const signature_size = 32
 
-// The phone chooses `id`, and the reply repeats it.
-pub data Envelope { id: u64, body: [u8] }
+// The phone chooses `id`, and the reply repeats it. `signed` is all that comes before the
+// signature.
+pub data Envelope { id: u64, body: [u8], signed: [u8], signature: [u8] }
 
 pub type Request = submit(ChecklistId, Checklist)
 
@@ -21,6 +23,7 @@ pub table Refusal | status: u8 {
   malformed       | 128
   superseded      | 129
   unavailable     | 130
+  bad_signature   | 131
 }
 
 pub type Reply = saved | refused(Refusal)
@@ -30,8 +33,9 @@ pub type Reply = saved | refused(Refusal)
 // Returns none if the datagram isn't a request at all. That mustn't get a reply, or two servers
 // could be made to refuse each other's refusals forever.
 pub fn open_envelope(datagram: [u8]) -> Envelope? {
-  rest = try datagram.strip_prefix(request_magic)
-  Envelope { id: try rest.be64(0), body: rest[8..] }
+  signed = try datagram.slice(0, datagram.size - signature_size)
+  rest = try signed.strip_prefix(request_magic)
+  Envelope { id: try rest.be64(0), body: rest[8..], signed, signature: datagram[signed.size..] }
 }
 
 pub fn parse_request(body: [u8]) -> Request fails Refusal {
