@@ -17,3 +17,7 @@ SPEC.md is a short brief, so these were decided here. The owner may want another
 5. I get the likeliest new birds, likeliest first, and the search widens only when there are too few checklists close by.
 6. A checklist that the server confirmed is never lost.
 7. Nobody without the guides' key can get an answer or change the records.
+
+## Other rules
+- A species that's dropped from the species file is hidden like a sensitive one. Its records are kept, and count again once it's listed as ordinary.
+- A checklist can be corrected, but not removed. To take one back, revise it to be incomplete and empty, and it then counts for nothing.

@@ -38,3 +38,5 @@ A reply is `BRA1`, the request's id, and a status byte.
 | 129 | A different checklist is saved for this outing and observer, with this revision or a later one. |
 | 130 | The server can't do that now. A checklist may or may not have been saved, so send it again later. |
 | 131 | The signature is wrong. |
+| 132 | A species isn't in the server's species file. |
+| 133 | The checklist's date hasn't begun yet, anywhere on Earth. |

@@ -1,6 +1,6 @@
 // One observer's list of the birds found on one outing.
 import server/store
-import ./species { Species }
+import ./species { Catalog, Species }
 import ./visit { Visit }
 
 pub type Minutes = Int where 1 <= it <= 24 * 60
@@ -28,4 +28,8 @@ pub fn Checklist.new(
   take species: List<Species>,
 ) -> Checklist {
   Checklist { revision, visit, minutes, is_complete, species }
+}
+
+pub fn Checklist.has_unknown_species(self, catalog: Catalog) -> Bool {
+  @species.any(species => not catalog.has(species))
 }

@@ -1,7 +1,8 @@
-// BIRDS_KEY=SECRET birds --listen HOST:PORT --data FOLDER
+// BIRDS_KEY=SECRET birds --listen HOST:PORT --species FILE --data FOLDER
 //
 // A UDP server that estimates which birds are likely at a place, height and season.
 import cli
+import io
 import keys
 import net
 import serving
@@ -10,7 +11,8 @@ import tasks
 import server/config
 import server/saved_state
 import ./protocol
-import ./requests
+import ./requests { Setup }
+import ./species { Catalog }
 import ./state { database }
 
 // Beyond this many, datagrams wait in the socket's buffer. A phone resends any that don't fit.
@@ -18,6 +20,7 @@ const max_requests_at_once = 32
 
 data Options is cli.Cli {
   listen: net.Address,  // where phones send their requests
+  species: cli.File,    // a CSV file that gives each species' id and status
   data: cli.File,       // the folder that holds the checklists
 }
 
@@ -32,8 +35,8 @@ fn next_datagram(socket: net.Socket) -> tasks.Next<Datagram> {
   }
 }
 
-fn handle_datagram(socket: net.Socket, key: keys.Key, datagram: Datagram) {
-  reply = requests.respond(key, datagram.bytes) else return
+fn handle_datagram(socket: net.Socket, setup: Setup, datagram: Datagram) {
+  reply = requests.respond(setup, datagram.bytes) else return
 
   // If this is lost, the phone asks again, and every request is safe to repeat.
   _ = Udp.reply(socket, datagram.sender, reply)
@@ -41,22 +44,22 @@ fn handle_datagram(socket: net.Socket, key: keys.Key, datagram: Datagram) {
 
 // Gives each datagram a task of its own. Returns true if it was canceled, and false if the socket
 // failed.
-fn serve(socket: net.Socket, key: keys.Key) -> Bool {
+fn serve(socket: net.Socket, setup: Setup) -> Bool {
   tasks.workers<Datagram>(
     max_tasks: max_requests_at_once,
     limits: tasks.request_limits,
     () => next_datagram(socket),
-    datagram => handle_datagram(socket, key, datagram),
+    datagram => handle_datagram(socket, setup, datagram),
   )
   tasks.is_canceled()
 }
 
-fn serve_until_stopped(address: net.Address, key: keys.Key) {
+fn serve_until_stopped(address: net.Address, setup: Setup) {
   _serving = serving.begin()
   socket = net.listen_udp(address.host, address.port)
   Console.line("listening on {address}")
   was_told_to_stop =
-    tasks.cancel_when(() => serve(socket, key), () => { _ = Signal.wait_for_term() })
+    tasks.cancel_when(() => serve(socket, setup), () => { _ = Signal.wait_for_term() })
   if not was_told_to_stop { fail config.exit_error(1, "the socket failed") }
 }
 
@@ -66,13 +69,19 @@ fn read_key() -> keys.Key {
   key
 }
 
+fn read_catalog(path: Path) -> Catalog {
+  Catalog.parse(io.read_text(path)) catch e {
+    fail config.invalid("--species", "can't be used: {e}")
+  }
+}
+
 // The exit code is 2 for a bad setting, 3 if the data is in use, 4 if it's damaged, and 1 for any
 // other failure.
 fn main() {
   system.private_file_modes()  // so that this machine's other users can't read the checklists
   options = cli.read<Options>("birds")
-  key = read_key()
+  setup = Setup { key: read_key(), catalog: read_catalog(options.species.path()) }
   with saved_state.Store = database.open_in(options.data.path()) {
-    database.upkeep().run(() => serve_until_stopped(options.listen, key))
+    database.upkeep().run(() => serve_until_stopped(options.listen, setup))
   }
 }

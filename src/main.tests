@@ -1,7 +1,9 @@
 // These tests run the real main on a simulated network, disk and clock.
 import tasks
+import time
 import server/scenarios { checkpoint, power_loss, send_sigterm, set_disk_fault, start }
-import ./phone { Draft }
+import ./phone { Draft, monteverde }
+import ./visit { Visit }
 
 with scenarios
 
@@ -11,12 +13,19 @@ const malformed: List<u8> = [128]
 const superseded: List<u8> = [129]
 const unavailable: List<u8> = [130]
 const bad_signature: List<u8> = [131]
+const unknown_species: List<u8> = [132]
+const future_date: List<u8> = [133]
 
-const arguments = "--listen 127.0.0.1:8090 --data data"
+const arguments = "--listen 127.0.0.1:8090 --species species.csv --data data"
 const key_setting: Text = "BIRDS_KEY={phone.guides_key}"
 
 fn with_server(scenario: fn()) {
-  scenarios.run(main, settings: arguments.words().list() + [key_setting], scenario)
+  scenarios.run(
+    main,
+    settings: arguments.words().list() + [key_setting],
+    files: [("species.csv", phone.species_file)],
+    scenario,
+  )
 }
 
 // Returns the datagram that comes back, which is empty if none does.
@@ -45,6 +54,15 @@ test "a checklist can be resent and corrected, and a late copy doesn't undo the 
     expect submit(Draft { species: [1] }) == superseded
     expect submit(Draft { revision: 1, species: [1] }) == saved
     expect submit(original) == superseded
+  })
+}
+
+test "a checklist with an unknown species or a future date isn't saved" {
+  with_server(() => {
+    expect submit(Draft { species: [1, 8] }) == unknown_species
+    far_future = Visit { ..monteverde, date: time.Date { year: 9999, month: 12, day: 31 } }
+    expect submit(Draft { visit: far_future }) == future_date
+    expect submit(Draft { species: [1, 6] }) == saved
   })
 }
 
@@ -110,7 +128,14 @@ test "SIGTERM stops the server promptly" {
 }
 
 test "the server doesn't start without a key that's long enough" {
-  scenarios.run(main, autostart: false, () => {
+  scenarios.run(main, autostart: false, files: [("species.csv", phone.species_file)], () => {
     expect scenarios.run_command("{each("", "BIRDS_KEY=short")} {arguments}").exit_code == 2
+  })
+}
+
+test "the server doesn't start with a bad species file" {
+  scenarios.run(main, autostart: false, files: [("species.csv", "id,status\n6,secret\n")], () => {
+    ended = scenarios.run_command("BIRDS_KEY=0123456789abcdef {arguments}")
+    expect ended.exit_code == 2 and ended.stderr.contains("--species")
   })
 }

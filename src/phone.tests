@@ -8,6 +8,18 @@ import ./visit { Visit }
 
 pub const guides_key = "the guides' key, which is for tests alone"
 
+// Species 1 to 5 are ordinary, 6 and 7 are sensitive, and 8 is unknown.
+pub const species_file = """
+  id,status
+  1,ordinary
+  2,ordinary
+  3,ordinary
+  4,ordinary
+  5,ordinary
+  6,sensitive
+  7,sensitive
+  """
+
 pub const monteverde = Visit {
   latitude: 10_302_000,
   longitude: -84_796_000,

@@ -24,6 +24,8 @@ pub table Refusal | status: u8 {
   superseded      | 129
   unavailable     | 130
   bad_signature   | 131
+  unknown_species | 132
+  future_date     | 133
 }
 
 pub type Reply = saved | refused(Refusal)

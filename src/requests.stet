@@ -1,14 +1,22 @@
 // Works out the reply to each datagram.
 import keys
+import time
 import server/rules
 import ./checklist { Checklist, ChecklistId }
 import ./protocol { Envelope, Refusal, Reply }
+import ./species { Catalog }
 import ./state { database }
 
+// What the operator gave the server at startup.
+pub data Setup { key: keys.Key, catalog: Catalog }
+
 // Returns none if the datagram gets no reply.
-pub fn respond(key: keys.Key, datagram: [u8]) -> List<u8>? {
+pub fn respond(setup: Setup, datagram: [u8]) -> List<u8>? {
   envelope = try protocol.open_envelope(datagram)
-  reply = carry_out(authenticate(key, envelope)) catch refusal { Reply.refused(refusal) }
+  reply = carry_out(setup.catalog, authenticate(setup.key, envelope)) catch refusal {
+    Reply.refused(refusal)
+  }
+
   protocol.encode_reply(envelope.id, reply)
 }
 
@@ -24,14 +32,17 @@ fn authenticate(key: keys.Key, envelope: Envelope) -> FromGuide fails Refusal {
   FromGuide { body: envelope.body }
 }
 
-fn carry_out(request: FromGuide) -> Reply fails Refusal {
+fn carry_out(catalog: Catalog, request: FromGuide) -> Reply fails Refusal {
   match protocol.parse_request(request.body) {
-    :submit(id, checklist) => submit(id, checklist)
+    :submit(id, checklist) => submit(catalog, id, checklist)
   }
 }
 
 // Replies only once the checklist is on disk.
-fn submit(id: ChecklistId, checklist: Checklist) -> Reply fails Refusal {
+fn submit(catalog: Catalog, id: ChecklistId, checklist: Checklist) -> Reply fails Refusal {
+  if checklist.has_unknown_species(catalog) { fail Refusal.unknown_species }
+  if is_in_future(checklist.visit.date, Clock.now()) { fail Refusal.future_date }
+
   is_saved = database.change(rules.no_caller(), (state, _) => state.submit(id, checklist)) catch e {
     Log.line("can't save a checklist: {e}")
     fail Refusal.unavailable
@@ -40,3 +51,6 @@ fn submit(id: ChecklistId, checklist: Checklist) -> Reply fails Refusal {
   if not is_saved { fail Refusal.superseded }
   :saved
 }
+
+// A checklist's date is local, and the earliest time zone is 14 hours ahead of UTC.
+fn is_in_future(date: time.Date, now: Moment) -> Bool { date.start_of_day() > now + 14h }
