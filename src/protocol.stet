@@ -1,6 +1,4 @@
 // Reads requests and writes replies, each of which is one datagram. PROTOCOL.md has the layouts.
-must not panic
-
 import cursor { Cursor }
 import time
 import ./checklist { Checklist, ChecklistId, Minutes }
@@ -35,12 +33,16 @@ pub type Reply = saved | refused(Refusal)
 // Returns none if the datagram isn't a request at all. That mustn't get a reply, or two servers
 // could be made to refuse each other's refusals forever.
 pub fn open_envelope(datagram: [u8]) -> Envelope? {
+  claim never panics
+
   signed = try datagram.slice(0, datagram.size - signature_size)
   rest = try signed.strip_prefix(request_magic)
   Envelope { id: try rest.be64(0), body: rest[8..], signed, signature: datagram[signed.size..] }
 }
 
 pub fn parse_request(body: [u8]) -> Request fails Refusal {
+  claim never panics
+
   var input = cursor.new(body)
   read_request(edit input) catch cursor.Error(_) { fail Refusal.malformed }
 }

@@ -9,3 +9,60 @@ pub type Longitude = Int where -180_000_000 <= it <= 180_000_000
 pub type Elevation = Int where -500 <= it <= 9_000
 
 pub data Visit { latitude: Latitude, longitude: Longitude, elevation: Elevation, date: time.Date }
+
+// ## Distances
+
+const earth_radius = 6_371_000
+
+pub type Coordinate = Int where -earth_radius <= it <= earth_radius
+
+// A position at sea level, in meters from the Earth's center. Unlike a latitude and a longitude, it
+// needs no special cases at the poles or the 180th meridian.
+pub data Point { x: Coordinate, y: Coordinate, z: Coordinate }
+
+pub fn Visit.point(self) -> Point {
+  latitude = radians(@latitude)
+  longitude = radians(@longitude)
+  Point {
+    x: coordinate(latitude.cos() * longitude.cos()),
+    y: coordinate(latitude.cos() * longitude.sin()),
+    z: coordinate(latitude.sin()),
+  }
+}
+
+fn radians(microdegrees: Int) -> F64 { (F64(microdegrees) / 1e6).to_radians() }
+
+fn coordinate(radii: F64) -> Coordinate {
+  (radii * F64(earth_radius)).round().to_int(-earth_radius, earth_radius)
+    else panic("a sine or a cosine is between -1 and 1")
+}
+
+// This is in a straight line, which over 100 km is a meter shorter than the way along the ground.
+fn meters_between(a: Point, b: Point) -> Size {
+  dx = a.x - b.x
+  dy = a.y - b.y
+  dz = a.z - b.z
+  (dx * dx + dy * dy + dz * dz).isqrt()
+}
+
+// Every date gets its place in a leap year, so that it's the same season in any year.
+fn day_in_season(date: time.Date) -> Int {
+  (time.Date.of(2000, date.month, date.day) else panic("a leap year has every day")).day_of_year()
+}
+
+// This goes the shorter way around the year, so December is close to January.
+fn season_days_between(a: time.Date, b: time.Date) -> Size {
+  days = (day_in_season(a) - day_in_season(b)).abs()
+  min(days, 366 - days)
+}
+
+// How two visits differ: in meters across the map, in meters of height, and in days of the season.
+pub data Gaps { distance: Size, height: Size, days: Size }
+
+pub fn gaps_between(a: Visit, b: Visit) -> Gaps {
+  Gaps {
+    distance: meters_between(a.point(), b.point()),
+    height: (a.elevation - b.elevation).abs(),
+    days: season_days_between(a.date, b.date),
+  }
+}
