@@ -2,9 +2,10 @@
 import leb128
 import sha256
 import time
-import ./checklist { Checklist, ChecklistId, Minutes }
-import ./species { Species }
+import ./checklist { Checklist, ChecklistId }
+import ./species { Catalog, Species }
 import ./visit { Visit }
+import ./weights { Minutes }
 
 pub const guides_key = "the guides' key, which is for tests alone"
 
@@ -19,6 +20,8 @@ pub const species_file = """
   6,sensitive
   7,sensitive
   """
+
+pub fn catalog() -> Catalog { Catalog.parse(species_file) }
 
 pub const monteverde = Visit {
   latitude: 10_302_000,

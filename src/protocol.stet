@@ -1,9 +1,10 @@
 // Reads requests and writes replies, each of which is one datagram. PROTOCOL.md has the layouts.
 import cursor { Cursor }
 import time
-import ./checklist { Checklist, ChecklistId, Minutes }
+import ./checklist { Checklist, ChecklistId }
 import ./species { Species }
 import ./visit { Elevation, Latitude, Longitude, Visit }
+import ./weights { Minutes }
 
 pub const max_request_size = 8_192
 

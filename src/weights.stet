@@ -1,7 +1,8 @@
 // How much a checklist counts toward an answer. Weights are whole numbers, so an answer doesn't
 // depend on the order that they're added in.
-import ./checklist { Minutes }
 import ./visit { Gaps }
+
+pub type Minutes = Int where 1 <= it <= 24 * 60
 
 // How far a search looks, from the narrowest to the widest. The height widens least, since a few
 // hundred meters of climbing change the birds more than many kilometers along a slope do. No two
