@@ -1,0 +1,122 @@
+// Adds up the outings near a visit, and estimates the chance of finding each species there.
+import ./outings { Outing }
+import ./species { Species }
+import ./weights { ideal_hour }
+
+// This is in hundredths of a percent.
+pub type Chance = Int where 0 <= it <= 10_000
+
+// This is added to every denominator, so that one faint record doesn't make a bird certain.
+const doubt = ideal_hour / 10
+
+// Evidence is too thin with fewer complete outings than this, or if they weigh less than this.
+const min_complete_outings = 20
+const min_effort = 2 * ideal_hour
+
+// The totals of the outings that reported one species.
+data Sightings { outings: Size = 0, presence: Size = 0, effort: Size = 0 }
+
+pub type Evidence {
+  pub readonly complete_outings: Size,
+  effort: Size,  // the total weight of the complete outings
+  sightings: Map<Species, Sightings>,
+}
+
+// ## The terms of the claims
+
+pub spec fn weight_for(species: Species, outings: [Outing]) -> Int {
+  outings.sum(outing => if outing.species.has(species) { outing.presence } else { 0 })
+}
+
+pub spec fn weight_against(species: Species, outings: [Outing]) -> Int {
+  outings.sum(outing => if outing.species.has(species) { 0 } else { outing.absence })
+}
+
+// ## Adding up
+
+pub fn Evidence.of(outings: [Outing]) -> Evidence {
+  claim result.complete_outings == outings.count(outing => outing.absence > 0)
+  claim result.effort == outings.sum(outing => outing.absence)
+
+  // Each outing counts once for each species, either for it or against it.
+  claim every species: Species {
+    result.presence(species) == weight_for(species, outings)
+      and result.absence(species) == weight_against(species, outings)
+      and result.outings_with(species) == outings.count(outing => outing.species.has(species))
+  }
+
+  var evidence = Evidence { complete_outings: 0, effort: 0, sightings: Map() }
+  for done, outing in outings {
+    invariant evidence.complete_outings == outings[..done].count(earlier => earlier.absence > 0)
+    invariant evidence.effort == outings[..done].sum(earlier => earlier.absence)
+    invariant every species: Species {
+      evidence.presence(species) == weight_for(species, outings[..done])
+        and evidence.absence(species) == weight_against(species, outings[..done])
+        and evidence.outings_with(species)
+          == outings[..done].count(earlier => earlier.species.has(species))
+    }
+
+    evidence.add(outing)
+  }
+
+  evidence
+}
+
+fn Evidence.add(edit self, outing: Outing) {
+  claim @complete_outings == old @complete_outings + if outing.absence > 0 { 1 } else { 0 }
+  claim @effort == old @effort + outing.absence
+  claim every species: Species {
+    if outing.species.has(species) {
+      @sightings_of(species).is_one_more(than: (old self).sightings_of(species), outing: outing)
+    } else {
+      @sightings_of(species) == (old self).sightings_of(species)
+    }
+  }
+
+  if outing.absence > 0 { @complete_outings += 1 }
+  @effort += outing.absence
+  for species in outing.species {
+    edit sightings = @sightings.get_or_insert(species, Sightings {})
+    sightings.outings += 1
+    sightings.presence += outing.presence
+    sightings.effort += outing.absence
+  }
+}
+
+spec fn Sightings.is_one_more(self, than: Sightings, outing: Outing) -> Bool {
+  @outings == than.outings + 1
+    and @presence == than.presence + outing.presence
+    and @effort == than.effort + outing.absence
+}
+
+// ## Reading
+
+fn Evidence.sightings_of(self, species: Species) -> Sightings {
+  @sightings.get(species) else Sightings {}
+}
+
+pub fn Evidence.recorded_species(self) -> List<Species> { @sightings.keys() }
+
+pub fn Evidence.outings_with(self, species: Species) -> Size { @sightings_of(species).outings }
+
+fn Evidence.presence(self, species: Species) -> Size { @sightings_of(species).presence }
+
+fn Evidence.absence(self, species: Species) -> Int { @effort - @sightings_of(species).effort }
+
+pub fn Evidence.is_enough(self) -> Bool {
+  @complete_outings >= min_complete_outings and @effort >= min_effort
+}
+
+// The chance that an outing like the visit finds the species.
+pub fn Evidence.chance(self, species: Species) -> Chance {
+  chance_from(@presence(species), Size(@absence(species)))
+}
+
+fn chance_from(presence: Size, absence: Size) -> Chance {
+  // It's rounded up, so that only a species with no records has no chance.
+  claim (result > 0) == (presence > 0)
+
+  Chance(
+    presence.mul_div(10_000, presence + absence + doubt, :ceiling) else panic("it's at most 10,000")
+  )
+}
