@@ -4,6 +4,7 @@ import sha256
 import time
 import ./checklist { Checklist, ChecklistId }
 import ./species { Catalog, Species }
+import ./state { State }
 import ./visit { Visit }
 import ./weights { Minutes }
 
@@ -81,4 +82,15 @@ pub fn submit_body(draft: Draft) -> List<u8> {
 pub fn datagram(id: u64, body: [u8], key: Str = guides_key) -> List<u8> {
   signed = concat(["BRQ1", id.be_bytes(), body])
   concat([signed, sha256.hmac_bytes(key, signed)])
+}
+
+pub fn state_with(drafts: [Draft]) -> State {
+  var state = State.new()
+  for draft in drafts { _ = state.submit(draft.id(), draft.checklist()) }
+  state
+}
+
+// Returns `count` copies of the draft, each as an outing of its own, numbered from its `outing`.
+pub fn repeated(count: Size, draft: Draft) -> List<Draft> {
+  List.filled_by(count, i => Draft { ..draft, outing: draft.outing + u64(i) })
 }

@@ -1,9 +1,28 @@
-// The saved checklists.
+// The saved checklists, and an index that finds them by place.
 import server/saved_state
 import server/store
-import ./checklist { Checklist, ChecklistId }
+import ./checklist { Checklist, ChecklistId, Report }
+import ./species { Catalog }
+import ./visit { Visit }
+import ./weights { Reach }
 
-pub type State { checklists: store.Table<ChecklistId, Checklist> = store.Table() }
+// The index divides space into cubes, which are this many meters wide.
+const cell_size = 5_000
+
+fn cell_of(meters: Int) -> Int { meters.floor_div(cell_size) }
+
+data ChecklistIndexes { cell: store.Index<(Int, Int, Int)> }
+
+ChecklistIndexes is store.Indexes<ChecklistId, Checklist> {
+  fn add_keys(edit self, _id: ChecklistId, checklist: Checklist) {
+    point = checklist.visit.point()
+    @cell.add((cell_of(point.x), cell_of(point.y), cell_of(point.z)))
+  }
+}
+
+pub type State {
+  checklists: store.Table<ChecklistId, Checklist, store.InMemory, ChecklistIndexes> = store.Table(),
+}
 
 pub State is store.Tables
 
@@ -35,4 +54,22 @@ pub fn State.submit(edit self, id: ChecklistId, checklist: Checklist) -> Bool {
 
   @checklists.put(id, checklist)
   true
+}
+
+// Returns the reports of all the checklists that are within reach of `here`.
+pub fn State.reports(self, here: Visit, reach: Reach, catalog: Catalog) -> List<Report> {
+  center = here.point()
+  radius = reach.distance
+  var reports = List<Report>()
+  for x in cell_of(center.x - radius)..=cell_of(center.x + radius) {
+    for y in cell_of(center.y - radius)..=cell_of(center.y + radius) {
+      lowest = (x, y, cell_of(center.z - radius))
+      highest = (x, y, cell_of(center.z + radius))
+      for row in @checklists.all_by(it => it.cell).from(lowest).through(highest) {
+        reports.push(row.value().report(row.key().outing, here, reach, catalog) else continue)
+      }
+    }
+  }
+
+  reports
 }

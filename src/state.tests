@@ -1,0 +1,34 @@
+import ./phone { Draft, monteverde }
+import ./visit { Latitude, Longitude }
+
+// Returns a grid of checklists around `here`, which goes a little further than `reach`.
+fn grid_around(here: Visit, reach: Reach) -> List<Draft> {
+  step = reach.distance * 10 / 6  // in millionths of a degree, of which a meter is about 9
+  var drafts = List<Draft>()
+  for north in -6..=6 {
+    for east in -6..=6 {
+      latitude = Latitude.of(here.latitude + north * step) else continue
+      turn = (here.longitude + east * step + 180_000_000).floor_mod(360_000_000)
+      place = Visit { ..here, latitude, longitude: Longitude(turn - 180_000_000) }
+      drafts.push(Draft { outing: u64(drafts.size), visit: place })
+    }
+  }
+
+  drafts
+}
+
+test "the index finds just what a look at every checklist finds" (here: Visit, reach: Reach) {
+  catalog = phone.catalog()
+  drafts = grid_around(here, reach)
+  expected =
+    drafts.filter_map(draft => draft.checklist().report(draft.outing, here, reach, catalog))
+  found = phone.state_with(drafts).reports(here, reach, catalog)
+  expect found.sorted_by(report => report.outing) == expected
+}
+
+test "a checklist whose place is corrected is found only at the new one" {
+  elsewhere = Visit { ..monteverde, latitude: 9_550_000 }
+  state = phone.state_with([Draft {}, Draft { revision: 1, visit: elsewhere }])
+  expect state.reports(monteverde, :trail, phone.catalog()).is_empty()
+  expect state.reports(elsewhere, :trail, phone.catalog()).size == 1
+}
