@@ -28,15 +28,30 @@ A species is a number from 1 to 65,535. A **species list** is in rising order, a
 | 1 | 1 if the checklist is complete (it has every bird that was identified), or else 0 |
 | | the species list |
 
+### Kind 2: suggest new birds
+| Bytes | Field |
+|-|-|
+| 1 | the most suggestions to return, from 1 to 30 |
+| | the species list of what's been seen already, which may have species that the server doesn't know |
+
 ## Replies
 A reply is `BRA1`, the request's id, and a status byte.
 
 | Status | Meaning |
 |-|-|
 | 1 | The checklist is on disk. |
+| 2 | Suggestions: a basis, and then 2 bytes of species and 2 of chance for each bird, likeliest first. Ties go by species number. |
 | 128 | The request is malformed, or a field is out of range. |
 | 129 | A different checklist is saved for this outing and observer, with this revision or a later one. |
 | 130 | The server can't do that now. A checklist may or may not have been saved, so send it again later. |
 | 131 | The signature is wrong. |
 | 132 | A species isn't in the server's species file. |
 | 133 | The checklist's date hasn't begun yet, anywhere on Earth. |
+
+A **chance** is in hundredths of a percent. A **basis** says what the answer rests on:
+
+| Bytes | Field |
+|-|-|
+| 1 | how far the search widened, from 0 to 4 (README.md has the distances) |
+| 1 | 1 if it found enough checklists, or 0 if even the widest search found too few |
+| 4 | the number of complete outings that it found |

@@ -3,6 +3,7 @@ import tasks
 import time
 import server/scenarios { checkpoint, power_loss, send_sigterm, set_disk_fault, start }
 import ./phone { Draft, monteverde }
+import ./species { Species }
 import ./visit { Visit }
 
 with scenarios
@@ -44,6 +45,49 @@ fn send(body: [u8], client: Str = "phone") -> List<u8> {
 
 fn submit(draft: Draft, client: Str = "phone") -> List<u8> {
   send(phone.submit_body(draft), client)
+}
+
+fn suggest(seen: [Species]) -> List<u8> { send(phone.suggest_body(monteverde, 30, seen)) }
+
+test "suggestions leave out the birds that were seen and the sensitive ones" {
+  with_server(() => {
+    expect suggest([]) == [2, 4, 0, 0, 0, 0, 0]
+    for draft in phone.repeated(20, Draft { species: [1, 2, 6] }) { expect submit(draft) == saved }
+
+    // The chance is 20 / 20.1, which is 9,951 or 0x26df.
+    expect suggest([1]) == [2, 0, 1, 0, 0, 0, 20, 0, 2, 0x26, 0xdf]
+  })
+}
+
+test "a party whose phones all submit at once, and then resend, counts as one outing" {
+  with_server(() => {
+    simulate(only: [], () => {
+      _ = tasks.map_index(3, i => {
+        draft = Draft { observer: u32(i), species: [1, 1 + i] }
+        for _ in 0..2 { expect submit(draft, "phone-{i}") == saved }
+      })
+    })
+
+    // Each chance is 1 / 1.1, which is 9,091 or 0x2383.
+    expect suggest([3]) == [2, 4, 0, 0, 0, 0, 1, 0, 1, 0x23, 0x83, 0, 2, 0x23, 0x83]
+  })
+}
+
+test "marking a species sensitive hides the records that were already saved" {
+  marked = "id,status\n1,sensitive\n"
+  scenarios.run(
+    main,
+    settings: arguments.words().list() + [key_setting],
+    files: [("species.csv", phone.species_file), ("marked.csv", marked)],
+    () => {
+      with_no_records = suggest([])
+      expect submit(Draft { is_complete: false, species: [1] }) == saved
+      expect suggest([]) != with_no_records
+
+      start(arguments.replace("species.csv", "marked.csv").words().map(word => "{word}"))
+      expect suggest([]) == with_no_records
+    },
+  )
 }
 
 test "a checklist can be resent and corrected, and a late copy doesn't undo the correction" {

@@ -79,6 +79,13 @@ pub fn submit_body(draft: Draft) -> List<u8> {
   body
 }
 
+pub fn suggest_body(here: Visit, count: u8, seen: [Species]) -> List<u8> {
+  var body = begin_body(2, here)
+  body.push(count)
+  put_species_list(edit body, seen)
+  body
+}
+
 pub fn datagram(id: u64, body: [u8], key: Str = guides_key) -> List<u8> {
   signed = concat(["BRQ1", id.be_bytes(), body])
   concat([signed, sha256.hmac_bytes(key, signed)])

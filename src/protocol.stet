@@ -1,8 +1,10 @@
 // Reads requests and writes replies, each of which is one datagram. PROTOCOL.md has the layouts.
 import cursor { Cursor }
 import time
+import ./answers { Answer, Basis, Question }
 import ./checklist { Checklist, ChecklistId }
 import ./species { Species }
+import ./suggestions { Count }
 import ./visit { Elevation, Latitude, Longitude, Visit }
 import ./weights { Minutes }
 
@@ -16,7 +18,7 @@ const signature_size = 32
 // signature.
 pub data Envelope { id: u64, body: [u8], signed: [u8], signature: [u8] }
 
-pub type Request = submit(ChecklistId, Checklist)
+pub type Request = submit(ChecklistId, Checklist) | ask(Question)
 
 pub table Refusal | status: u8 {
   malformed       | 128
@@ -27,7 +29,7 @@ pub table Refusal | status: u8 {
   future_date     | 133
 }
 
-pub type Reply = saved | refused(Refusal)
+pub type Reply = saved | answered(Answer) | refused(Refusal)
 
 // ## Requests
 
@@ -53,6 +55,10 @@ fn read_request(edit input: Cursor) -> Request {
   visit = read_visit(edit input)
   match kind {
     1 => read_submission(edit input, visit)
+    2 => {
+      count = Count.of(input.u8()) else fail Refusal.malformed
+      :ask(:suggest(visit, count, read_species_list(edit input)))
+    }
     else => fail Refusal.malformed
   }
 }
@@ -99,8 +105,22 @@ pub fn encode_reply(id: u64, reply: Reply) -> List<u8> {
   out.put_be64(id)
   match reply {
     :saved => out.push(1)
+    :answered(:suggestions(basis, birds)) => {
+      out.push(2)
+      put_basis(edit out, basis)
+      for bird in birds {
+        out.put_be16(u16(bird.species))
+        out.put_be16(u16(bird.chance))
+      }
+    }
     :refused(refusal) => out.push(refusal.status)
   }
 
   out
+}
+
+fn put_basis(edit out: List<u8>, basis: Basis) {
+  out.push(u8(Int(basis.reach)))
+  out.push(if basis.is_enough { 1 } else { 0 })
+  out.put_be32(u32(basis.complete_outings))
 }

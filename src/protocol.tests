@@ -1,4 +1,5 @@
-import ./phone { Draft }
+import ./phone { Draft, monteverde }
+import ./suggestions { Suggestion }
 
 // Returns a valid submission, with `bytes` written over it from `at` on.
 fn damaged(at: Size, bytes: [u8]) -> List<u8> {
@@ -33,3 +34,16 @@ test "a request that's cut short is refused" {
 }
 
 expect encode_reply(7, :saved) == concat(["BRA1", [0, 0, 0, 0, 0, 0, 0, 7, 1]])
+
+test "a request for suggestions has a count from 1 to 30, and a list of gaps" {
+  body = concat([phone.suggest_body(monteverde, 30, []), [0x03, 0x02, 0xa7, 0x02]])
+  expect parse_request(body) == :ask(:suggest(monteverde, 30, [3, 5, 300]))
+  expect parse_request(phone.suggest_body(monteverde, each(0, 31), [])) fails :malformed
+}
+
+test "the longest reply is under three times the size of its request" {
+  request = phone.datagram(7, phone.suggest_body(monteverde, 30, []))
+  basis = Basis { reach: :trail, is_enough: true, complete_outings: 20 }
+  birds = List.filled(30, Suggestion { species: 1, chance: 1 })
+  expect encode_reply(7, :answered(:suggestions(basis, birds))).size < 3 * request.size
+}

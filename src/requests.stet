@@ -1,7 +1,9 @@
 // Works out the reply to each datagram.
 import keys
+import serving
 import time
 import server/rules
+import ./answers { Question }
 import ./checklist { Checklist, ChecklistId }
 import ./protocol { Envelope, Refusal, Reply }
 import ./species { Catalog }
@@ -35,7 +37,14 @@ fn authenticate(key: keys.Key, envelope: Envelope) -> FromGuide fails Refusal {
 fn carry_out(catalog: Catalog, request: FromGuide) -> Reply fails Refusal {
   match protocol.parse_request(request.body) {
     :submit(id, checklist) => submit(catalog, id, checklist)
+    :ask(question) => ask(catalog, question)
   }
+}
+
+// A much-visited place takes a while, so this lets other requests run meanwhile.
+fn ask(catalog: Catalog, question: Question) -> Reply {
+  saved = database.state()
+  :answered(serving.yielding_cancelable(() => answers.answer(saved, catalog, question)))
 }
 
 // Replies only once the checklist is on disk.

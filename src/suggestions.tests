@@ -1,0 +1,17 @@
+import ./outings { Outing }
+import ./weights { ideal_hour }
+
+fn suggested(seen: [Species], count: Count) -> List<Species> {
+  lists: List<List<Species>> = [[5, 4, 3, 1], [3, 4, 5], [4]]
+  outings =
+    lists.map(list => Outing { species: Set.of(list), presence: ideal_hour, absence: ideal_hour })
+  likeliest(Evidence.of(outings), seen, count).map(suggestion => suggestion.species)
+}
+
+test "the likeliest come first, and ties go by number" { expect suggested([], 30) == [4, 3, 5, 1] }
+
+test "birds that were seen make room for others" {
+  expect suggested([], 2) == [4, 3]
+  expect suggested([4, 9], 2) == [3, 5]
+  expect suggested([5, 1, 4, 3], 2) == []
+}
