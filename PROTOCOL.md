@@ -34,6 +34,13 @@ A species is a number from 1 to 65,535. A **species list** is in rising order, a
 | 1 | the most suggestions to return, from 1 to 30 |
 | | the species list of what's been seen already, which may have species that the server doesn't know |
 
+### Kind 3: judge a claimed sighting
+| Bytes | Field |
+|-|-|
+| 2 | the species |
+
+Ask this before you submit the checklist that has the sighting, or it counts as evidence for itself.
+
 ## Replies
 A reply is `BRA1`, the request's id, and a status byte.
 
@@ -41,6 +48,8 @@ A reply is `BRA1`, the request's id, and a status byte.
 |-|-|
 | 1 | The checklist is on disk. |
 | 2 | Suggestions: a basis, and then 2 bytes of species and 2 of chance for each bird, likeliest first. Ties go by species number. |
+| 3 | A basis, and then a judgment. |
+| 4 | The species is sensitive, so the judgment is withheld. |
 | 128 | The request is malformed, or a field is out of range. |
 | 129 | A different checklist is saved for this outing and observer, with this revision or a later one. |
 | 130 | The server can't do that now. A checklist may or may not have been saved, so send it again later. |
@@ -55,3 +64,12 @@ A **chance** is in hundredths of a percent. A **basis** says what the answer res
 | 1 | how far the search widened, from 0 to 4 (README.md has the distances) |
 | 1 | 1 if it found enough checklists, or 0 if even the widest search found too few |
 | 4 | the number of complete outings that it found |
+
+A **judgment** has:
+
+| Bytes | Field |
+|-|-|
+| 1 | 1 if the sighting deserves a second look, or else 0 |
+| 1 | the verdict: 0 expected, 1 uncommon, 2 rare, 3 unrecorded, or 4 if there are too few checklists to tell |
+| 2 | the chance |
+| 4 | the number of outings, complete or not, that reported the species |

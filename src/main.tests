@@ -10,6 +10,7 @@ with scenarios
 
 // The statuses are PROTOCOL.md's.
 const saved: List<u8> = [1]
+const withheld: List<u8> = [4]
 const malformed: List<u8> = [128]
 const superseded: List<u8> = [129]
 const unavailable: List<u8> = [130]
@@ -48,6 +49,29 @@ fn submit(draft: Draft, client: Str = "phone") -> List<u8> {
 }
 
 fn suggest(seen: [Species]) -> List<u8> { send(phone.suggest_body(monteverde, 30, seen)) }
+
+fn judge(species: Species) -> List<u8> { send(phone.judge_body(monteverde, species)) }
+
+test "a sighting is flagged if it's rare or unrecorded, once there's enough to go on" {
+  with_server(() => {
+    expect judge(3) == [3, 4, 0, 0, 0, 0, 0, 0, 4, 0, 0, 0, 0, 0, 0]
+    for draft in phone.repeated(20, Draft { species: [1] }) { expect submit(draft) == saved }
+    expect submit(Draft { outing: 99, is_complete: false, species: [2] }) == saved
+
+    // The chances are 20 / 20.1, and 0.25 / 20.35, which is 123.
+    expect judge(1) == [3, 0, 1, 0, 0, 0, 20, 0, 0, 0x26, 0xdf, 0, 0, 0, 20]
+    expect judge(2) == [3, 0, 1, 0, 0, 0, 20, 1, 2, 0, 123, 0, 0, 0, 1]
+    expect judge(3) == [3, 0, 1, 0, 0, 0, 20, 1, 3, 0, 0, 0, 0, 0, 0]
+  })
+}
+
+test "a sighting of a sensitive species is never judged, whether it's been found here or not" {
+  with_server(() => {
+    expect submit(Draft { species: [6] }) == saved
+    expect judge(6) == withheld and judge(7) == withheld
+    expect judge(8) == unknown_species
+  })
+}
 
 test "suggestions leave out the birds that were seen and the sensitive ones" {
   with_server(() => {

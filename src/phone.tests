@@ -86,6 +86,12 @@ pub fn suggest_body(here: Visit, count: u8, seen: [Species]) -> List<u8> {
   body
 }
 
+pub fn judge_body(here: Visit, species: Species) -> List<u8> {
+  var body = begin_body(3, here)
+  body.put_be16(u16(species))
+  body
+}
+
 pub fn datagram(id: u64, body: [u8], key: Str = guides_key) -> List<u8> {
   signed = concat(["BRQ1", id.be_bytes(), body])
   concat([signed, sha256.hmac_bytes(key, signed)])

@@ -59,6 +59,11 @@ fn read_request(edit input: Cursor) -> Request {
       count = Count.of(input.u8()) else fail Refusal.malformed
       :ask(:suggest(visit, count, read_species_list(edit input)))
     }
+    3 => {
+      species = Species.of(input.be16()) else fail Refusal.malformed
+      if not input.is_at_end() { fail Refusal.malformed }
+      :ask(:judge(visit, species))
+    }
     else => fail Refusal.malformed
   }
 }
@@ -113,6 +118,16 @@ pub fn encode_reply(id: u64, reply: Reply) -> List<u8> {
         out.put_be16(u16(bird.chance))
       }
     }
+    :answered(:judgment(basis, judgment)) => {
+      out.push(3)
+      put_basis(edit out, basis)
+      out.push(if judgment.verdict.deserves_second_look { 1 } else { 0 })
+      out.push(judgment.verdict.code)
+      out.put_be16(u16(judgment.chance))
+      out.put_be32(u32(judgment.outings_with_species))
+    }
+    :answered(:withheld) => out.push(4)
+    :answered(:unknown_species) => out.push(Refusal.unknown_species.status)
     :refused(refusal) => out.push(refusal.status)
   }
 

@@ -47,3 +47,10 @@ test "the longest reply is under three times the size of its request" {
   birds = List.filled(30, Suggestion { species: 1, chance: 1 })
   expect encode_reply(7, :answered(:suggestions(basis, birds))).size < 3 * request.size
 }
+
+test "a claimed sighting has exactly one species" {
+  body = phone.judge_body(monteverde, 300)
+  expect parse_request(body) == :ask(:judge(monteverde, 300))
+  expect parse_request(concat([body, [1]])) fails :malformed
+  expect parse_request(concat([body[..15], [0, 0]])) fails :malformed
+}
