@@ -1,0 +1,172 @@
+// These try whole answers in small generated worlds: against a plain model of README.md's method,
+// and against the rules in NOTES.md.
+import ./phone { Draft, monteverde }
+import ./weights { Minutes }
+
+// ## Worlds
+
+// Each is how far a checklist is from Monteverde in March.
+table Offset    | microdegrees_north: Int | meters_up: Int | days_later: Int {
+  same          | 0                       | 0              | 0
+  next_trail    | 10_000                  | -40            | 5
+  next_slope    | 30_000                  | 170            | -20
+  higher        | 0                       | 260            | 0
+  next_mountain | -100_000                | -100           | 40
+  rainy_season  | 0                       | 0              | 150
+  next_range    | 300_000                 | 350            | -80
+  far_away      | 800_000                 | 0              | 0
+  too_far       | 1_000_000               | 0              | 0
+  too_low       | 0                       | -500           | 0
+}
+
+type FewSpecies = Int where 1 <= it <= 7
+type FewOutings = Int where 0 <= it <= 30
+
+// One observer's checklists, which are all alike, for outings `first` to `last`. Several observers'
+// outings often overlap, and those are shared.
+data Series {
+  first: FewOutings,
+  last: FewOutings,
+  offset: Offset,
+  minutes: Minutes,
+  is_complete: Bool,
+  species: List<FewSpecies>,
+}
+
+fn Series.has_outing(self, outing: Int) -> Bool {
+  min(@first, @last) <= outing <= max(@first, @last)
+}
+
+fn Series.visit(self) -> Visit {
+  Visit {
+    latitude: monteverde.latitude + @offset.microdegrees_north,
+    longitude: monteverde.longitude,
+    elevation: monteverde.elevation + @offset.meters_up,
+    date: monteverde.date.plus_days(@offset.days_later) else panic("that's in 2019 or 2020"),
+  }
+}
+
+fn state_of(world: [Series]) -> State {
+  var drafts = List<Draft>()
+  for observer, series in world {
+    for outing in 0..=30 {
+      if not series.has_outing(outing) { continue }
+      drafts.push(Draft {
+        outing: u64(outing),
+        observer: u32(observer),
+        visit: series.visit(),
+        minutes: series.minutes,
+        is_complete: series.is_complete,
+        species: series.species.map(species => Species(species)),
+      })
+    }
+  }
+
+  phone.state_with(drafts)
+}
+
+// Returns the suggestions, and then the answer about each species from 1 to 8.
+fn all_answers(world: [Series]) -> List<Answer> {
+  state = state_of(world)
+  questions = [Question.suggest(monteverde, 30, [])]
+    + List.filled_by(8, i => Question.judge(monteverde, 1 + i))
+  questions.map(question => answer(state, phone.catalog(), question))
+}
+
+// ## The model
+
+const model_reaches: List<(Int, Int, Int)> = [
+  (2_000, 150, 15),
+  (5_000, 200, 30),
+  (15_000, 300, 45),
+  (40_000, 400, 90),
+  (100_000, 500, 184),
+]
+
+fn is_ordinary(species: Int) -> Bool { species <= 5 }
+
+fn model_weight(series: Series, level: Int) -> Int {
+  if not series.is_complete and not series.species.any(is_ordinary) { return 0 }
+  (distance, height, days) = model_reaches[level]
+  meters = series.offset.microdegrees_north * 111_195 / 1_000_000
+  var weight = 200 * series.minutes / (series.minutes + 60)
+  for (gap, limit) in [
+    (meters, distance),
+    (series.offset.meters_up, height),
+    (series.offset.days_later, days),
+  ] {
+    weight *= (100 * max(limit - gap.abs(), 0)).ceil_div(limit)
+  }
+
+  if series.is_complete { weight } else { weight.ceil_div(4) }
+}
+
+// Returns the checklists of each outing that are within reach.
+fn model_parties(world: [Series], level: Int) -> List<List<Series>> {
+  within = world.filter(series => model_weight(series, level) > 0)
+  List.filled_by(31, outing => within.filter(series => series.has_outing(outing)))
+}
+
+fn model_heaviest(party: [Series], level: Int) -> Int {
+  party.map(series => model_weight(series, level)).max() else 0
+}
+
+fn model_basis(world: [Series], level: Int) -> Basis {
+  efforts = model_parties(world, level)
+    .map(party => model_heaviest(party.filter(series => series.is_complete), level))
+  complete_outings = efforts.count(effort => effort > 0)
+  is_enough = complete_outings >= 20 and efforts.sum() >= 200_000_000
+  Basis { reach: Reach.all[level], is_enough, complete_outings }
+}
+
+fn model_chance(world: [Series], level: Int, species: FewSpecies) -> Int {
+  var found = 0, missed = 0
+  for party in model_parties(world, level) {
+    if party.any(series => series.species.has(species)) {
+      found += model_heaviest(party, level)
+    } else {
+      missed += model_heaviest(party.filter(series => series.is_complete), level)
+    }
+  }
+
+  (10_000 * found).ceil_div(found + missed + 10_000_000)
+}
+
+test "suggestions agree with the model" (
+  world: List<Series>,
+  seen: List<FewSpecies>,
+  count: Count,
+) {
+  level = [0, 1, 2, 3].find_where(each_level => model_basis(world, each_level).is_enough) else 4
+  birds = List
+    .filled_by(5, i => Suggestion { species: 1 + i, chance: model_chance(world, level, 1 + i) })
+    .filter(bird => bird.chance > 0 and not seen.any(species => species == bird.species))
+    .sorted_by(bird => -bird.chance)
+
+  question = Question.suggest(monteverde, count, seen.map(species => Species(species)))
+  expect answer(state_of(world), phone.catalog(), question)
+    == :suggestions(model_basis(world, level), copy birds.first_items(count))
+}
+
+// ## The rules
+
+test "every answer is the same without the sensitive records" (world: List<Series>) {
+  scrubbed = world
+    .map(series => Series { ..series, species: series.species.filter(is_ordinary) })
+    .filter(series => series.is_complete or not series.species.is_empty())
+  expect all_answers(world) == all_answers(scrubbed)
+}
+
+test "every answer is the same if each checklist has a companion's copy" (world: List<Series>) {
+  expect all_answers(world) == all_answers(world + world)
+}
+
+test "an incomplete checklist never lowers a chance" (world: List<Series>, extra: Series) {
+  before = all_answers(world)
+  after = all_answers(world + [Series { ..extra, is_complete: false }])
+  for species in 1..=5 {
+    :judgment(old_basis, old_judgment) = before[species] else panic("it's an ordinary species")
+    :judgment(new_basis, new_judgment) = after[species] else panic("it's an ordinary species")
+    expect new_basis == old_basis and new_judgment.chance >= old_judgment.chance
+  }
+}
