@@ -28,6 +28,9 @@ pub fn answer(state: State, catalog: Catalog, question: Question) -> Answer {
     result is :suggestions(_, birds) and birds.all(bird => not seen.has(bird.species))
   }
 
+  // Whatever is saved, a sensitive species is never suggested.
+  claim if result is :suggestions(_, birds) { birds.all(bird => catalog.may_show(bird.species)) }
+
   // A question about a sensitive species gets the same answer everywhere.
   claim if question is :judge(_, species) {
     (result is :judgment(_, _)) == catalog.may_show(species)

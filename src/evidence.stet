@@ -32,6 +32,8 @@ pub spec fn weight_against(species: Species, outings: [Outing]) -> Int {
   outings.sum(outing => if outing.species.has(species) { 0 } else { outing.absence })
 }
 
+pub spec fn Evidence.has_record_of(self, species: Species) -> Bool { @sightings.has(species) }
+
 // ## Adding up
 
 pub fn Evidence.of(outings: [Outing]) -> Evidence {
@@ -45,6 +47,10 @@ pub fn Evidence.of(outings: [Outing]) -> Evidence {
       and result.outings_with(species) == outings.count(outing => outing.species.has(species))
   }
 
+  claim every species: Species {
+    result.has_record_of(species) == any outing in outings { outing.species.has(species) }
+  }
+
   var evidence = Evidence { complete_outings: 0, effort: 0, sightings: Map() }
   for done, outing in outings {
     invariant evidence.complete_outings == outings[..done].count(earlier => earlier.absence > 0)
@@ -54,6 +60,11 @@ pub fn Evidence.of(outings: [Outing]) -> Evidence {
         and evidence.absence(species) == weight_against(species, outings[..done])
         and evidence.outings_with(species)
           == outings[..done].count(earlier => earlier.species.has(species))
+    }
+
+    invariant every species: Species {
+      evidence.has_record_of(species)
+        == any earlier in outings[..done] { earlier.species.has(species) }
     }
 
     evidence.add(outing)
@@ -71,6 +82,10 @@ fn Evidence.add(edit self, outing: Outing) {
     } else {
       @sightings_of(species) == (old self).sightings_of(species)
     }
+  }
+
+  claim every species: Species {
+    @has_record_of(species) == ((old self).has_record_of(species) or outing.species.has(species))
   }
 
   if outing.absence > 0 { @complete_outings += 1 }
@@ -109,6 +124,10 @@ pub fn Evidence.is_enough(self) -> Bool {
 
 // The chance that an outing like the visit finds the species.
 pub fn Evidence.chance(self, species: Species) -> Chance {
+  // It's the species' share of the weight, rounded up.
+  spec whole = @presence(species) + @absence(species) + doubt
+  claim (result - 1) * whole < 10_000 * @presence(species) <= result * whole
+
   chance_from(@presence(species), Size(@absence(species)))
 }
 

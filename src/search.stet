@@ -1,12 +1,18 @@
 // Gathers the evidence for a visit, and widens the search while there's too little.
 import ./evidence { Evidence }
 import ./outings
-import ./species { Catalog }
+import ./species { Catalog, Species }
 import ./state { State }
 import ./visit { Visit }
 import ./weights { Reach }
 
 pub data Search { reach: Reach, evidence: Evidence }
+
+pub spec fn has_nothing_hidden(evidence: Evidence, catalog: Catalog) -> Bool {
+  every species: Species {
+    if evidence.has_record_of(species) { catalog.may_show(species) }
+  }
+}
 
 pub fn search(state: State, catalog: Catalog, here: Visit) -> Search {
   // It stops at the narrowest reach that has enough evidence, or else at the widest.
@@ -18,6 +24,8 @@ pub fn search(state: State, catalog: Catalog, here: Visit) -> Search {
     }
   }
 
+  claim has_nothing_hidden(result.evidence, catalog)
+
   var reach = Reach.trail
   loop {
     evidence = evidence_within(state, catalog, here, reach)
@@ -27,5 +35,7 @@ pub fn search(state: State, catalog: Catalog, here: Visit) -> Search {
 }
 
 fn evidence_within(state: State, catalog: Catalog, here: Visit, reach: Reach) -> Evidence {
+  claim has_nothing_hidden(result, catalog)
+
   Evidence.of(outings.merge(state.reports(here, reach, catalog)).values())
 }

@@ -58,6 +58,10 @@ pub fn State.submit(edit self, id: ChecklistId, checklist: Checklist) -> Bool {
 
 // Returns the reports of all the checklists that are within reach of `here`.
 pub fn State.reports(self, here: Visit, reach: Reach, catalog: Catalog) -> List<Report> {
+  claim every report in result {
+    every species in report.species { catalog.may_show(species) }
+  }
+
   center = here.point()
   radius = reach.distance
   var reports = List<Report>()

@@ -11,6 +11,7 @@ pub data Suggestion { species: Species, chance: Chance }
 pub fn likeliest(evidence: Evidence, seen: [Species], count: Count) -> List<Suggestion> {
   claim every suggestion in result { not seen.has(suggestion.species) }
   claim every suggestion in result { suggestion.chance == evidence.chance(suggestion.species) }
+  claim every suggestion in result { evidence.has_record_of(suggestion.species) }
   claim result.size <= count
   claim every i in 0..result.size {
     every j in 0..i {
@@ -19,8 +20,9 @@ pub fn likeliest(evidence: Evidence, seen: [Species], count: Count) -> List<Sugg
   }
 
   // A new bird is left out only if the list is full of ones that are at least as likely.
-  claim every species in evidence.recorded_species() {
-    seen.has(species)
+  claim every species: Species {
+    not evidence.has_record_of(species)
+      or seen.has(species)
       or result.any(suggestion => suggestion.species == species)
       or (result.size == count
         and result.all(suggestion => suggestion.chance >= evidence.chance(species)))
