@@ -1,0 +1,180 @@
+#!/usr/bin/env python3
+"""A guide's phone, on the command line. It speaks PROTOCOL.md, and signs with BIRDS_KEY."""
+import argparse
+import csv
+import datetime
+import hmac
+import os
+import pathlib
+import random
+import secrets
+import socket
+import struct
+import sys
+
+SAVED, SUGGESTIONS, JUDGMENT, WITHHELD = 1, 2, 3, 4
+REFUSALS = {
+    128: "the request is malformed",
+    129: "a different checklist is saved with this revision or a later one",
+    130: "the server can't do that now",
+    131: "the key is wrong",
+    132: "the server doesn't know that species",
+    133: "the date is in the future",
+}
+REACHES = ["2 km", "5 km", "15 km", "40 km", "100 km"]
+VERDICTS = ["expected", "uncommon", "rare", "unrecorded", "too few checklists to tell"]
+
+
+class Refused(Exception):
+    pass
+
+
+def visit(latitude, longitude, elevation, date):
+    place = round(latitude * 1e6), round(longitude * 1e6), elevation
+    return struct.pack(">iihHBB", *place, date.year, date.month, date.day)
+
+
+def species_list(species):
+    out, previous = bytearray(), 0
+    for number in sorted(set(species)):
+        gap, previous = number - previous, number
+        while gap >= 0x80:
+            out.append(gap & 0x7F | 0x80)
+            gap >>= 7
+        out.append(gap)
+    return bytes(out)
+
+
+class Phone:
+    def __init__(self, host, port, key):
+        self.key = key.encode()
+        self.socket = socket.socket(socket.AF_INET, socket.SOCK_DGRAM)
+        self.socket.connect((host, port))
+
+    def datagram(self, body):
+        signed = b"BRQ1" + secrets.token_bytes(8) + body
+        return signed + hmac.digest(self.key, signed, "sha256")
+
+    def request(self, body):
+        """Returns the reply's status and what follows it. Resends until there is one."""
+        datagram = self.datagram(body)
+        for seconds in 1, 2, 4, 8:
+            self.socket.settimeout(seconds)
+            self.socket.send(datagram)
+            try:
+                while not (reply := self.socket.recv(2048)).startswith(b"BRA1" + datagram[4:12]):
+                    pass  # It's a late reply to an earlier request.
+            except socket.timeout:
+                continue
+            if reply[12] in REFUSALS:
+                raise Refused(REFUSALS[reply[12]])
+            return reply[12], reply[13:]
+        raise TimeoutError("the server didn't reply")
+
+    def submit(self, here, outing, minutes, species, complete=True, observer=1, revision=0):
+        fields = struct.pack(">QIHH?", outing, observer, revision, minutes, complete)
+        self.request(b"\1" + here + fields + species_list(species))
+
+    def suggest(self, here, count, seen):
+        """Returns the basis, and a list of (species, chance)."""
+        _, reply = self.request(b"\2" + here + bytes([count]) + species_list(seen))
+        return struct.unpack(">B?I", reply[:6]), list(struct.iter_unpack(">HH", reply[6:]))
+
+    def judge(self, here, species):
+        """Returns the basis and the judgment, or None if that's withheld."""
+        status, reply = self.request(b"\3" + here + struct.pack(">H", species))
+        if status == WITHHELD:
+            return None
+        return struct.unpack(">B?I", reply[:6]), struct.unpack(">?BHI", reply[6:])
+
+
+def read_birds():
+    with open(pathlib.Path(__file__).with_name("species.csv")) as file:
+        return {int(row["id"]): row for row in csv.DictReader(file)}
+
+
+def made_up_chance(bird, elevation, date):
+    """A bird is commonest in the middle of its heights, and a migrant leaves for the summer."""
+    if bird["months"] == "winter" and 5 <= date.month <= 9:
+        return 0
+    lowest, highest = int(bird["lowest"]), int(bird["highest"])
+    position = (elevation - lowest) / (highest - lowest)
+    return 3 * position * (1 - position)
+
+
+def fill(phone, birds):
+    """Submits made-up checklists for a slope that climbs from 9.4 N to 9.6 N, along 83.7 W."""
+    dice = random.Random(1)
+    for outing in range(1, 3001):
+        climb, minutes = dice.random(), dice.choice([20, 45, 60, 90, 180])
+        elevation = round(3400 * climb)
+        date = datetime.date(2024, 1, 1) + datetime.timedelta(dice.randrange(731))
+        found = [n for n in birds if dice.random() < made_up_chance(birds[n], elevation, date)]
+        complete = dice.random() < 0.8
+        here = visit(9.4 + 0.2 * climb, dice.gauss(-83.7, 0.01), elevation, date)
+        phone.submit(here, outing, minutes, found if complete else found[:1], complete)
+    print("saved 3000 made-up checklists")
+
+
+def print_basis(reach, is_enough, outings):
+    print(f"from {outings} complete outings within {REACHES[reach]}{'' if is_enough else ' (too few)'}")
+
+
+def parse_arguments():
+    parser = argparse.ArgumentParser(description=__doc__)
+    parser.add_argument("--host", default="127.0.0.1")
+    parser.add_argument("--port", type=int, default=7447)
+    place = argparse.ArgumentParser(add_help=False)
+    place.add_argument("latitude", type=float)
+    place.add_argument("longitude", type=float)
+    place.add_argument("elevation", type=int)
+    place.add_argument("date", type=datetime.date.fromisoformat)
+
+    commands = parser.add_subparsers(dest="command", required=True)
+    commands.add_parser("fill", help="submit made-up checklists for a mountain")
+    suggest = commands.add_parser("suggest", parents=[place], help="list the likeliest new birds")
+    suggest.add_argument("--count", type=int, default=5)
+    suggest.add_argument("--seen", type=int, nargs="*", default=[])
+    judge = commands.add_parser("judge", parents=[place], help="say how unusual a sighting is")
+    judge.add_argument("species", type=int)
+    submit = commands.add_parser("submit", parents=[place], help="submit a checklist")
+    submit.add_argument("species", type=int, nargs="*")
+    submit.add_argument("--minutes", type=int, required=True)
+    submit.add_argument("--incomplete", action="store_true")
+    submit.add_argument("--outing", type=int, default=secrets.randbits(64))
+    submit.add_argument("--observer", type=int, default=1)
+    submit.add_argument("--revision", type=int, default=0)
+    return parser.parse_args()
+
+
+def main():
+    args = parse_arguments()
+    key = os.environ.get("BIRDS_KEY") or sys.exit("phone: BIRDS_KEY isn't set")
+    phone, birds = Phone(args.host, args.port, key), read_birds()
+    if args.command == "fill":
+        return fill(phone, birds)
+
+    here = visit(args.latitude, args.longitude, args.elevation, args.date)
+    if args.command == "submit":
+        complete = not args.incomplete
+        phone.submit(here, args.outing, args.minutes, args.species, complete, args.observer, args.revision)
+        print(f"saved as outing {args.outing}")
+    elif args.command == "suggest":
+        basis, suggestions = phone.suggest(here, args.count, args.seen)
+        for species, chance in suggestions:
+            print(f"{chance / 100:5.1f}%  {species:2} {birds.get(species, {}).get('name', '')}")
+        print_basis(*basis)
+    elif answer := phone.judge(here, args.species):
+        basis, (is_flagged, verdict, chance, outings) = answer
+        advice = ". Take a second look!" if is_flagged else ""
+        print(f"{VERDICTS[verdict]}: {chance / 100:.1f}%, reported on {outings} outings{advice}")
+        print_basis(*basis)
+    else:
+        print("withheld: that species is sensitive")
+
+
+if __name__ == "__main__":
+    try:
+        main()
+    except (Refused, OSError) as error:
+        sys.exit(f"phone: {error}")
