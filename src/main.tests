@@ -158,6 +158,13 @@ test "a request that's signed with another key, or changed on the way, does noth
   })
 }
 
+test "a stranger's question isn't answered" {
+  with_server(() => {
+    body = each(phone.suggest_body(monteverde, 30, []), phone.judge_body(monteverde, 1))
+    expect exchange(phone.datagram(7, body, "a stranger's guess at the key"))[12..] == bad_signature
+  })
+}
+
 test "of the phones that send different checklists under one id at once, only one succeeds" {
   with_server(() => {
     replies = simulate(only: [], () => {
