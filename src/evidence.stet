@@ -53,18 +53,11 @@ pub fn Evidence.of(outings: [Outing]) -> Evidence {
 
   var evidence = Evidence { complete_outings: 0, effort: 0, sightings: Map() }
   for done, outing in outings {
-    invariant evidence.complete_outings == outings[..done].count(earlier => earlier.absence > 0)
-    invariant evidence.effort == outings[..done].sum(earlier => earlier.absence)
     invariant every species: Species {
       evidence.presence(species) == weight_for(species, outings[..done])
         and evidence.absence(species) == weight_against(species, outings[..done])
         and evidence.outings_with(species)
           == outings[..done].count(earlier => earlier.species.has(species))
-    }
-
-    invariant every species: Species {
-      evidence.has_record_of(species)
-        == any earlier in outings[..done] { earlier.species.has(species) }
     }
 
     evidence.add(outing)

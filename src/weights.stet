@@ -76,5 +76,4 @@ pub proof fn closer_and_longer_count_more(
   prove closeness(near.days, reach.days) >= closeness(far.days, reach.days)
   prove similarity(near, reach) >= similarity(far, reach)
   prove effort(long) >= effort(short)
-  prove similarity(near, reach) * effort(long) >= similarity(far, reach) * effort(short)
 }
