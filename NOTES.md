@@ -7,6 +7,8 @@ SPEC.md is a short brief, so these were decided here. The owner may want another
 - **Who may use the server?** Guides, whose phones share one key. Nobody else can ask or submit.
 - **How is a shared outing recognized?** Its checklists carry the same outing number, which the phones agree on. The server doesn't guess from places and dates, since two parties can walk one trail on one morning.
 - **What's said about a claimed sighting of a sensitive species?** That the answer is withheld, the same everywhere. This shows that the species is sensitive, but not where it lives.
+- **What if a checklist is sent again at the same revision, with other sensitive birds?** Refusing it would break rule 1, and dropping either would break rule 6. So it's confirmed, and both are kept until a correction replaces them.
+- **May a correction that has only sensitive birds be noticed?** If it's incomplete, it looks just like one that takes the checklist back, and has to refuse a late copy as that does. So a guide who knows its outing and observer can tell that it's one of the two, but not its place or its birds.
 - **Do old checklists count for less?** No. Only the time of year matters, and not the year.
 
 ## Rules that must always hold

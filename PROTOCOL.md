@@ -28,6 +28,8 @@ A species is a number from 1 to 65,535. A **species list** is in rising order, a
 | 1 | 1 if the checklist is complete (it has every bird that was identified), or else 0 |
 | | the species list |
 
+Sensitive species never get a checklist refused. One that differs from the saved one only in those, at the same revision, is confirmed, and both are kept. So it takes a higher revision to remove a sensitive bird, as it does any other. An incomplete checklist at revision 0 with no ordinary species doesn't stand in the way of another.
+
 ### Kind 2: suggest new birds
 | Bytes | Field |
 |-|-|
@@ -51,7 +53,7 @@ A reply is `BRA1`, the request's id, and a status byte.
 | 3 | A basis, and then a judgment. |
 | 4 | The species is sensitive, so the judgment is withheld. |
 | 128 | The request is malformed, or a field is out of range. |
-| 129 | A different checklist is saved for this outing and observer, with this revision or a later one. |
+| 129 | A different checklist is saved for this outing and observer, with this revision or a later one. Sensitive species aren't compared. |
 | 130 | The server can't do that now. A checklist may or may not have been saved, so send it again later. |
 | 131 | The signature is wrong. |
 | 132 | A species isn't in the server's species file. |

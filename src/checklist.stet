@@ -1,5 +1,6 @@
 // One observer's list of the birds found on one outing. Its species are private to this module, and
-// the only way to an answer is through a Report, which leaves out the sensitive ones.
+// reach a reply only through `report` and `supersedes`, which leave out the hidden ones. A species
+// is hidden if it's sensitive or unlisted.
 import server/store
 import ./species { Catalog, Species }
 import ./visit { Visit }
@@ -33,6 +34,38 @@ pub fn Checklist.new(
 pub fn Checklist.has_unknown_species(self, catalog: Catalog) -> Bool {
   @species.any(species => not catalog.has(species))
 }
+
+// ## What others may learn of it
+
+// It's incomplete and has no species that may be shown, so it counts for nothing.
+fn Checklist.is_blank(self, catalog: Catalog) -> Bool {
+  not @is_complete and not @species.any(species => catalog.may_show(species))
+}
+
+// Without its hidden records, there would have been nothing to send. That isn't so of a blank
+// correction, which takes back an earlier revision.
+pub fn Checklist.is_wholly_hidden(self, catalog: Catalog) -> Bool {
+  @revision == 0 and @is_blank(catalog)
+}
+
+// The two differ only in their hidden records. In a blank checklist, the place is one of those.
+pub fn Checklist.looks_like(self, other: Checklist, catalog: Catalog) -> Bool {
+  if @revision != other.revision { return false }
+  if @is_blank(catalog) and other.is_blank(catalog) { return true }
+  @visit == other.visit
+    and @minutes == other.minutes
+    and @is_complete == other.is_complete
+    and @species.filter(species => catalog.may_show(species))
+      == other.species.filter(species => catalog.may_show(species))
+}
+
+// Whether this saved checklist makes the server refuse `sent`, which has the same id. The sender
+// learns the result, so it mustn't depend on a hidden record.
+pub fn Checklist.supersedes(self, sent: Checklist, catalog: Catalog) -> Bool {
+  not @is_wholly_hidden(catalog) and @revision >= sent.revision and not @looks_like(sent, catalog)
+}
+
+// ## Reports
 
 // What a checklist adds to the answer for one visit.
 pub data Report { outing: u64, weight: Weight, is_complete: Bool, species: List<Species> }

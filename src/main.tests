@@ -125,6 +125,61 @@ test "a checklist can be resent and corrected, and a late copy doesn't undo the 
   })
 }
 
+test "resending a checklist with a guess at its sensitive birds doesn't say if the guess is right" {
+  (found, guess) = (each<List<Species>>([1], [1, 6]), each<List<Species>>([1], [1, 6], [1, 7]))
+  with_server(() => {
+    expect submit(Draft { species: found }) == saved
+    expect submit(Draft { species: guess }) == saved
+    expect submit(Draft { species: guess + [2] }) == superseded
+  })
+}
+
+test "nor does it on a full disk, where a resend that saved nothing would stand out" {
+  (found, guess) = (each<List<Species>>([1], [1, 6]), each<List<Species>>([1], [1, 6]))
+  with_server(() => {
+    expect submit(Draft { species: found }) == saved
+    set_disk_fault(:full)
+    expect submit(Draft { species: guess }) == unavailable
+  })
+}
+
+test "an incomplete checklist of only sensitive birds can't be found by reusing its id" {
+  elsewhere = Visit { ..monteverde, latitude: 9_550_000 }
+  guess = Draft { visit: each(monteverde, elsewhere), is_complete: each(true, false) }
+  with_server(() => {
+    expect submit(Draft { is_complete: false, species: [6] }) == saved
+    expect submit(guess) == saved
+  })
+}
+
+test "confirmed checklists that differ only in sensitive birds are all kept, until a correction" {
+  unmarked = phone.species_file.replace("sensitive", "ordinary")
+  scenarios.run(
+    main,
+    settings: arguments.words().list() + [key_setting],
+    files: [("species.csv", phone.species_file), ("unmarked.csv", unmarked)],
+    () => {
+      expect submit(Draft { is_complete: false, species: [7] }) == saved
+      expect submit(Draft { species: [1] }) == saved
+      expect submit(Draft { species: [1, 6] }) == saved
+      expect submit(Draft { species: [1] }) == saved
+
+      // They're one outing, so each chance is 1 / 1.1, which is 0x2383.
+      start(arguments.replace("species.csv", "unmarked.csv").words().map(word => "{word}"))
+      expect suggest([1]) == [2, 4, 0, 0, 0, 0, 1, 0, 6, 0x23, 0x83, 0, 7, 0x23, 0x83]
+      expect submit(Draft { revision: 1, species: [1] }) == saved
+      expect suggest([1]) == [2, 4, 0, 0, 0, 0, 1]
+    },
+  )
+}
+
+test "a checklist that was taken back isn't restored by a late copy" {
+  with_server(() => {
+    expect submit(Draft { revision: 1, is_complete: false }) == saved
+    expect submit(Draft { species: [1] }) == superseded
+  })
+}
+
 test "a checklist with an unknown species or a future date isn't saved" {
   with_server(() => {
     expect submit(Draft { species: [1, 8] }) == unknown_species

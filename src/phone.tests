@@ -98,8 +98,9 @@ pub fn datagram(id: u64, body: [u8], key: Str = guides_key) -> List<u8> {
 }
 
 pub fn state_with(drafts: [Draft]) -> State {
+  listed = catalog()
   var state = State.new()
-  for draft in drafts { _ = state.submit(draft.id(), draft.checklist()) }
+  for draft in drafts { _ = state.submit(draft.id(), draft.checklist(), listed) }
   state
 }
 

@@ -52,7 +52,10 @@ fn submit(catalog: Catalog, id: ChecklistId, checklist: Checklist) -> Reply fail
   if checklist.has_unknown_species(catalog) { fail Refusal.unknown_species }
   if is_in_future(checklist.visit.date, Clock.now()) { fail Refusal.future_date }
 
-  is_saved = database.change(rules.no_caller(), (state, _) => state.submit(id, checklist)) catch e {
+  is_saved = database.change(
+    rules.no_caller(),
+    (state, _) => state.submit(id, checklist, catalog),
+  ) catch e {
     Log.line("can't save a checklist: {e}")
     fail Refusal.unavailable
   }
