@@ -132,12 +132,64 @@ fn model_chance(world: [Series], level: Int, species: FewSpecies) -> Int {
   (10_000 * found).ceil_div(found + missed + 10_000_000)
 }
 
+fn model_level(world: [Series]) -> Int {
+  [0, 1, 2, 3].find_where(level => model_basis(world, level).is_enough) else 4
+}
+
+fn model_verdict(chance: Int, basis: Basis) -> Verdict {
+  if not basis.is_enough { return :cannot_tell }
+  if chance >= 1_000 { return :expected }
+  if chance >= 200 { return :uncommon }
+  if chance > 0 { :rare } else { :unrecorded }
+}
+
+fn model_judgment(world: [Series], species: FewSpecies) -> Answer {
+  if not is_ordinary(species) { return :withheld }
+  level = model_level(world)
+  basis = model_basis(world, level)
+  chance = model_chance(world, level, species)
+  outings_with_species =
+    model_parties(world, level).count(party => party.any(series => series.species.has(species)))
+  :judgment(basis, Judgment { verdict: model_verdict(chance, basis), chance, outings_with_species })
+}
+
+// Few generated worlds have enough evidence by themselves, so each is also tried with 20 more
+// outings.
+test "judgments agree with the model" (generated: List<Series>, regulars_at: Offset) {
+  regulars = Series {
+    first: 0,
+    last: 19,
+    offset: regulars_at,
+    minutes: 600,
+    is_complete: true,
+    species: [1],
+  }
+
+  world = each(generated, generated + [regulars])
+  expect all_answers(world)[1..]
+    == List.filled_by(7, i => model_judgment(world, 1 + i)) + [Answer.unknown_species]
+}
+
+test "the model and the server agree on a world with each of the four verdicts" {
+  usual = Series { first: 0, last: 29, offset: :same, minutes: 60, is_complete: true, species: [1] }
+  world = [
+    usual,
+    Series { ..usual, last: 0, species: [2] },
+    Series { ..usual, first: 30, last: 30, is_complete: false, species: [3] },
+  ]
+  answers = all_answers(world)
+  for i, verdict in [Verdict.expected, :uncommon, :rare, :unrecorded] {
+    expect answers[1 + i] == model_judgment(world, FewSpecies(1 + i))
+    expect answers[1 + i] is :judgment(_, judgment) and judgment.verdict == verdict
+  }
+}
+
 test "suggestions agree with the model" (
   world: List<Series>,
   seen: List<FewSpecies>,
   count: Count,
 ) {
-  level = [0, 1, 2, 3].find_where(each_level => model_basis(world, each_level).is_enough) else 4
+  level = model_level(world)
   birds = List
     .filled_by(5, i => Suggestion { species: 1 + i, chance: model_chance(world, level, 1 + i) })
     .filter(bird => bird.chance > 0 and not seen.any(species => species == bird.species))
