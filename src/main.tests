@@ -2,8 +2,10 @@
 import tasks
 import time
 import server/scenarios { checkpoint, power_loss, send_sigterm, set_disk_fault, start }
+import ./answers { Question }
 import ./phone { Draft, monteverde }
 import ./species { Species }
+import ./state { State }
 import ./visit { Visit }
 
 with scenarios
@@ -197,6 +199,14 @@ test "a bad request is refused, and a datagram that isn't a request gets no repl
   })
 }
 
+test "a request of over 8,192 bytes gets no reply" {
+  with_server(() => {
+    // Each species in the list takes one byte, and the rest of the datagram takes 60.
+    expect not suggest(List.filled_by(8_132, i => Species(1 + i))).is_empty()
+    expect suggest(List.filled_by(8_133, i => Species(1 + i))).is_empty()
+  })
+}
+
 test "a request that's signed with another key, or changed on the way, does nothing" {
   with_server(() => {
     body = phone.submit_body(Draft { revision: 9 })
@@ -241,11 +251,78 @@ test "a checklist that can't be saved isn't confirmed" {
 
 test "whatever fails, a confirmed checklist is kept" {
   with_server(() => {
-    reply = simulate(() => submit(Draft { revision: 1 }))
+    reply = simulate(() => submit(Draft { revision: 1, species: [2] }))
     power_loss()
     start([])
-    if reply == saved { expect submit(Draft { revision: 0 }, "later") == superseded }
+    if reply == saved {
+      expect submit(Draft { revision: 0 }, "later") == superseded
+      expect send(phone.suggest_body(monteverde, 30, []), "later")
+        == [2, 4, 0, 0, 0, 0, 1, 0, 2, 0x23, 0x83]
+    }
   })
+}
+
+// With so few choices, submissions often share an id and a revision.
+type Choice = Int where 0 <= it <= 2
+
+table Birds    | ordinary: List<Species> | sensitive: List<Species> {
+  no_birds     | []                      | []
+  common       | [1]                     | []
+  other_common | [2]                     | []
+  secret       | []                      | [6]
+  both         | [1]                     | [7]
+}
+
+type Step =
+  | send(outing: Choice, revision: Choice, is_uphill: Bool, is_complete: Bool, birds: Birds)
+  | lose_power
+
+type Steps = List<Step> where it.size <= 12
+
+// Submits to a model that has one checklist for each outing, and returns the status.
+fn submit_to_model(edit model: Map<u64, Draft>, draft: Draft) -> List<u8> {
+  is_blank = not draft.is_complete and draft.species.is_empty()
+  known = if is_blank { Draft { ..draft, visit: monteverde } } else { draft }
+  if model.get(draft.outing) is some(earlier) and earlier.revision >= draft.revision {
+    return if earlier == known { saved } else { superseded }
+  }
+
+  if not is_blank or draft.revision > 0 { model[draft.outing] = known }
+  saved
+}
+
+test "every reply agrees with a model that's never told of a sensitive bird" (steps: Steps) {
+  with_server(() => {
+    var model = Map<u64, Draft>()
+    for step in steps {
+      match step {
+        :send(outing, revision, is_uphill, is_complete, birds) => {
+          draft = Draft {
+            outing: u64(outing),
+            revision: u16(revision),
+            visit: Visit { ..monteverde, elevation: if is_uphill { 1_600 } else { 1_500 } },
+            is_complete,
+            species: birds.ordinary,
+          }
+
+          expect submit(Draft { ..draft, species: birds.ordinary + birds.sensitive })
+            == submit_to_model(edit model, draft)
+        }
+        :lose_power => {
+          power_loss()
+          start([])
+        }
+      }
+
+      state = phone.state_with(model.values())
+      expect suggest([]) == reply_from(state, :suggest(monteverde, 30, []))
+      expect judge(1) == reply_from(state, :judge(monteverde, 1))
+    }
+  })
+}
+
+fn reply_from(state: State, question: Question) -> List<u8> {
+  copy protocol.encode_reply(7, :answered(answers.answer(state, phone.catalog(), question)))[12..]
 }
 
 test "SIGTERM stops the server promptly" {

@@ -1,3 +1,4 @@
+import ./answers { Judgment }
 import ./phone { Draft, monteverde }
 import ./suggestions { Suggestion }
 
@@ -12,6 +13,18 @@ test "a checklist reads back as it was sent" (draft: Draft) {
   expect parse_request(phone.submit_body(draft)) == :submit(draft.id(), draft.checklist())
 }
 
+test "a question reads back as it was sent, with every bird that was seen" (
+  here: Visit,
+  count: Count,
+  seen: Set<Species>,
+  species: Species,
+) {
+  if here.date.year < 0 { return }  // A request's year has no sign.
+  expect parse_request(phone.suggest_body(here, u8(count), seen.keys()))
+    == :ask(:suggest(here, count, seen.keys().sorted()))
+  expect parse_request(phone.judge_body(here, species)) == :ask(:judge(here, species))
+}
+
 test "a field that's out of range is refused" {
   (at, bytes) = each<(Size, List<u8>)>(
     (0, [9]),                       // an unknown kind
@@ -24,6 +37,7 @@ test "a field that's out of range is refused" {
     (31, [2]),                      // neither complete nor incomplete
     (32, [5, 0]),                   // a species twice
     (32, [0xff, 0xff, 0x03, 1]),    // species 65,536
+    (32, [0x81, 0x80, 0x04]),       // species 65,537, which is 1 in 16 bits
     (32, [0x80]),                   // half of a number
   )
   expect parse_request(damaged(at, bytes)) fails :malformed
@@ -34,6 +48,17 @@ test "a request that's cut short is refused" {
 }
 
 expect encode_reply(7, :saved) == concat(["BRA1", [0, 0, 0, 0, 0, 0, 0, 7, 1]])
+
+test "a reply has every byte of its large numbers, and its birds in order" {
+  basis = Basis { reach: :range, is_enough: true, complete_outings: 0x01020304 }
+  birds = [Suggestion { species: 65_535, chance: 10_000 }, Suggestion { species: 256, chance: 1 }]
+  expect encode_reply(0x0102030405060708, :answered(:suggestions(basis, birds)))[4..]
+    == [1, 2, 3, 4, 5, 6, 7, 8, 2, 3, 1, 1, 2, 3, 4, 0xff, 0xff, 0x27, 0x10, 1, 0, 0, 1]
+
+  judgment = Judgment { verdict: :uncommon, chance: 999, outings_with_species: 0x05060708 }
+  expect encode_reply(7, :answered(:judgment(basis, judgment)))[12..]
+    == [3, 3, 1, 1, 2, 3, 4, 0, 1, 0x03, 0xe7, 5, 6, 7, 8]
+}
 
 test "a request for suggestions has a count from 1 to 30, and a list of gaps" {
   body = concat([phone.suggest_body(monteverde, 30, []), [0x03, 0x02, 0xa7, 0x02]])
