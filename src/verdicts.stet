@@ -10,7 +10,19 @@ pub table Verdict | code: u8 | deserves_second_look: Bool {
   cannot_tell     | 4        | false
 }
 
+pub spec fn Verdict.fits(self, chance: Int, has_enough_evidence: Bool) -> Bool {
+  match self {
+    :expected => has_enough_evidence and chance >= 1_000
+    :uncommon => has_enough_evidence and 200 <= chance < 1_000
+    :rare => has_enough_evidence and 0 < chance < 200
+    :unrecorded => has_enough_evidence and chance == 0
+    :cannot_tell => not has_enough_evidence
+  }
+}
+
 pub fn judge(chance: Chance, has_enough_evidence: Bool) -> Verdict {
+  claim result.fits(chance, has_enough_evidence)
+
   // A sighting is flagged just when there's enough evidence that its chance is under 2%.
   claim result.deserves_second_look == (has_enough_evidence and chance < 200)
 
