@@ -3,7 +3,7 @@ import server/saved_state
 import server/store
 import ./checklist { Checklist, ChecklistId, Report }
 import ./species { Catalog }
-import ./visit { Visit }
+import ./visit { Point, Visit }
 import ./weights { Reach }
 
 // The index divides space into cubes, which are this many meters wide.
@@ -11,17 +11,21 @@ const cell_size = 5_000
 
 fn cell_of(meters: Int) -> Int { meters.floor_div(cell_size) }
 
+// Numbers the cubes in the order of x, y and z. The Earth is under 4,096 of them wide. This isn't a
+// tuple, since the prover can't tell which tuples are in a range of keys.
+fn cell_number(x: Int, y: Int, z: Int) -> Int { (x * 4_096 + y) * 4_096 + z }
+
 // An id nearly always has one checklist, in slot 0. But one that differs from a saved one only in
 // hidden records can't be refused without giving those away, so it's saved in another slot. They
 // share an outing, and so count once.
 pub type Key = (ChecklistId, Int)
 
-data ChecklistIndexes { cell: store.Index<(Int, Int, Int)> }
+data ChecklistIndexes { cell: store.Index<Int> }
 
 ChecklistIndexes is store.Indexes<Key, Checklist> {
   fn add_keys(edit self, _key: Key, checklist: Checklist) {
     point = checklist.visit.point()
-    @cell.add((cell_of(point.x), cell_of(point.y), cell_of(point.z)))
+    @cell.add(cell_number(cell_of(point.x), cell_of(point.y), cell_of(point.z)))
   }
 }
 
@@ -70,23 +74,132 @@ pub fn State.submit(edit self, id: ChecklistId, checklist: Checklist, catalog: C
   true
 }
 
+// ## Finding reports
+
+// The reports that a look at every saved checklist would give.
+pub spec fn State.all_reports(self, here: Visit, reach: Reach, catalog: Catalog) -> [Report] {
+  claim every report in result {
+    any key: Key { @report_at(key, here, reach, catalog) == report }
+  }
+
+  claim every key: Key {
+    if @report_at(key, here, reach, catalog) is some(report) { result.has(report) }
+  }
+
+  @checklists.entries().filter_map(((key, _)) => @report_at(key, here, reach, catalog))
+}
+
+spec fn State.report_at(self, key: Key, here: Visit, reach: Reach, catalog: Catalog) -> Report? {
+  saved = try @checklists.row(key)
+  saved.report(key.0.outing, here, reach, catalog)
+}
+
+fn State.point_at(self, key: Key) -> Point? { (try @checklists.get(key)).visit.point() }
+
+spec fn State.is_in_cells(self, key: Key, lowest: Int, highest: Int) -> Bool {
+  @point_at(key) is some(point)
+    and lowest <= cell_number(cell_of(point.x), cell_of(point.y), cell_of(point.z)) <= highest
+}
+
 // Returns the reports of all the checklists that are within reach of `here`.
 pub fn State.reports(self, here: Visit, reach: Reach, catalog: Catalog) -> List<Report> {
   claim every report in result {
     every species in report.species { catalog.may_show(species) }
   }
 
+  // The index adds nothing, and misses nothing.
+  claim every report in result { @all_reports(here, reach, catalog).has(report) }
+  claim every report in @all_reports(here, reach, catalog) { result.has(report) }
+
   center = here.point()
   radius = reach.distance
+  prove every key: Key {
+    if @report_at(key, here, reach, catalog) is not none {
+      @point_at(key) is some(point)
+        and (point.x - center.x).abs() < radius
+        and (point.y - center.y).abs() < radius
+        and (point.z - center.z).abs() < radius
+    }
+  }
+
   var reports = List<Report>()
-  for x in cell_of(center.x - radius)..=cell_of(center.x + radius) {
-    for y in cell_of(center.y - radius)..=cell_of(center.y + radius) {
-      lowest = (x, y, cell_of(center.z - radius))
-      highest = (x, y, cell_of(center.z + radius))
-      for row in @checklists.all_by(it => it.cell).from(lowest).through(highest) {
-        reports.push(row.value().report(row.key().0.outing, here, reach, catalog) else continue)
+  for x in cell_of(center.x - radius)..cell_of(center.x + radius) + 1 {
+    invariant every report in reports { @all_reports(here, reach, catalog).has(report) }
+    invariant every key: Key {
+      if @report_at(key, here, reach, catalog) is some(report) and @point_at(key) is some(point) {
+        cell_of(point.x) >= x or reports.has(report)
       }
     }
+
+    for y in cell_of(center.y - radius)..cell_of(center.y + radius) + 1 {
+      invariant every report in reports { @all_reports(here, reach, catalog).has(report) }
+      invariant every key: Key {
+        if @report_at(key, here, reach, catalog) is some(report) and @point_at(key) is some(point) {
+          cell_of(point.x) > x
+            or (cell_of(point.x) == x and cell_of(point.y) >= y)
+            or reports.has(report)
+        }
+      }
+
+      lowest = cell_number(x, y, cell_of(center.z - radius))
+      highest = cell_number(x, y, cell_of(center.z + radius))
+      reports.append(@reports_in_cells(lowest, highest, here, reach, catalog))
+    }
+  }
+
+  reports
+}
+
+fn State.reports_in_cells(
+  self,
+  lowest: Int,
+  highest: Int,
+  here: Visit,
+  reach: Reach,
+  catalog: Catalog,
+) -> List<Report> {
+  claim every report in result {
+    every species in report.species { catalog.may_show(species) }
+  }
+
+  claim every report in result { @all_reports(here, reach, catalog).has(report) }
+  claim every key: Key {
+    if @is_in_cells(key, lowest, highest)
+        and @report_at(key, here, reach, catalog) is some(report) {
+      result.has(report)
+    }
+  }
+
+  rows = @checklists.all_by(it => it.cell).from(lowest).through(highest)
+  prove every key: Key {
+    if @point_at(key) is some(point) {
+      @checklists
+        .rows_with(it => it.cell, cell_number(cell_of(point.x), cell_of(point.y), cell_of(point.z)))
+        .has(key)
+    }
+  }
+
+  prove every key: Key {
+    every cell in lowest..=highest {
+      if @checklists.rows_with(it => it.cell, cell).has(key) { rows.rows_left().has(key) }
+    }
+  }
+
+  prove every key: Key {
+    if @is_in_cells(key, lowest, highest) { rows.rows_left().has(key) }
+  }
+
+  var reports = List<Report>()
+  for row in take rows {
+    invariant every report in reports { @all_reports(here, reach, catalog).has(report) }
+    invariant every key: Key {
+      if @is_in_cells(key, lowest, highest)
+          and @report_at(key, here, reach, catalog) is some(report) {
+        _rest.rows_left().has(key) or reports.has(report)
+      }
+    }
+
+    reports.push(row.value().report(row.key().0.outing, here, reach, catalog) else continue)
   }
 
   reports

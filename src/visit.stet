@@ -39,6 +39,8 @@ fn coordinate(radii: F64) -> Coordinate {
 
 // This is in a straight line, which over 100 km is a meter shorter than the way along the ground.
 fn meters_between(a: Point, b: Point) -> Size {
+  claim (a.x - b.x).abs() <= result, (a.y - b.y).abs() <= result, (a.z - b.z).abs() <= result
+
   dx = a.x - b.x
   dy = a.y - b.y
   dz = a.z - b.z
@@ -60,6 +62,11 @@ fn season_days_between(a: time.Date, b: time.Date) -> Size {
 pub data Gaps { distance: Size, height: Size, days: Size }
 
 pub fn gaps_between(a: Visit, b: Visit) -> Gaps {
+  // So a cube around `a` has every visit that's closer than half its width.
+  claim (a.point().x - b.point().x).abs() <= result.distance
+    and (a.point().y - b.point().y).abs() <= result.distance
+    and (a.point().z - b.point().z).abs() <= result.distance
+
   Gaps {
     distance: meters_between(a.point(), b.point()),
     height: (a.elevation - b.elevation).abs(),
