@@ -1,5 +1,7 @@
 // The questions that a phone can ask about a place, and their answers.
+import ./checklist { Report }
 import ./evidence { Chance, Evidence }
+import ./method
 import ./search { Search }
 import ./species { Catalog, Species }
 import ./state { State }
@@ -23,7 +25,44 @@ pub type Answer =
   | withheld
   | unknown_species
 
+// ## The right answer
+
+spec fn Basis.is_right(self, state: State, catalog: Catalog, here: Visit) -> Bool {
+  reports = state.all_reports(here, @reach, catalog)
+  search.stops_at(@reach, state, catalog, here)
+    and @is_enough == method.is_enough(reports)
+    and @complete_outings == method.complete_outings(reports)
+}
+
+spec fn Judgment.is_right(self, species: Species, reports: [Report]) -> Bool {
+  @chance == method.chance(species, reports)
+    and @verdict.fits(@chance, method.is_enough(reports))
+    and @outings_with_species == method.outings_with(species, reports)
+}
+
+// It's what the method gives, from all of the saved checklists.
+pub spec fn Answer.is_right(self, state: State, catalog: Catalog, question: Question) -> Bool {
+  match question {
+    :suggest(here, count, seen) => self is :suggestions(basis, birds)
+      and basis.is_right(state, catalog, here)
+      and suggestions.are_likeliest(
+        birds,
+        state.all_reports(here, basis.reach, catalog),
+        seen,
+        count,
+      )
+    :judge(_, species) if not catalog.has(species) => self is :unknown_species
+    :judge(_, species) if not catalog.may_show(species) => self is :withheld
+    :judge(here, species) => self is :judgment(basis, judgment)
+      and basis.is_right(state, catalog, here)
+      and judgment.is_right(species, state.all_reports(here, basis.reach, catalog))
+  }
+}
+
+// ## Answering
+
 pub fn answer(state: State, catalog: Catalog, question: Question) -> Answer {
+  claim result.is_right(state, catalog, question)
   claim if question is :suggest(_, _, seen) {
     result is :suggestions(_, birds) and birds.all(bird => not seen.has(bird.species))
   }

@@ -1,4 +1,8 @@
 // Adds up the outings near a visit, and estimates the chance of finding each species there.
+part lemmas/evidence
+
+import ./checklist { Report }
+import ./method
 import ./outings { Outing }
 import ./species { Species }
 import ./weights { ideal_hour }
@@ -34,7 +38,32 @@ pub spec fn weight_against(species: Species, outings: [Outing]) -> Int {
 
 pub spec fn Evidence.has_record_of(self, species: Species) -> Bool { @sightings.has(species) }
 
+// What `chance` returns. Unlike that call, this has a value for every species.
+pub spec fn Evidence.share_of(self, species: Species) -> Int {
+  method.share(@presence(species), @absence(species))
+}
+
+// It has the totals that the method gives for these reports.
+pub spec fn Evidence.sums_up(self, reports: [Report]) -> Bool {
+  @complete_outings == method.complete_outings(reports)
+    and @effort == method.effort(reports)
+    and every species: Species {
+      @presence(species) == method.weight_for(species, reports)
+        and @absence(species) == method.weight_against(species, reports)
+        and @outings_with(species) == method.outings_with(species, reports)
+        and @has_record_of(species) == method.is_recorded(species, reports)
+    }
+}
+
 // ## Adding up
+
+pub fn Evidence.of_reports(reports: [Report]) -> Evidence {
+  claim result.sums_up(reports)
+
+  merged = outings.merge(reports)
+  proof merged_totals(merged, reports)
+  Evidence.of(merged.values())
+}
 
 pub fn Evidence.of(outings: [Outing]) -> Evidence {
   claim result.complete_outings == outings.count(outing => outing.absence > 0)
@@ -120,6 +149,7 @@ pub fn Evidence.chance(self, species: Species) -> Chance {
   // It's the species' share of the weight, rounded up.
   spec whole = @presence(species) + @absence(species) + doubt
   claim (result - 1) * whole < 10_000 * @presence(species) <= result * whole
+  claim result == @share_of(species)
 
   chance_from(@presence(species), Size(@absence(species)))
 }

@@ -1,5 +1,6 @@
 // Merges the checklists of each shared outing, so that it counts once.
 import ./checklist { Report }
+import ./method
 import ./species { Species }
 import ./weights { Weight }
 
@@ -32,7 +33,19 @@ spec fn has_all_species(outing: Outing, id: u64, reports: [Report]) -> Bool {
   }
 }
 
+pub spec fn is_merge_of(outings: Map<u64, Outing>, reports: [Report]) -> Bool {
+  (every report in reports { outings.has(report.outing) }) and every id, outing in outings {
+    method.outing_ids(reports).has(id)
+      and outing.presence == method.heaviest(id, reports)
+      and outing.absence == method.heaviest_complete(id, reports)
+      and every species: Species {
+        outing.species.has(species) == method.has_found(id, species, reports)
+      }
+  }
+}
+
 pub fn merge(reports: [Report]) -> Map<u64, Outing> {
+  claim is_merge_of(result, reports)
   claim every report in reports { result.has(report.outing) }
 
   // An outing counts as much as one of its checklists, however many it has.

@@ -1,6 +1,6 @@
 // Gathers the evidence for a visit, and widens the search while there's too little.
 import ./evidence { Evidence }
-import ./outings
+import ./method
 import ./species { Catalog, Species }
 import ./state { State }
 import ./visit { Visit }
@@ -14,16 +14,19 @@ pub spec fn has_nothing_hidden(evidence: Evidence, catalog: Catalog) -> Bool {
   }
 }
 
-pub fn search(state: State, catalog: Catalog, here: Visit) -> Search {
-  // It stops at the narrowest reach that has enough evidence, or else at the widest.
-  claim identical(result.evidence, evidence_within(state, catalog, here, result.reach))
-  claim result.evidence.is_enough() or Reach.all.all(reach => Int(reach) <= Int(result.reach))
-  claim every reach: Reach {
-    if Int(reach) < Int(result.reach) {
-      not evidence_within(state, catalog, here, reach).is_enough()
+// It's the narrowest reach that has enough evidence, or else the widest.
+pub spec fn stops_at(reach: Reach, state: State, catalog: Catalog, here: Visit) -> Bool {
+  (method.is_enough(state.all_reports(here, reach, catalog)) or reach is :region)
+    and every narrower: Reach {
+      if Int(narrower) < Int(reach) {
+        not method.is_enough(state.all_reports(here, narrower, catalog))
+      }
     }
-  }
+}
 
+pub fn search(state: State, catalog: Catalog, here: Visit) -> Search {
+  claim stops_at(result.reach, state, catalog, here)
+  claim result.evidence.sums_up(state.all_reports(here, result.reach, catalog))
   claim has_nothing_hidden(result.evidence, catalog)
 
   var reach = Reach.trail
@@ -36,6 +39,9 @@ pub fn search(state: State, catalog: Catalog, here: Visit) -> Search {
 
 fn evidence_within(state: State, catalog: Catalog, here: Visit, reach: Reach) -> Evidence {
   claim has_nothing_hidden(result, catalog)
+  claim result.sums_up(state.all_reports(here, reach, catalog))
 
-  Evidence.of(outings.merge(state.reports(here, reach, catalog)).values())
+  reports = state.reports(here, reach, catalog)
+  proof method.same_reports_have_same_totals(reports, state.all_reports(here, reach, catalog))
+  Evidence.of_reports(reports)
 }

@@ -1,5 +1,7 @@
 // Picks the likeliest birds that the guests haven't seen yet.
+import ./checklist { Report }
 import ./evidence { Chance, Evidence }
+import ./method
 import ./species { Species }
 
 // The limit keeps a reply small, so that a replayed request is of little use for flooding someone.
@@ -12,9 +14,34 @@ pub spec fn Suggestion.ranks_above(self, species: Species, chance: Int) -> Bool 
   @chance > chance or (@chance == chance and @species < species)
 }
 
+// These are the method's `count` likeliest new birds, or all of them if there are fewer.
+pub spec fn are_likeliest(
+  birds: [Suggestion],
+  reports: [Report],
+  seen: [Species],
+  count: Count,
+) -> Bool {
+  birds.size <= count
+    and (every bird in birds {
+      method.is_recorded(bird.species, reports)
+        and not seen.has(bird.species)
+        and bird.chance == method.chance(bird.species, reports)
+    })
+    and (every i in 0..birds.size {
+      every j in 0..i { birds[j].ranks_above(birds[i].species, birds[i].chance) }
+    })
+    and every species: Species {
+      not method.is_recorded(species, reports)
+        or seen.has(species)
+        or birds.any(bird => bird.species == species)
+        or (birds.size == count
+          and birds.all(bird => bird.ranks_above(species, method.chance(species, reports))))
+    }
+}
+
 pub fn likeliest(evidence: Evidence, seen: [Species], count: Count) -> List<Suggestion> {
   claim every suggestion in result { not seen.has(suggestion.species) }
-  claim every suggestion in result { suggestion.chance == evidence.chance(suggestion.species) }
+  claim every suggestion in result { suggestion.chance == evidence.share_of(suggestion.species) }
   claim every suggestion in result { evidence.has_record_of(suggestion.species) }
   claim result.size <= count
   claim every i in 0..result.size {
@@ -27,7 +54,7 @@ pub fn likeliest(evidence: Evidence, seen: [Species], count: Count) -> List<Sugg
       or seen.has(species)
       or result.any(suggestion => suggestion.species == species)
       or (result.size == count
-        and result.all(suggestion => suggestion.ranks_above(species, evidence.chance(species))))
+        and result.all(suggestion => suggestion.ranks_above(species, evidence.share_of(species))))
   }
 
   already_seen = Set.of(seen)
