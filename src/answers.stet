@@ -1,4 +1,6 @@
 // The questions that a phone can ask about a place, and their answers.
+part lemmas/answers
+
 import ./checklist { Report }
 import ./evidence { Chance, Evidence }
 import ./method
@@ -13,6 +15,12 @@ import ./weights { Reach }
 pub type Question =
   | suggest(here: Visit, count: Count, seen: List<Species>)
   | judge(here: Visit, species: Species)
+
+pub spec fn Question.here(self) -> Visit {
+  match self {
+    :suggest(here, _, _) | :judge(here, _) => here
+  }
+}
 
 // What an answer rests on.
 pub data Basis { reach: Reach, is_enough: Bool, complete_outings: Size }

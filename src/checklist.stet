@@ -37,6 +37,27 @@ pub fn Checklist.has_unknown_species(self, catalog: Catalog) -> Bool {
 
 // ## What others may learn of it
 
+// The proofs use these three, and not the code below, so that a slip there can't change the rule
+// too.
+
+spec fn Checklist.shows_nothing(self, catalog: Catalog) -> Bool {
+  not @is_complete and every species in @species { not catalog.may_show(species) }
+}
+
+pub spec fn Checklist.is_only_hidden_records(self, catalog: Catalog) -> Bool {
+  @revision == 0 and @shows_nothing(catalog)
+}
+
+pub spec fn Checklist.shows_the_same_as(self, other: Checklist, catalog: Catalog) -> Bool {
+  @revision == other.revision
+    and ((@shows_nothing(catalog) and other.shows_nothing(catalog))
+      or (@visit == other.visit
+        and @minutes == other.minutes
+        and @is_complete == other.is_complete
+        and @species.filter(species => catalog.may_show(species))
+          == other.species.filter(species => catalog.may_show(species))))
+}
+
 // It's incomplete and has no species that may be shown, so it counts for nothing.
 fn Checklist.is_blank(self, catalog: Catalog) -> Bool {
   not @is_complete and not @species.any(species => catalog.may_show(species))
@@ -44,12 +65,12 @@ fn Checklist.is_blank(self, catalog: Catalog) -> Bool {
 
 // Without its hidden records, there would have been nothing to send. That isn't so of a blank
 // correction, which takes back an earlier revision.
-pub fn Checklist.is_wholly_hidden(self, catalog: Catalog) -> Bool {
+fn Checklist.is_wholly_hidden(self, catalog: Catalog) -> Bool {
   @revision == 0 and @is_blank(catalog)
 }
 
 // The two differ only in their hidden records. In a blank checklist, the place is one of those.
-pub fn Checklist.looks_like(self, other: Checklist, catalog: Catalog) -> Bool {
+fn Checklist.looks_like(self, other: Checklist, catalog: Catalog) -> Bool {
   if @revision != other.revision { return false }
   if @is_blank(catalog) and other.is_blank(catalog) { return true }
   @visit == other.visit
@@ -62,6 +83,11 @@ pub fn Checklist.looks_like(self, other: Checklist, catalog: Catalog) -> Bool {
 // Whether this saved checklist makes the server refuse `sent`, which has the same id. The sender
 // learns the result, so it mustn't depend on a hidden record.
 pub fn Checklist.supersedes(self, sent: Checklist, catalog: Catalog) -> Bool {
+  claim result
+    == (not @is_only_hidden_records(catalog)
+      and @revision >= sent.revision
+      and not @shows_the_same_as(sent, catalog))
+
   not @is_wholly_hidden(catalog) and @revision >= sent.revision and not @looks_like(sent, catalog)
 }
 

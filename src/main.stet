@@ -10,6 +10,7 @@ import system
 import tasks
 import server/config
 import server/saved_state
+import ./promises
 import ./protocol
 import ./requests { Setup }
 import ./species { Catalog }

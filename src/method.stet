@@ -102,3 +102,13 @@ pub spec fn chance(species: Species, reports: [Report]) -> Int {
 pub spec fn are_same_reports(a: [Report], b: [Report]) -> Bool {
   (every report in a { b.has(report) }) and every report in b { a.has(report) }
 }
+
+// So every estimate is the same too.
+pub spec fn have_same_totals(a: [Report], b: [Report]) -> Bool {
+  complete_outings(a) == complete_outings(b) and effort(a) == effort(b) and every species: Species {
+    weight_for(species, a) == weight_for(species, b)
+      and weight_against(species, a) == weight_against(species, b)
+      and outings_with(species, a) == outings_with(species, b)
+      and is_recorded(species, a) == is_recorded(species, b)
+  }
+}

@@ -1,7 +1,10 @@
 // The saved checklists, and an index that finds them by place.
+part lemmas/state
+
 import server/saved_state
 import server/store
 import ./checklist { Checklist, ChecklistId, Report }
+import ./method
 import ./species { Catalog }
 import ./visit { Point, Visit }
 import ./weights { Reach }
@@ -203,4 +206,32 @@ fn State.reports_in_cells(
   }
 
   reports
+}
+
+// ## What's hidden
+
+// The two states differ only in hidden records.
+pub spec fn State.looks_like(self, other: State, catalog: Catalog) -> Bool {
+  @shows_no_more_than(other, catalog) and other.shows_no_more_than(self, catalog)
+}
+
+spec fn State.shows_no_more_than(self, other: State, catalog: Catalog) -> Bool {
+  every key: Key {
+    if @checklists.row(key) is some(saved) {
+      saved.is_only_hidden_records(catalog) or other.has_look_alike(key.0, saved, catalog)
+    }
+  }
+}
+
+spec fn State.has_look_alike(
+  self,
+  id: ChecklistId,
+  checklist: Checklist,
+  catalog: Catalog,
+) -> Bool {
+  any key: Key {
+    key.0 == id
+      and @checklists.row(key) is some(saved)
+      and saved.shows_the_same_as(checklist, catalog)
+  }
 }

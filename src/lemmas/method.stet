@@ -19,13 +19,7 @@ pub proof fn sum_over_more_ids(few: [u64], many: [u64], term: fn(u64) -> Int) {
 pub proof fn same_reports_have_same_totals(a: [Report], b: [Report]) {
   require are_same_reports(a, b)
 
-  claim complete_outings(a) == complete_outings(b), effort(a) == effort(b)
-  claim every species: Species {
-    weight_for(species, a) == weight_for(species, b)
-      and weight_against(species, a) == weight_against(species, b)
-      and outings_with(species, a) == outings_with(species, b)
-      and is_recorded(species, a) == is_recorded(species, b)
-  }
+  claim have_same_totals(a, b)
 
   prove every id: u64 { heaviest(id, a) == heaviest(id, b) }
   prove every id: u64 { heaviest_complete(id, a) == heaviest_complete(id, b) }
