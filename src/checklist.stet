@@ -31,6 +31,8 @@ pub fn Checklist.new(
   Checklist { revision, visit, minutes, is_complete, species }
 }
 
+pub spec fn Checklist.is_marked_complete(self) -> Bool { @is_complete }
+
 pub fn Checklist.has_unknown_species(self, catalog: Catalog) -> Bool {
   @species.any(species => not catalog.has(species))
 }

@@ -112,3 +112,15 @@ pub spec fn have_same_totals(a: [Report], b: [Report]) -> Bool {
       and is_recorded(species, a) == is_recorded(species, b)
   }
 }
+
+pub spec fn adds_only_incomplete(more: [Report], fewer: [Report]) -> Bool {
+  (every report in fewer { more.has(report) })
+    and every report in more { fewer.has(report) or not report.is_complete }
+}
+
+// It rests on just as much evidence, and no bird is less likely.
+pub spec fn has_no_lower_chances(more: [Report], fewer: [Report]) -> Bool {
+  complete_outings(more) == complete_outings(fewer)
+    and effort(more) == effort(fewer)
+    and every species: Species { chance(species, more) >= chance(species, fewer) }
+}

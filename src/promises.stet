@@ -1,9 +1,11 @@
 // Proves the rules in NOTES.md that compare what the server says in two states. None of this runs.
 import ./answers { Answer, Question }
+import ./checklist { Checklist, ChecklistId }
 import ./method
 import ./protocol
 import ./species { Catalog, Species }
 import ./state { State }
+import ./visit { Visit }
 import ./weights { Reach }
 
 // ## Sensitive birds
@@ -23,21 +25,116 @@ pub proof fn hidden_records_change_no_answer(
       and protocol.encode_reply(id, :answered(in_a)) == protocol.encode_reply(id, :answered(in_b))
   }
 
+  here = question.here()
   prove every reach: Reach {
-    method.have_same_totals(
-      a.all_reports(question.here(), reach, catalog),
-      b.all_reports(question.here(), reach, catalog),
+    method.are_same_reports(
+      a.all_reports(here, reach, catalog),
+      b.all_reports(here, reach, catalog),
     )
   } by {
-    state.look_alikes_have_same_reports(a, b, question.here(), reach, catalog)
-    method.same_reports_have_same_totals(
-      a.all_reports(question.here(), reach, catalog),
-      b.all_reports(question.here(), reach, catalog),
-    )
+    state.look_alikes_have_same_reports(a, b, here, reach, catalog)
   }
 
-  if answers.answer(a, catalog, question) returns in_a
+  answers.same_reports_give_same_answer(a, b, catalog, question)
+}
+
+// The same checklist, give or take its hidden records, gets the same reply in two states that look
+// alike, and leaves them looking alike.
+pub fn hidden_records_change_no_submission(
+  edit a: State,
+  edit b: State,
+  catalog: Catalog,
+  id: ChecklistId,
+  sent_a: Checklist,
+  sent_b: Checklist,
+) -> ProofOnly<Bool> fails nothing {
+  proved require a.looks_like(b, catalog), sent_a.shows_the_same_as(sent_b, catalog)
+  claim result
+
+  spec before_a = a
+  spec before_b = b
+  is_saved_in_a = a.submit(id, sent_a, catalog)
+  is_saved_in_b = b.submit(id, sent_b, catalog)
+  proof state.look_alikes_refuse_alike(before_a, before_b, id, sent_a, sent_b, catalog)
+  proof state.look_alikes_refuse_alike(before_b, before_a, id, sent_b, sent_a, catalog)
+  if is_saved_in_a and is_saved_in_b {
+    proof state.saving_keeps_look_alikes(before_a, before_b, a, b, id, sent_a, sent_b, catalog)
+    proof state.saving_keeps_look_alikes(before_b, before_a, b, a, id, sent_b, sent_a, catalog)
+  }
+
+  proof_only(is_saved_in_a == is_saved_in_b and a.looks_like(b, catalog))
+}
+
+// A checklist that has nothing but hidden records might as well not have been sent.
+pub fn hidden_checklist_leaves_no_trace(
+  edit state: State,
+  catalog: Catalog,
+  id: ChecklistId,
+  sent: Checklist,
+) -> ProofOnly<Bool> fails nothing {
+  proved require sent.is_only_hidden_records(catalog)
+  claim result
+
+  spec before = state
+  _ = state.submit(id, sent, catalog)
+  proof_only(state.looks_like(before, catalog))
+}
+
+// ## Shared outings and incomplete checklists
+
+// However many companions send a checklist that's already saved for their outing, it changes
+// nothing.
+pub proof fn copies_change_no_answer(a: State, b: State, catalog: Catalog, question: Question) {
+  require a.has_only_copies_from(b), b.has_only_copies_from(a)
+
+  claim if answers.answer(a, catalog, question) returns in_a
       and answers.answer(b, catalog, question) returns in_b {
-    answers.same_totals_give_same_answer(a, b, catalog, question, in_a, in_b)
+    identical(in_a, in_b)
+  }
+
+  here = question.here()
+  prove every reach: Reach {
+    method.are_same_reports(
+      a.all_reports(here, reach, catalog),
+      b.all_reports(here, reach, catalog),
+    )
+  } by {
+    state.copies_have_same_reports(a, b, here, reach, catalog)
+    state.copies_have_same_reports(b, a, here, reach, catalog)
+  }
+
+  answers.same_reports_give_same_answer(a, b, catalog, question)
+}
+
+// Incomplete checklists never make a bird less likely, or a sighting of it suspect, and they don't
+// change how far the search goes.
+pub proof fn incomplete_checklists_count_against_nothing(
+  fewer: State,
+  more: State,
+  catalog: Catalog,
+  here: Visit,
+  species: Species,
+) {
+  require more.adds_only_incomplete_to(fewer)
+
+  claim if answers.answer(fewer, catalog, :judge(here, species)) returns :judgment(basis, judgment)
+      and answers.answer(more, catalog, :judge(here, species)) returns answer {
+    answer is :judgment(new_basis, new_judgment)
+      and new_basis == basis
+      and new_judgment.chance >= judgment.chance
+      and (judgment.verdict.deserves_second_look or not new_judgment.verdict.deserves_second_look)
+  }
+
+  prove every reach: Reach {
+    method.has_no_lower_chances(
+      more.all_reports(here, reach, catalog),
+      fewer.all_reports(here, reach, catalog),
+    )
+  } by {
+    state.incomplete_checklists_add_incomplete_reports(more, fewer, here, reach, catalog)
+    method.incomplete_reports_lower_no_chance(
+      more.all_reports(here, reach, catalog),
+      fewer.all_reports(here, reach, catalog),
+    )
   }
 }

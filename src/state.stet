@@ -54,27 +54,86 @@ pub State is saved_state.Stored {
         none => true
       },
     )
-    tx.guard_rule("a checklist is only ever replaced by a later revision", only_revised)
+    kept = tx.keeps_rule("a checklist is only ever replaced by a later revision", only_revised)
+    proved require kept
   }
 }
 
-fn State.saved_as(self, id: ChecklistId) -> List<Checklist> { @checklists.all().under(id).values() }
+fn State.saved_as(self, id: ChecklistId) -> List<Checklist> {
+  claim every saved in result {
+    any key: Key { key.0 == id and @checklists.row(key) == saved }
+  }
+
+  claim every key: Key {
+    if key.0 == id and @checklists.row(key) is some(saved) { result.has(saved) }
+  }
+
+  @checklists.all().under(id).to_list().map(((_, saved)) => saved)
+}
+
+pub spec fn State.refuses(self, id: ChecklistId, sent: Checklist, catalog: Catalog) -> Bool {
+  any key: Key {
+    key.0 == id and @checklists.row(key) is some(saved) and saved.supersedes(sent, catalog)
+  }
+}
+
+// It's `before` with the checklist added, and with only that id's earlier revisions removed.
+pub spec fn State.has_saved(self, id: ChecklistId, sent: Checklist, before: State) -> Bool {
+  (any key: Key { key.0 == id and @checklists.row(key) == sent }) and every key: Key {
+    if before.checklists.row(key) is some(saved)
+        and (key.0 != id or saved.revision >= sent.revision) {
+      @checklists.row(key) == saved
+    } else {
+      @checklists.row(key) is none or (key.0 == id and @checklists.row(key) == sent)
+    }
+  }
+}
 
 // Saves the checklist in place of its earlier revisions, and returns true, unless a saved one
 // supersedes it. Datagrams can be repeated and reordered, so a late copy mustn't undo a correction.
 pub fn State.submit(edit self, id: ChecklistId, checklist: Checklist, catalog: Catalog) -> Bool {
+  claim result == not (old self).refuses(id, checklist, catalog)
+  claim if result { @has_saved(id, checklist, before: old self) } else { identical(self, old self) }
+
   if @saved_as(id).any(saved => saved.supersedes(checklist, catalog)) { return false }
 
-  for key in @checklists.keys_in(:under(id)) {
-    if @checklists.get(key) is some(saved) and saved.revision < checklist.revision {
-      @checklists.remove(key)
+  @remove_earlier(id, checklist.revision)
+  @checklists.put(@key_for(id, checklist), checklist)
+  true
+}
+
+fn State.remove_earlier(edit self, id: ChecklistId, revision: u16) {
+  claim every key: Key {
+    if key.0 == id and (old @checklists).row(key) is some(saved) and saved.revision < revision {
+      @checklists.row(key) is none
+    } else {
+      @checklists.row(key) == (old @checklists).row(key)
     }
   }
 
+  keys = @checklists.keys_in(:under(id))
+  for done, key in keys {
+    invariant every other: Key {
+      if keys[..done].has(other)
+          and (old @checklists).row(other) is some(saved)
+          and saved.revision < revision {
+        @checklists.row(other) is none
+      } else {
+        @checklists.row(other) == (old @checklists).row(other)
+      }
+    }
+
+    if @checklists.get(key) is some(saved) and saved.revision < revision { @checklists.remove(key) }
+  }
+}
+
+// Returns the first slot that's free, or that has this very checklist.
+fn State.key_for(self, id: ChecklistId, checklist: Checklist) -> Key {
+  claim result.0 == id and (@checklists.row(result) is none or @checklists.row(result) == checklist)
+
   var slot = 0
   while @checklists.get((id, slot)) is some(saved) and saved != checklist { slot += 1 }
-  @checklists.put((id, slot), checklist)
-  true
+  (id, slot)
 }
 
 // ## Finding reports
@@ -208,14 +267,14 @@ fn State.reports_in_cells(
   reports
 }
 
-// ## What's hidden
+// ## Comparing two states, for promises.stet
 
 // The two states differ only in hidden records.
 pub spec fn State.looks_like(self, other: State, catalog: Catalog) -> Bool {
   @shows_no_more_than(other, catalog) and other.shows_no_more_than(self, catalog)
 }
 
-spec fn State.shows_no_more_than(self, other: State, catalog: Catalog) -> Bool {
+pub spec fn State.shows_no_more_than(self, other: State, catalog: Catalog) -> Bool {
   every key: Key {
     if @checklists.row(key) is some(saved) {
       saved.is_only_hidden_records(catalog) or other.has_look_alike(key.0, saved, catalog)
@@ -234,4 +293,23 @@ spec fn State.has_look_alike(
       and @checklists.row(key) is some(saved)
       and saved.shows_the_same_as(checklist, catalog)
   }
+}
+
+// Each of its checklists is in `other` too, on the same outing, though maybe from another observer.
+pub spec fn State.has_only_copies_from(self, other: State) -> Bool {
+  every key: Key {
+    if @checklists.row(key) is some(saved) { other.has_on_outing(key.0.outing, saved) }
+  }
+}
+
+pub spec fn State.adds_only_incomplete_to(self, fewer: State) -> Bool {
+  fewer.has_only_copies_from(self) and every key: Key {
+    if @checklists.row(key) is some(saved) and saved.is_marked_complete() {
+      fewer.has_on_outing(key.0.outing, saved)
+    }
+  }
+}
+
+spec fn State.has_on_outing(self, outing: u64, checklist: Checklist) -> Bool {
+  any key: Key { key.0.outing == outing and @checklists.row(key) == checklist }
 }

@@ -32,3 +32,28 @@ test "a checklist whose place is corrected is found only at the new one" {
   expect state.reports(monteverde, :trail, phone.catalog()).is_empty()
   expect state.reports(elsewhere, :trail, phone.catalog()).size == 1
 }
+
+fn breaks_a_rule(change: fn(edit State)) -> Bool {
+  before =
+    phone.state_with([Draft { revision: 1, species: [1] }, Draft { revision: 1, species: [1, 6] }])
+  var after = copy before, tx = saved_state.fake_tx("", Moment.epoch())
+  change(edit after)
+  saved_state.run_rules(before, after, edit tx)
+  tx.broken_rule is not none
+}
+
+test "the store refuses to lose a checklist, unless a later revision takes its place" {
+  id = Draft {}.id()
+  key = (id, each(0, 1))
+  expect breaks_a_rule((edit state) => state.checklists.remove(key))
+  rival = Draft { revision: each(0, 1), species: [2] }.checklist()
+  expect breaks_a_rule((edit state) => state.checklists.put(key, rival))
+  correction = Draft { revision: 2 }.checklist()
+  expect not breaks_a_rule((edit state) => { _ = state.submit(id, correction, phone.catalog()) })
+}
+
+test "resending takes no more room, and a correction frees every slot" {
+  twins: List<Draft> = [Draft { species: [1] }, Draft { species: [1, 6] }]
+  expect phone.state_with(twins + twins).checklists.size() == 2
+  expect phone.state_with(twins + [Draft { revision: 1 }]).checklists.size() == 1
+}

@@ -1,7 +1,43 @@
 // Why a question has only one right answer.
 part of answers
 
-pub proof fn same_totals_give_same_answer(
+pub proof fn same_reports_give_same_answer(
+  a: State,
+  b: State,
+  catalog: Catalog,
+  question: Question,
+) {
+  spec here = question.here()
+
+  require every reach: Reach {
+    method.are_same_reports(
+      a.all_reports(here, reach, catalog),
+      b.all_reports(here, reach, catalog),
+    )
+  }
+
+  claim if answer(a, catalog, question) returns in_a and answer(b, catalog, question) returns in_b {
+    identical(in_a, in_b)
+  }
+
+  prove every reach: Reach {
+    method.have_same_totals(
+      a.all_reports(here, reach, catalog),
+      b.all_reports(here, reach, catalog),
+    )
+  } by {
+    method.same_reports_have_same_totals(
+      a.all_reports(here, reach, catalog),
+      b.all_reports(here, reach, catalog),
+    )
+  }
+
+  if answer(a, catalog, question) returns in_a and answer(b, catalog, question) returns in_b {
+    same_totals_give_same_answer(a, b, catalog, question, in_a, in_b)
+  }
+}
+
+proof fn same_totals_give_same_answer(
   a: State,
   b: State,
   catalog: Catalog,

@@ -71,3 +71,77 @@ proof fn same_sum(a: [Report], b: [Report], term_a: fn(u64) -> Int, term_b: fn(u
   sum_over_more_ids(outing_ids(a), outing_ids(b), term_b)
   sum_same(outing_ids(a), term_a, term_b)
 }
+
+pub proof fn incomplete_reports_lower_no_chance(more: [Report], fewer: [Report]) {
+  require adds_only_incomplete(more, fewer)
+
+  claim has_no_lower_chances(more, fewer)
+
+  prove every id: u64 { heaviest_complete(id, more) == heaviest_complete(id, fewer) }
+
+  sum_over_more_ids(outing_ids(fewer), outing_ids(more), id => if heaviest_complete(id, fewer) > 0 {
+    1
+  } else {
+    0
+  })
+
+  sum_over_more_ids(outing_ids(fewer), outing_ids(more), id => heaviest_complete(id, fewer))
+  prove complete_outings(more) == complete_outings(fewer)
+  prove effort(more) == effort(fewer)
+  prove every species: Species { chance(species, more) >= chance(species, fewer) } by {
+    incomplete_reports_only_favor(species, more, fewer)
+    share_grows(
+      weight_for(species, fewer),
+      weight_against(species, fewer),
+      weight_for(species, more),
+      weight_against(species, more),
+    )
+  }
+}
+
+proof fn incomplete_reports_only_favor(species: Species, more: [Report], fewer: [Report]) {
+  require adds_only_incomplete(more, fewer)
+
+  claim weight_for(species, more) >= weight_for(species, fewer)
+  claim weight_against(species, more) <= weight_against(species, fewer)
+
+  prove every id: u64 { heaviest(id, more) >= heaviest(id, fewer) }
+  prove every id: u64 { heaviest_complete(id, more) == heaviest_complete(id, fewer) }
+  prove every id: u64 {
+    if has_found(id, species, fewer) { has_found(id, species, more) }
+  }
+
+  sum_over_more_ids(outing_ids(fewer), outing_ids(more), id => if has_found(id, species, fewer) {
+    heaviest(id, fewer)
+  } else {
+    0
+  })
+
+  sum_over_more_ids(outing_ids(fewer), outing_ids(more), id => if has_found(id, species, fewer) {
+    0
+  } else {
+    heaviest_complete(id, fewer)
+  })
+
+  sum_le(
+    outing_ids(more),
+    id => if has_found(id, species, fewer) { heaviest(id, fewer) } else { 0 },
+    id => if has_found(id, species, more) { heaviest(id, more) } else { 0 },
+  )
+  sum_le(
+    outing_ids(more),
+    id => if has_found(id, species, more) { 0 } else { heaviest_complete(id, more) },
+    id => if has_found(id, species, fewer) { 0 } else { heaviest_complete(id, fewer) },
+  )
+}
+
+proof fn share_grows(found: Int, missed: Int, more_found: Int, fewer_missed: Int) {
+  require 0 <= found <= more_found, 0 <= fewer_missed <= missed
+
+  claim share(more_found, fewer_missed) >= share(found, missed)
+
+  higher = share(more_found, fewer_missed)
+  prove 0 <= higher <= 10_000
+  prove (10_000 - higher) * more_found <= higher * (fewer_missed + 10_000_000)
+  prove (10_000 - higher) * found <= higher * (missed + 10_000_000)
+}

@@ -1,4 +1,4 @@
-// Why states that look alike have the same reports.
+// How the reports of two states compare, and what a submission does to that.
 part of state
 
 pub proof fn look_alikes_have_same_reports(
@@ -48,6 +48,109 @@ proof fn has_report_too(a: State, b: State, key: Key, here: Visit, reach: Reach,
           and twin.shows_the_same_as(saved, catalog) {
         b.report_at(other, here, reach, catalog) == report
       }
+    }
+  }
+}
+
+pub proof fn look_alikes_refuse_alike(
+  a: State,
+  b: State,
+  id: ChecklistId,
+  sent_a: Checklist,
+  sent_b: Checklist,
+  catalog: Catalog,
+) {
+  require a.looks_like(b, catalog), sent_a.shows_the_same_as(sent_b, catalog)
+
+  claim if a.refuses(id, sent_a, catalog) { b.refuses(id, sent_b, catalog) }
+}
+
+pub proof fn saving_keeps_look_alikes(
+  before_a: State,
+  before_b: State,
+  a: State,
+  b: State,
+  id: ChecklistId,
+  sent_a: Checklist,
+  sent_b: Checklist,
+  catalog: Catalog,
+) {
+  require before_a.looks_like(before_b, catalog), sent_a.shows_the_same_as(sent_b, catalog)
+  require a.has_saved(id, sent_a, before_a), b.has_saved(id, sent_b, before_b)
+
+  claim a.shows_no_more_than(b, catalog)
+}
+
+pub proof fn copies_have_same_reports(
+  a: State,
+  b: State,
+  here: Visit,
+  reach: Reach,
+  catalog: Catalog,
+) {
+  require a.has_only_copies_from(b)
+
+  claim every report in a.all_reports(here, reach, catalog) {
+    b.all_reports(here, reach, catalog).has(report)
+  }
+
+  prove every key: Key {
+    if a.checklists.row(key) is not none
+        and a.report_at(key, here, reach, catalog) is some(report) {
+      b.all_reports(here, reach, catalog).has(report)
+    }
+  } by {
+    if a.checklists.row(key) is some(saved) {
+      copy_has_same_report(b, key.0.outing, saved, here, reach, catalog)
+    }
+  }
+}
+
+pub proof fn incomplete_checklists_add_incomplete_reports(
+  more: State,
+  fewer: State,
+  here: Visit,
+  reach: Reach,
+  catalog: Catalog,
+) {
+  require more.adds_only_incomplete_to(fewer)
+
+  claim method.adds_only_incomplete(
+    more.all_reports(here, reach, catalog),
+    fewer.all_reports(here, reach, catalog),
+  )
+
+  copies_have_same_reports(fewer, more, here, reach, catalog)
+  prove every key: Key {
+    if more.checklists.row(key) is not none
+        and more.report_at(key, here, reach, catalog) is some(report)
+        and report.is_complete {
+      fewer.all_reports(here, reach, catalog).has(report)
+    }
+  } by {
+    if more.checklists.row(key) is some(saved) {
+      copy_has_same_report(fewer, key.0.outing, saved, here, reach, catalog)
+    }
+  }
+}
+
+proof fn copy_has_same_report(
+  state: State,
+  outing: u64,
+  saved: Checklist,
+  here: Visit,
+  reach: Reach,
+  catalog: Catalog,
+) {
+  require state.has_on_outing(outing, saved)
+
+  claim if saved.report(outing, here, reach, catalog) is some(report) {
+    state.all_reports(here, reach, catalog).has(report)
+  }
+
+  prove every key: Key {
+    if key.0.outing == outing and state.checklists.row(key) == saved {
+      state.report_at(key, here, reach, catalog) == saved.report(outing, here, reach, catalog)
     }
   }
 }
