@@ -14,10 +14,19 @@ import ./promises
 import ./protocol
 import ./requests { Setup }
 import ./species { Catalog }
-import ./state { database }
+import ./state { State, database }
 
 // Beyond this many, datagrams wait in the socket's buffer. A phone resends any that don't fit.
 const max_requests_at_once = 32
+
+// Nothing is sent but what `respond` returns, and nothing else searches or submits checklists.
+claim before Udp.reply(_, _, bytes) inside handle_datagram {
+  any requests.respond(_, _) returned reply { reply is some(sent) and sent == bytes }
+}
+
+claim never uses Udp.send
+claim never uses State.reports except [requests.respond]
+claim never uses State.submit except [requests.respond]
 
 data Options is cli.Cli {
   listen: net.Address,  // where phones send their requests

@@ -38,6 +38,14 @@ pub type Reply = saved | answered(Answer) | refused(Refusal)
 pub fn open_envelope(datagram: [u8]) -> Envelope? {
   claim never panics
 
+  // No part of a request is outside what's signed.
+  claim if result is some(envelope) {
+    datagram == envelope.signed + envelope.signature
+      and envelope.signature.size == 32
+      and envelope.signed.size >= 12
+      and envelope.body == envelope.signed[12..]
+  }
+
   signed = try datagram.slice(0, datagram.size - signature_size)
   rest = try signed.strip_prefix(request_magic)
   Envelope { id: try rest.be64(0), body: rest[8..], signed, signature: datagram[signed.size..] }
@@ -106,6 +114,16 @@ fn read_species_list(edit input: Cursor) -> List<Species> {
 // ## Replies
 
 pub fn encode_reply(id: u64, reply: Reply) -> List<u8> {
+  // The phone is sent these birds, in this order, and no others.
+  claim if reply is :answered(:suggestions(_, birds)) {
+    result.size == 19 + 4 * birds.size and every i, bird in birds {
+      result.be16(19 + 4 * i) == u16(bird.species) and result.be16(21 + 4 * i) == u16(bird.chance)
+    }
+  }
+
+  // Nothing else has the status that confirms a checklist.
+  claim result.size > 12 and (result[12] == 1) == (reply is :saved)
+
   var out = copy reply_magic.bytes
   out.put_be64(id)
   match reply {

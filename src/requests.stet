@@ -3,17 +3,37 @@ import keys
 import serving
 import time
 import server/rules
+import server/saved_state
 import ./answers { Question }
 import ./checklist { Checklist, ChecklistId }
 import ./protocol { Envelope, Refusal, Reply }
 import ./species { Catalog }
-import ./state { database }
+import ./state { State, database }
 
 // What the operator gave the server at startup.
 pub data Setup { key: keys.Key, catalog: Catalog }
 
 // Returns none if the datagram gets no reply.
 pub fn respond(setup: Setup, datagram: [u8]) -> List<u8>? {
+  // Nothing is read or changed unless this datagram was signed with the guides' key.
+  claim before carry_out(catalog, request) {
+    identical(catalog, setup.catalog)
+      and protocol.open_envelope(datagram) is some(envelope)
+      and request.body == envelope.body
+      and any keys.verify(key, signed, signature) returned some(_) {
+        identical(key, setup.key) and signed == envelope.signed and signature == envelope.signature
+      }
+  }
+
+  claim never uses saved_state.Store except [carry_out]
+
+  // A reply is a refusal, or just what carrying out the request gave.
+  claim if result is some(bytes) {
+    any protocol.encode_reply(_, reply) returned encoded {
+      encoded == bytes and (reply is :refused(_) or carry_out returned reply)
+    }
+  }
+
   envelope = try protocol.open_envelope(datagram)
   reply = carry_out(setup.catalog, authenticate(setup.key, envelope)) catch refusal {
     Reply.refused(refusal)
@@ -35,6 +55,22 @@ fn authenticate(key: keys.Key, envelope: Envelope) -> FromGuide fails Refusal {
 }
 
 fn carry_out(catalog: Catalog, request: FromGuide) -> Reply fails Refusal {
+  claim before ask(listed, question) {
+    identical(listed, catalog)
+      and protocol.parse_request(request.body) returns :ask(asked)
+      and asked == question
+  }
+
+  claim before submit(listed, id, checklist) {
+    identical(listed, catalog)
+      and protocol.parse_request(request.body) returns :submit(sent_id, sent)
+      and sent_id == id
+      and sent == checklist
+  }
+
+  claim if succeeds { ask returned result or submit returned result }
+  claim never uses saved_state.Store except [ask, submit]
+
   match protocol.parse_request(request.body) {
     :submit(id, checklist) => submit(catalog, id, checklist)
     :ask(question) => ask(catalog, question)
@@ -42,13 +78,25 @@ fn carry_out(catalog: Catalog, request: FromGuide) -> Reply fails Refusal {
 }
 
 // A much-visited place takes a while, so this lets other requests run meanwhile.
-fn ask(catalog: Catalog, question: Question) -> Reply {
+fn ask(catalog: Catalog, question: Question) -> Reply fails nothing {
+  claim result is :answered(answer) and any saved_state.Database<State>.state(_) returned saved {
+    answer.is_right(saved, catalog, question)
+  }
+
   saved = database.state()
   :answered(serving.yielding_cancelable(() => answers.answer(saved, catalog, question)))
 }
 
 // Replies only once the checklist is on disk.
 fn submit(catalog: Catalog, id: ChecklistId, checklist: Checklist) -> Reply fails Refusal {
+  claim if succeeds {
+    saved_state.Database<State>.change<Bool> returned true
+      and State.submit(_, id, checklist, catalog) returned true
+  }
+
+  claim if fails :superseded { State.submit(_, id, checklist, catalog) returned false }
+  claim never uses saved_state.Store except [saved_state.Database.change]
+
   if checklist.has_unknown_species(catalog) { fail Refusal.unknown_species }
   if is_in_future(checklist.visit.date, Clock.now()) { fail Refusal.future_date }
 
