@@ -154,6 +154,14 @@ test "an incomplete checklist of only sensitive birds can't be found by reusing 
   })
 }
 
+test "a correction of only sensitive birds doesn't say if a guess at its place is right" {
+  guess = Visit { ..monteverde, latitude: each(monteverde.latitude, 9_550_000) }
+  with_server(() => {
+    expect submit(Draft { revision: 1, is_complete: false, species: [6] }) == saved
+    expect submit(Draft { revision: 1, is_complete: false, visit: guess }) == saved
+  })
+}
+
 test "confirmed checklists that differ only in sensitive birds are all kept, until a correction" {
   unmarked = phone.species_file.replace("sensitive", "ordinary")
   scenarios.run(
