@@ -82,6 +82,7 @@ pub fn Evidence.of(outings: [Outing]) -> Evidence {
 
   var evidence = Evidence { complete_outings: 0, effort: 0, sightings: Map() }
   for done, outing in outings {
+    // The totals are those of the outings so far.
     invariant every species: Species {
       evidence.presence(species) == weight_for(species, outings[..done])
         and evidence.absence(species) == weight_against(species, outings[..done])

@@ -58,7 +58,10 @@ pub fn hidden_records_change_no_submission(
   proof state.look_alikes_refuse_alike(before_a, before_b, id, sent_a, sent_b, catalog)
   proof state.look_alikes_refuse_alike(before_b, before_a, id, sent_b, sent_a, catalog)
   if is_saved_in_a and is_saved_in_b {
+    // Each row of `a` still has its look-alike in `b`.
     proof state.saving_keeps_look_alikes(before_a, before_b, a, b, id, sent_a, sent_b, catalog)
+
+    // The same holds the other way.
     proof state.saving_keeps_look_alikes(before_b, before_a, b, a, id, sent_b, sent_a, catalog)
   }
 
@@ -100,6 +103,8 @@ pub proof fn copies_change_no_answer(a: State, b: State, catalog: Catalog, quest
     )
   } by {
     state.copies_have_same_reports(a, b, here, reach, catalog)
+
+    // The same holds the other way.
     state.copies_have_same_reports(b, a, here, reach, catalog)
   }
 

@@ -186,7 +186,6 @@ pub fn State.reports(self, here: Visit, reach: Reach, catalog: Catalog) -> List<
 
   var reports = List<Report>()
   for x in cell_of(center.x - radius)..cell_of(center.x + radius) + 1 {
-    invariant every report in reports { @all_reports(here, reach, catalog).has(report) }
     invariant every key: Key {
       if @report_at(key, here, reach, catalog) is some(report) and @point_at(key) is some(point) {
         cell_of(point.x) >= x or reports.has(report)
@@ -194,7 +193,6 @@ pub fn State.reports(self, here: Visit, reach: Reach, catalog: Catalog) -> List<
     }
 
     for y in cell_of(center.y - radius)..cell_of(center.y + radius) + 1 {
-      invariant every report in reports { @all_reports(here, reach, catalog).has(report) }
       invariant every key: Key {
         if @report_at(key, here, reach, catalog) is some(report) and @point_at(key) is some(point) {
           cell_of(point.x) > x

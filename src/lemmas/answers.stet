@@ -99,6 +99,8 @@ proof fn lists_begin_alike(
   if size > 0 {
     lists_begin_alike(a, b, reports, seen, count, size - 1)
     if size <= a.size { next_ranks_as_high(a, b, reports, seen, count, size - 1) }
+
+    // Each list's next bird ranks as high as the other's, so they're the same bird.
     if size <= b.size { next_ranks_as_high(b, a, reports, seen, count, size - 1) }
   }
 }
@@ -116,6 +118,4 @@ proof fn next_ranks_as_high(
   require 0 <= at < a.size, at <= b.size, every i in 0..at { a[i] == b[i] }
 
   claim at < b.size and (b[at] == a[at] or b[at].ranks_above(a[at].species, a[at].chance))
-
-  prove every i in 0..at { b[i].species != a[at].species }
 }

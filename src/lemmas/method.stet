@@ -11,7 +11,6 @@ pub proof fn sum_over_more_ids(few: [u64], many: [u64], term: fn(u64) -> Int) {
   claim few.sum(term) == many.sum(term)
 
   if few.last() is some(last) and many.find(last) is some(at) {
-    sum_without(many, at, term)
     sum_over_more_ids(few[..few.size - 1], many.without(at), term)
   }
 }
@@ -22,7 +21,6 @@ pub proof fn same_reports_have_same_totals(a: [Report], b: [Report]) {
   claim have_same_totals(a, b)
 
   prove every id: u64 { heaviest(id, a) == heaviest(id, b) }
-  prove every id: u64 { heaviest_complete(id, a) == heaviest_complete(id, b) }
   prove every id: u64 {
     every species: Species { has_found(id, species, a) == has_found(id, species, b) }
   }
@@ -69,7 +67,6 @@ proof fn same_sum(a: [Report], b: [Report], term_a: fn(u64) -> Int, term_b: fn(u
   claim outing_ids(a).sum(term_a) == outing_ids(b).sum(term_b)
 
   sum_over_more_ids(outing_ids(a), outing_ids(b), term_b)
-  sum_same(outing_ids(a), term_a, term_b)
 }
 
 pub proof fn incomplete_reports_lower_no_chance(more: [Report], fewer: [Report]) {
@@ -87,7 +84,6 @@ pub proof fn incomplete_reports_lower_no_chance(more: [Report], fewer: [Report])
 
   sum_over_more_ids(outing_ids(fewer), outing_ids(more), id => heaviest_complete(id, fewer))
   prove complete_outings(more) == complete_outings(fewer)
-  prove effort(more) == effort(fewer)
   prove every species: Species { chance(species, more) >= chance(species, fewer) } by {
     incomplete_reports_only_favor(species, more, fewer)
     share_grows(
@@ -122,17 +118,6 @@ proof fn incomplete_reports_only_favor(species: Species, more: [Report], fewer: 
   } else {
     heaviest_complete(id, fewer)
   })
-
-  sum_le(
-    outing_ids(more),
-    id => if has_found(id, species, fewer) { heaviest(id, fewer) } else { 0 },
-    id => if has_found(id, species, more) { heaviest(id, more) } else { 0 },
-  )
-  sum_le(
-    outing_ids(more),
-    id => if has_found(id, species, more) { 0 } else { heaviest_complete(id, more) },
-    id => if has_found(id, species, fewer) { 0 } else { heaviest_complete(id, fewer) },
-  )
 }
 
 proof fn share_grows(found: Int, missed: Int, more_found: Int, fewer_missed: Int) {
@@ -142,6 +127,4 @@ proof fn share_grows(found: Int, missed: Int, more_found: Int, fewer_missed: Int
 
   higher = share(more_found, fewer_missed)
   prove 0 <= higher <= 10_000
-  prove (10_000 - higher) * more_found <= higher * (fewer_missed + 10_000_000)
-  prove (10_000 - higher) * found <= higher * (missed + 10_000_000)
 }

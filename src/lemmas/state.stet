@@ -99,10 +99,6 @@ pub proof fn copies_have_same_reports(
         and a.report_at(key, here, reach, catalog) is some(report) {
       b.all_reports(here, reach, catalog).has(report)
     }
-  } by {
-    if a.checklists.row(key) is some(saved) {
-      copy_has_same_report(b, key.0.outing, saved, here, reach, catalog)
-    }
   }
 }
 
@@ -126,31 +122,6 @@ pub proof fn incomplete_checklists_add_incomplete_reports(
         and more.report_at(key, here, reach, catalog) is some(report)
         and report.is_complete {
       fewer.all_reports(here, reach, catalog).has(report)
-    }
-  } by {
-    if more.checklists.row(key) is some(saved) {
-      copy_has_same_report(fewer, key.0.outing, saved, here, reach, catalog)
-    }
-  }
-}
-
-proof fn copy_has_same_report(
-  state: State,
-  outing: u64,
-  saved: Checklist,
-  here: Visit,
-  reach: Reach,
-  catalog: Catalog,
-) {
-  require state.has_on_outing(outing, saved)
-
-  claim if saved.report(outing, here, reach, catalog) is some(report) {
-    state.all_reports(here, reach, catalog).has(report)
-  }
-
-  prove every key: Key {
-    if key.0.outing == outing and state.checklists.row(key) == saved {
-      state.report_at(key, here, reach, catalog) == saved.report(outing, here, reach, catalog)
     }
   }
 }
