@@ -5,6 +5,7 @@ SPEC.md is a short brief, so these were decided here. The owner may want another
 
 - **Who marks a species sensitive?** The operator does, in a species file that's read at startup. No request can mark or unmark one.
 - **Who may use the server?** Guides, whose phones share one key. Nobody else can ask or submit.
+- **May a captured request be replayed?** Yes, since phones resend and a request has no time in it. So someone who has recorded a guide's question can ask that same question again without the key, which falls short of rule 7. Stopping that needs a change to the protocol.
 - **How is a shared outing recognized?** Its checklists carry the same outing number, which the phones agree on. The server doesn't guess from places and dates, since two parties can walk one trail on one morning.
 - **What's said about a claimed sighting of a sensitive species?** That the answer is withheld, the same everywhere. This shows that the species is sensitive, but not where it lives.
 - **What if a checklist is sent again at the same revision, with other sensitive birds?** Refusing it would break rule 1, and dropping either would break rule 6. So it's confirmed, and both are kept until a correction replaces them.

@@ -27,6 +27,8 @@ demo/phone.py plays a phone. A visit is a latitude, a longitude, an elevation an
 
 The species file is CSV, with the columns `id` (1 to 65,535) and `status` (`ordinary` or `sensitive`). The server ignores any others. To mark a species, edit the file and restart the server, which also hides the records that it already has. SIGTERM stops it.
 
+Data from before checklists had slots (src/state.stet) is upgraded at startup. An older build can't read it after that, so take a backup first.
+
 Requests are signed but not encrypted, and replies are neither. Someone who can watch the network can read a checklist as it's sent, sensitive birds included, so use a VPN on a network that you don't trust.
 
 ## How it estimates
@@ -48,20 +50,36 @@ The search takes the first of these reaches that has enough evidence, which is 2
 A question's time grows with the checklists nearby. With 200,000 saved, in 130 MB of memory, one took about 10 ms in thinly covered country, and 70 to 300 ms at a spot that had half of them.
 
 ## What's proved
-- A suggestion is never a species that the question listed as seen, or one that's sensitive or unlisted. A sighting of a sensitive species is never judged.
-- Two checklists that differ only in sensitive species add exactly the same to a search, and an incomplete one with nothing else adds nothing.
-- Checklists with one outing number merge into one outing, which weighs as much as its heaviest, and counts once for or against each species. Only a complete checklist gives it weight against a species. A chance is the share of those weights that's given above.
-- Suggestions come likeliest first, with no repeats. A recorded new bird is left out only if the list is full of ones that are at least as likely.
-- The search stops at the first reach that has enough evidence, or else at the widest.
-- Every checklist within reach has some weight, and no other has. Being closer or taking longer never makes it weigh less.
+src/method.stet has the method above as formulas, and src/promises.stet has the proofs that compare two sets of saved checklists. A species is *hidden* if it's sensitive or unlisted.
+
+**Answers**
+- An answer is what the method gives from all of the saved checklists, given each one's weight. That covers where the search stops, the count of outings, each chance and each verdict. The index misses no checklist that's within reach.
+- The suggestions are the likeliest recorded birds that the question didn't list as seen, likeliest first, and ties go by species number. The reply's bytes have just those birds and chances, in that order.
+- A hidden species is never suggested, and a sighting of one is never judged.
 - A sighting is flagged exactly when there's enough evidence and its chance is under 2%.
+- An outing counts once, for or against each species, and a companion's copy of a checklist changes no answer.
+- Only a complete checklist counts against a bird. Adding incomplete ones never lowers a bird's chance, gets a sighting flagged or changes how far the search goes.
+- Every checklist within reach has some weight, and no other has. Being closer or taking longer never makes it weigh less.
+
+**Sensitive birds.** Take two servers with one species file, whose checklists differ only in hidden records.
+- They give the same answer to every question, and it's encoded as the same bytes.
+- Sent a checklist, with the same hidden birds or with others, both accept it or both refuse it as superseded. They then still differ only in hidden records.
+- An incomplete checklist at revision 0 that has no ordinary species is itself a hidden record, place and all. At a later revision it's the same as taking the checklist back (see NOTES.md).
+
+**Submissions and requests**
+- A checklist that reaches the store is refused exactly when a saved one supersedes it, as PROTOCOL.md says. Otherwise it's added, and only its own earlier revisions are removed. It's confirmed only after the store says that it's on disk.
+- No change to the store can drop or alter a checklist unless its outing and observer have a later revision. That's also checked on every write.
+- A request is carried out only if its signature was verified, under the guides' key and over the whole request. The server sends only the result of carrying out a request, or a refusal.
 - No datagram can make the parser panic.
 
-Apart from the first, each of those is about one stage of an answer. That the stages are joined up correctly is only tested.
+**Where the proofs stop**
+- They trust the libraries, such as the store and the HMAC. Apart from the parser's, they say nothing about a request that panics or is stopped at its time limit.
+- They say nothing of how long a reply takes, or of refusals for lack of memory or disk. Hidden records take some time to skip, and some room.
+- They start from the parsed request and the species file's rows.
 
-## What's tested or checked
-In generated worlds, suggestions are compared with a plain model of the method above. Whole answers are also tested to be the same without the sensitive records or with companions' copies, and never to lose chance to an incomplete checklist.
-
-Distances, seasons, the numbers in the method, the index that finds checklists by place, the datagrams' layout and the signature check are only tested. So is keeping a confirmed checklist through crashes, power cuts and a full disk.
-
-Every write is checked at run time: a checklist is only ever replaced by a later revision.
+## What's only tested
+- Distances, seasons, and the numbers that go into a checklist's weight. In generated worlds, suggestions and judgments are compared with a plain model of the method.
+- Reading a request's fields, including the list of birds that were seen, and the rest of a reply's layout.
+- That a valid request gets as far as the store or the search, and that one with an unknown species or a future date doesn't.
+- That a confirmed checklist is kept through crashes, power cuts and a full disk, and that phones can submit at the same time.
+- That the whole server's replies, to generated submissions and power cuts, match a model that's never told of a sensitive bird, and that a resend on a full disk gives none away.
