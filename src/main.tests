@@ -195,7 +195,9 @@ test "a checklist with an unknown species or a future date isn't saved" {
     expect submit(Draft { species: [1, 8] }) == unknown_species
     far_future = Visit { ..monteverde, date: time.Date { year: 9999, month: 12, day: 31 } }
     expect submit(Draft { visit: far_future }) == future_date
-    expect submit(Draft { species: [1, 6] }) == saved
+
+    // Either of those would supersede this one, had it been saved.
+    expect submit(Draft { species: [2, 6] }) == saved
   })
 }
 
