@@ -145,6 +145,21 @@ test "nor does it on a full disk, where a resend that saved nothing would stand 
   })
 }
 
+// Unlike the fault `:full`, this lets the store free its reserve for a change that removes rows.
+fn set_free_disk(bytes: Size) {
+  scenarios.main_host().edit_disk((edit disk) => { disk.free_bytes = bytes })
+}
+
+test "nor does a correction on a full disk, where one that frees a slot would stand out" {
+  guess = each<List<Species>>([1, 6], [1, 7])
+  with_server(() => {
+    expect submit(Draft { species: [1, 6] }) == saved
+    expect submit(Draft { species: guess }) == saved
+    set_free_disk(0)
+    expect submit(Draft { revision: 1, species: [1] }) == unavailable
+  })
+}
+
 test "an incomplete checklist of only sensitive birds can't be found by reusing its id" {
   elsewhere = Visit { ..monteverde, latitude: 9_550_000 }
   guess = Draft { visit: each(monteverde, elsewhere), is_complete: each(true, false) }

@@ -1,5 +1,5 @@
 #!/usr/bin/env python3
-"""Runs the built server with the demo's phone: real sockets, a kill, and the largest requests.
+"""Runs the built server with the demo's phone: real sockets, a kill, and its limits.
 
 The test runner sets PROGRAM and PORT, and starts this in an empty folder.
 """
@@ -23,9 +23,9 @@ MACAW, WARBLER, QUETZAL, JUNCO = 5, 15, 16, 20
 
 
 @contextlib.contextmanager
-def running_server(species, data):
+def running_server(species, data, **settings):
     command = [os.environ["PROGRAM"], "--listen", f"127.0.0.1:{PORT}", "--species", species, "--data", data]
-    with subprocess.Popen(command, env={**os.environ, "BIRDS_KEY": KEY}, stdout=subprocess.PIPE) as server:
+    with subprocess.Popen(command, env={**os.environ, "BIRDS_KEY": KEY, **settings}, stdout=subprocess.PIPE) as server:
         try:
             assert server.stdout.readline().startswith(b"listening on")
             yield server
@@ -39,6 +39,21 @@ def new_phone():
 
 def on_slope(elevation, date=MARCH):
     return demo.visit(9.4 + 0.2 * elevation / 3400, -83.7, elevation, date)
+
+
+def write_species_file(name, sensitive=()):
+    """Lists every species."""
+    rows = (f"{n},{'sensitive' if n in sensitive else 'ordinary'}\n" for n in range(1, 65536))
+    pathlib.Path(name).write_text("id,status\n" + "".join(rows))
+
+
+def is_unavailable(request, *args, **options):
+    try:
+        request(*args, **options)
+    except demo.Refused as refusal:
+        assert str(refusal) == demo.REFUSALS[130], refusal
+        return True
+    return False
 
 
 def check_mountain():
@@ -68,8 +83,7 @@ def check_mountain():
 
 def check_largest_requests():
     """Many phones at once send datagrams of 8,192 bytes, to a server that knows every species."""
-    rows = "".join(f"{species},ordinary\n" for species in range(1, 65536))
-    pathlib.Path("all.csv").write_text("id,status\n" + rows)
+    write_species_file("all.csv")
     here = on_slope(1500)
 
     def submit_and_ask(outing):
@@ -84,5 +98,23 @@ def check_largest_requests():
         assert new_phone().suggest(here, 1, [])[0] == (0, True, 32)
 
 
+def check_full_memory():
+    """Once memory is full, a right guess at a sensitive bird or its place is refused like a wrong one."""
+    write_species_file("marked.csv", sensitive=[MACAW, JUNCO])
+    phone, nest, crowded = new_phone(), on_slope(300), on_slope(3000)
+
+    with running_server("marked.csv", "full", STET_MEMORY="64M"):
+        phone.submit(nest, 1, 60, [QUETZAL, MACAW])
+        phone.submit(nest, 2, 60, [MACAW], complete=False)
+        assert any(is_unavailable(phone.submit, crowded, outing, 60, range(1, 8000)) for outing in range(3, 5000))
+
+        for guess in [], [JUNCO], [MACAW]:
+            assert is_unavailable(phone.submit, nest, 1, 60, [QUETZAL, *guess]), guess
+        for elevation in 400, 300:
+            assert is_unavailable(phone.submit, on_slope(elevation), 2, 60, [MACAW], complete=False), elevation
+        assert phone.suggest(nest, 30, [])[1] == [(QUETZAL, 9091)]
+
+
 check_mountain()
 check_largest_requests()
+check_full_memory()
