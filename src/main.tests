@@ -346,6 +346,39 @@ test "every reply agrees with a model that's never told of a sensitive bird" (st
   })
 }
 
+data Sending { revision: Choice, is_complete: Bool, birds: Birds }
+
+type Sendings = List<Sending> where it.size <= 6
+
+// A write takes about a hundred bytes, so some fit in this and some don't.
+type FewBytes = Int where 0 <= it <= 300
+
+// Outing 1 gets each checklist whole, and outing 2 gets it without its sensitive birds.
+fn expect_same_status(sending: Sending, free_disk: Size) {
+  statuses = [(1, sending.birds.sensitive), (2, [])].map(((outing, sensitive)) => {
+    set_free_disk(free_disk)
+    submit(Draft {
+      outing: u64(outing),
+      revision: u16(sending.revision),
+      is_complete: sending.is_complete,
+      species: sending.birds.ordinary + sensitive,
+    })
+  })
+
+  expect statuses[0] == statuses[1]
+}
+
+test "however little disk is left, sensitive birds change no submission's status" (
+  with_room: Sendings,
+  when_full: Sendings,
+  free_disk: FewBytes,
+) {
+  with_server(() => {
+    for sending in with_room { expect_same_status(sending, 1 << 30) }
+    for sending in when_full { expect_same_status(sending, free_disk) }
+  })
+}
+
 fn reply_from(state: State, question: Question) -> List<u8> {
   copy protocol.encode_reply(7, :answered(answers.answer(state, phone.catalog(), question)))[12..]
 }
