@@ -82,4 +82,4 @@ src/method.stet has the method above as formulas, and src/promises.stet has the 
 - Reading a request's fields, including the list of birds that were seen, and the rest of a reply's layout.
 - That a valid request gets as far as the store or the search, and that one with an unknown species or a future date doesn't.
 - That a confirmed checklist is kept through crashes, power cuts and a full disk, and that phones can submit at the same time.
-- That the whole server's replies, to generated submissions and power cuts, match a model that's never told of a sensitive bird, and that a resend on a full disk gives none away.
+- That the whole server's replies, to generated submissions and power cuts, match a model that's never told of a sensitive bird, and that a submission gives none away when memory or the disk is full.

@@ -90,8 +90,13 @@ fn read_catalog(path: Path) -> Catalog {
 fn main() {
   system.private_file_modes()  // so that this machine's other users can't read the checklists
   options = cli.read<Options>("birds")
-  setup = Setup { key: read_key(), catalog: read_catalog(options.species.path()) }
-  with saved_state.Store = database.open_in(options.data.path()) {
+  setup = Setup {
+    key: read_key(),
+    catalog: read_catalog(options.species.path()),
+    data: options.data.path(),
+  }
+
+  with saved_state.Store = database.open_in(setup.data) {
     database.upkeep().run(() => serve_until_stopped(options.listen, setup))
   }
 }

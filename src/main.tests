@@ -136,11 +136,11 @@ test "resending a checklist with a guess at its sensitive birds doesn't say if t
   })
 }
 
-test "nor does it on a full disk, where a resend that saved nothing would stand out" {
+test "nor does it on a full or failing disk, where a resend that saved nothing would stand out" {
   (found, guess) = (each<List<Species>>([1], [1, 6]), each<List<Species>>([1], [1, 6]))
   with_server(() => {
     expect submit(Draft { species: found }) == saved
-    set_disk_fault(:full)
+    set_disk_fault(each(:full, :error))
     expect submit(Draft { species: guess }) == unavailable
   })
 }
@@ -267,9 +267,19 @@ test "of the phones that send different checklists under one id at once, only on
 
 test "a checklist that can't be saved isn't confirmed" {
   with_server(() => {
-    set_disk_fault(:full)
+    set_disk_fault(each(:full, :error))
     expect submit(Draft { species: [1] }) == unavailable
     set_disk_fault(:ok)
+    expect submit(Draft { species: [2] }) == saved
+  })
+}
+
+test "with under 16 MiB of disk left, questions are answered, and submissions wait for room" {
+  with_server(() => {
+    set_free_disk((16 << 20) - 1)
+    expect submit(Draft { species: [1] }) == unavailable
+    expect suggest([]) == [2, 4, 0, 0, 0, 0, 0]
+    set_free_disk(16 << 20)
     expect submit(Draft { species: [2] }) == saved
   })
 }

@@ -7,17 +7,18 @@ import server/saved_state
 import ./answers { Question }
 import ./checklist { Checklist, ChecklistId }
 import ./protocol { Envelope, Refusal, Reply }
+import ./room
 import ./species { Catalog }
 import ./state { State, database }
 
 // What the operator gave the server at startup.
-pub data Setup { key: keys.Key, catalog: Catalog }
+pub data Setup { key: keys.Key, catalog: Catalog, data: Path }
 
 // Returns none if the datagram gets no reply.
 pub fn respond(setup: Setup, datagram: [u8]) -> List<u8>? {
   // Nothing is read or changed unless this datagram was signed with the guides' key.
-  claim before carry_out(catalog, request) {
-    identical(catalog, setup.catalog)
+  claim before carry_out(given, request) {
+    identical(given, setup)
       and protocol.open_envelope(datagram) is some(envelope)
       and request.body == envelope.body
       and any keys.verify(key, signed, signature) returned some(_) {
@@ -35,7 +36,7 @@ pub fn respond(setup: Setup, datagram: [u8]) -> List<u8>? {
   }
 
   envelope = try protocol.open_envelope(datagram)
-  reply = carry_out(setup.catalog, authenticate(setup.key, envelope)) catch refusal {
+  reply = carry_out(setup, authenticate(setup.key, envelope)) catch refusal {
     Reply.refused(refusal)
   }
 
@@ -54,15 +55,15 @@ fn authenticate(key: keys.Key, envelope: Envelope) -> FromGuide fails Refusal {
   FromGuide { body: envelope.body }
 }
 
-fn carry_out(catalog: Catalog, request: FromGuide) -> Reply fails Refusal {
+fn carry_out(setup: Setup, request: FromGuide) -> Reply fails Refusal {
   claim before ask(listed, question) {
-    identical(listed, catalog)
+    identical(listed, setup.catalog)
       and protocol.parse_request(request.body) returns :ask(asked)
       and asked == question
   }
 
-  claim before submit(listed, id, checklist) {
-    identical(listed, catalog)
+  claim before submit(given, id, checklist) {
+    identical(given, setup)
       and protocol.parse_request(request.body) returns :submit(sent_id, sent)
       and sent_id == id
       and sent == checklist
@@ -72,8 +73,8 @@ fn carry_out(catalog: Catalog, request: FromGuide) -> Reply fails Refusal {
   claim never uses saved_state.Store except [ask, submit]
 
   match protocol.parse_request(request.body) {
-    :submit(id, checklist) => submit(catalog, id, checklist)
-    :ask(question) => ask(catalog, question)
+    :submit(id, checklist) => submit(setup, id, checklist)
+    :ask(question) => ask(setup.catalog, question)
   }
 }
 
@@ -88,21 +89,25 @@ fn ask(catalog: Catalog, question: Question) -> Reply fails nothing {
 }
 
 // Replies only once the checklist is on disk.
-fn submit(catalog: Catalog, id: ChecklistId, checklist: Checklist) -> Reply fails Refusal {
+fn submit(setup: Setup, id: ChecklistId, checklist: Checklist) -> Reply fails Refusal {
   claim if succeeds {
     saved_state.Database<State>.change<Bool> returned true
-      and State.submit(_, id, checklist, catalog) returned true
+      and State.submit(_, id, checklist, setup.catalog) returned true
   }
 
-  claim if fails :superseded { State.submit(_, id, checklist, catalog) returned false }
+  claim if fails :superseded { State.submit(_, id, checklist, setup.catalog) returned false }
   claim never uses saved_state.Store except [saved_state.Database.change]
 
-  if checklist.has_unknown_species(catalog) { fail Refusal.unknown_species }
+  if checklist.has_unknown_species(setup.catalog) { fail Refusal.unknown_species }
   if is_in_future(checklist.visit.date, Clock.now()) { fail Refusal.future_date }
+  if room.shortage(setup.data) is some(shortage) {
+    Log.line("can't save a checklist: too little {shortage.name} is left")
+    fail Refusal.unavailable
+  }
 
   is_saved = database.change(
     rules.no_caller(),
-    (state, _) => state.submit(id, checklist, catalog),
+    (state, _) => state.submit(id, checklist, setup.catalog),
   ) catch e {
     Log.line("can't save a checklist: {e}")
     fail Refusal.unavailable
