@@ -115,6 +115,19 @@ def check_full_memory():
         assert phone.suggest(nest, 30, [])[1] == [(QUETZAL, 9091)]
 
 
+def check_question_too_large():
+    """A question that doesn't fit in memory is refused, and doesn't just go unanswered."""
+    write_species_file("all.csv")
+    phone, crowded = new_phone(), on_slope(3000)
+
+    with running_server("all.csv", "crowded", STET_MEMORY="64M"):
+        for outing in range(400):
+            phone.submit(crowded, outing, 60, range(1, 8000))
+        assert is_unavailable(phone.suggest, crowded, 30, [])
+        assert phone.suggest(on_slope(300), 30, []) == ((4, False, 0), [])
+
+
 check_mountain()
 check_largest_requests()
 check_full_memory()
+check_question_too_large()
