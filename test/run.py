@@ -108,6 +108,8 @@ def check_full_memory():
         phone.submit(nest, 2, 60, [MACAW], complete=False)
         assert any(is_unavailable(phone.submit, crowded, outing, 60, range(1, 8000)) for outing in range(3, 5000))
 
+    # At the very limit, room comes and goes with the server's buffers. This is well past it.
+    with running_server("marked.csv", "full", STET_MEMORY="54M"):
         for guess in [], [JUNCO], [MACAW]:
             assert is_unavailable(phone.submit, nest, 1, 60, [QUETZAL, *guess]), guess
         for elevation in 400, 300:
