@@ -1,6 +1,7 @@
 // Works out the reply to each datagram.
 import keys
 import serving
+import tasks
 import time
 import server/rules
 import server/saved_state
@@ -36,8 +37,16 @@ pub fn respond(setup: Setup, datagram: [u8]) -> List<u8>? {
   }
 
   envelope = try protocol.open_envelope(datagram)
-  reply = carry_out(setup, authenticate(setup.key, envelope)) catch refusal {
-    Reply.refused(refusal)
+  reply = {
+    request = authenticate(setup.key, envelope)
+
+    // A request that panics or is stopped at a limit still gets a reply.
+    tasks.isolated(() => carry_out(setup, request))
+  } catch e {
+    match e {
+      Refusal(refusal) => Reply.refused(refusal)
+      tasks.StopReport(_) => Reply.refused(:unavailable)
+    }
   }
 
   protocol.encode_reply(envelope.id, reply)
