@@ -129,7 +129,25 @@ def check_question_too_large():
         assert phone.suggest(on_slope(300), 30, []) == ((4, False, 0), [])
 
 
+def check_replayed_question():
+    """Someone without the key sends 500 copies of a slow question, and guides are still served."""
+    write_species_file("all.csv")
+    phone, crowded, quiet = new_phone(), on_slope(3000), on_slope(300)
+    recorded = phone.datagram(b"\2" + crowded + bytes([30]))
+
+    with running_server("all.csv", "replayed", STET_MEMORY="1G"):
+        for outing in range(400):
+            phone.submit(crowded, outing, 60, range(1, 8000))
+        stranger = new_phone().socket
+        for _ in range(500):
+            stranger.send(recorded)
+        phone.submit(quiet, 1000, 60, [QUETZAL])
+        assert not all(is_unavailable(phone.suggest, quiet, 30, []) for _ in range(5))
+        assert phone.suggest(quiet, 30, []) == ((4, False, 1), [(QUETZAL, 9091)])
+
+
 check_mountain()
 check_largest_requests()
 check_full_memory()
 check_question_too_large()
+check_replayed_question()
