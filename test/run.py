@@ -8,6 +8,7 @@ import contextlib
 import datetime
 import os
 import pathlib
+import random
 import subprocess
 import sys
 
@@ -54,6 +55,16 @@ def is_unavailable(request, *args, **options):
         assert str(refusal) == demo.REFUSALS[130], refusal
         return True
     return False
+
+
+def patiently(request, *args):
+    """Tries up to five times while the server is unavailable."""
+    for _ in range(4):
+        try:
+            return request(*args)
+        except demo.Refused as refusal:
+            assert str(refusal) == demo.REFUSALS[130], refusal
+    return request(*args)
 
 
 def check_mountain():
@@ -129,25 +140,31 @@ def check_question_too_large():
         assert phone.suggest(on_slope(300), 30, []) == ((4, False, 0), [])
 
 
-def check_replayed_question():
-    """Someone without the key sends 500 copies of a slow question, and guides are still served."""
+def check_overload():
+    """However slow questions pile up, checklists are saved, and the backlog is gone in seconds."""
     write_species_file("all.csv")
     phone, crowded, quiet = new_phone(), on_slope(3000), on_slope(300)
-    recorded = phone.datagram(b"\2" + crowded + bytes([30]))
 
-    with running_server("all.csv", "replayed", STET_MEMORY="1G"):
+    def slow_question():
+        here = on_slope(random.randrange(2900, 3100))
+        return phone.datagram(random.choice([b"\2" + here + b"\1", b"\3" + here + b"\0\1"]))
+
+    replayed = [slow_question()] * 500  # Sending these takes no key.
+    distinct = [slow_question() for _ in range(500)]
+
+    with running_server("all.csv", "overloaded", STET_MEMORY="1G"):
         for outing in range(400):
             phone.submit(crowded, outing, 60, range(1, 8000))
-        stranger = new_phone().socket
-        for _ in range(500):
-            stranger.send(recorded)
-        phone.submit(quiet, 1000, 60, [QUETZAL])
-        assert not all(is_unavailable(phone.suggest, quiet, 30, []) for _ in range(5))
-        assert phone.suggest(quiet, 30, []) == ((4, False, 1), [(QUETZAL, 9091)])
+        for burst, count, chance in (replayed, 1, 9091), (distinct, 2, 9524):
+            with new_phone().socket as sender:
+                for datagram in burst:
+                    sender.send(datagram)
+            phone.submit(quiet, 1000 + count, 60, [QUETZAL])
+            assert patiently(phone.suggest, quiet, 30, []) == ((4, False, count), [(QUETZAL, chance)])
 
 
 check_mountain()
 check_largest_requests()
 check_full_memory()
 check_question_too_large()
-check_replayed_question()
+check_overload()
