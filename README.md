@@ -81,6 +81,6 @@ src/method.stet has the method above as formulas, and src/promises.stet has the 
 - Distances, seasons, and the numbers that go into a checklist's weight. In generated worlds, suggestions and judgments are compared with a plain model of the method.
 - Reading a request's fields, including the list of birds that were seen, and the rest of a reply's layout.
 - That a valid request gets as far as the store or the search, and that one with an unknown species or a future date doesn't.
-- That a question that's stopped for lack of memory gets status 130.
+- That a question that's stopped for lack of memory gets status 130, and that a burst of slow questions holds up no submission, and other questions only for seconds.
 - That a confirmed checklist is kept through crashes, power cuts and a full disk, and that phones can submit at the same time.
 - That the whole server's replies, to generated submissions and power cuts, match a model that's never told of a sensitive bird, and that a submission gives none away when memory or the disk is full.

@@ -15,9 +15,7 @@ import ./protocol
 import ./requests { Setup }
 import ./species { Catalog }
 import ./state { State, database }
-
-// Beyond this many, datagrams wait in the socket's buffer. A phone resends any that don't fit.
-const max_requests_at_once = 32
+import ./turns { Questions, Submissions }
 
 // Nothing is sent but what `respond` returns, and nothing else searches or submits checklists.
 claim before Udp.reply(_, _, bytes) inside handle_datagram {
@@ -56,7 +54,6 @@ fn handle_datagram(socket: net.Socket, setup: Setup, datagram: Datagram) {
 // failed.
 fn serve(socket: net.Socket, setup: Setup) -> Bool {
   tasks.workers<Datagram>(
-    max_tasks: max_requests_at_once,
     limits: tasks.request_limits,
     () => next_datagram(socket),
     datagram => handle_datagram(socket, setup, datagram),
@@ -68,9 +65,11 @@ fn serve_until_stopped(address: net.Address, setup: Setup) {
   _serving = serving.begin()
   socket = net.listen_udp(address.host, address.port)
   Console.line("listening on {address}")
-  was_told_to_stop =
-    tasks.cancel_when(() => serve(socket, setup), () => { _ = Signal.wait_for_term() })
-  if not was_told_to_stop { fail config.exit_error(1, "the socket failed") }
+  with Questions = turns.new(), Submissions = turns.new() {
+    was_told_to_stop =
+      tasks.cancel_when(() => serve(socket, setup), () => { _ = Signal.wait_for_term() })
+    if not was_told_to_stop { fail config.exit_error(1, "the socket failed") }
+  }
 }
 
 fn read_key() -> keys.Key {

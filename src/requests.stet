@@ -11,6 +11,7 @@ import ./protocol { Envelope, Refusal, Reply }
 import ./room
 import ./species { Catalog }
 import ./state { State, database }
+import ./turns { Questions, Submissions, in_turn }
 
 // What the operator gave the server at startup.
 pub data Setup { key: keys.Key, catalog: Catalog, data: Path }
@@ -82,8 +83,8 @@ fn carry_out(setup: Setup, request: FromGuide) -> Reply fails Refusal {
   claim never uses saved_state.Store except [ask, submit]
 
   match protocol.parse_request(request.body) {
-    :submit(id, checklist) => submit(setup, id, checklist)
-    :ask(question) => ask(setup.catalog, question)
+    :submit(id, checklist) => in_turn(Submissions, () => submit(setup, id, checklist))
+    :ask(question) => in_turn(Questions, () => ask(setup.catalog, question))
   }
 }
 
