@@ -63,13 +63,13 @@ src/method.stet has the method above as formulas, and src/promises.stet has the 
 
 **Sensitive birds.** Take two servers with one species file, whose checklists differ only in hidden records.
 - They give the same answer to every question, and it's encoded as the same bytes.
-- Sent a checklist, with the same hidden birds or with others, both accept it or both refuse it as superseded. They then still differ only in hidden records.
+- If a checklist reaches the store, with the same hidden birds or with others, both accept it or both refuse it as superseded. They then still differ only in hidden records. One with an unlisted species is refused before that, and a sensitive species is never taken for an unlisted one.
 - An incomplete checklist at revision 0 that has no ordinary species is itself a hidden record, place and all. At a later revision it's the same as taking the checklist back (see NOTES.md).
 
 **Submissions and requests**
 - A checklist that reaches the store is refused exactly when a saved one supersedes it, as PROTOCOL.md says. Otherwise it's added, and only its own earlier revisions are removed. It's confirmed only after the store says that it's on disk.
 - No change to the store can drop or alter a checklist unless its outing and observer have a later revision. That's also checked on every write.
-- A request is carried out only if its signature was verified, under the guides' key and over the whole request. The server sends only the result of carrying out a request, or a refusal.
+- A request is carried out only if its signature was verified, under the guides' key and over the whole request. The server sends only the result of carrying out a request, or a refusal, and sends it to that request's sender.
 - No datagram can make the parser panic.
 
 **Where the proofs stop**
@@ -80,7 +80,7 @@ src/method.stet has the method above as formulas, and src/promises.stet has the 
 ## What's only tested
 - Distances, seasons, and the numbers that go into a checklist's weight. In generated worlds, suggestions and judgments are compared with a plain model of the method.
 - Reading a request's fields, including the list of birds that were seen, and the rest of a reply's layout.
-- That a valid request gets as far as the store or the search, and that one with an unknown species or a future date doesn't.
+- That a valid request gets as far as the store or the search, and that one with a future date doesn't.
 - That a question that's stopped for lack of memory gets status 130, and that a burst of slow questions holds up no submission, and other questions only for seconds.
 - That a confirmed checklist is kept through crashes, power cuts and a full disk, and that phones can submit at the same time.
 - That the whole server's replies, to generated submissions and power cuts, match a model that's never told of a sensitive bird, and that a submission gives none away when memory or the disk is full.

@@ -33,6 +33,10 @@ pub fn Checklist.new(
 
 pub spec fn Checklist.is_marked_complete(self) -> Bool { @is_complete }
 
+pub spec fn Checklist.is_all_listed(self, catalog: Catalog) -> Bool {
+  every species in @species { catalog.has(species) }
+}
+
 pub fn Checklist.has_unknown_species(self, catalog: Catalog) -> Bool {
   @species.any(species => not catalog.has(species))
 }

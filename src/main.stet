@@ -44,6 +44,13 @@ fn next_datagram(socket: net.Socket) -> tasks.Next<Datagram> {
 }
 
 fn handle_datagram(socket: net.Socket, setup: Setup, datagram: Datagram) {
+  // A reply goes to whoever sent this datagram, and is the reply to all of it.
+  claim before requests.respond(given, received) {
+    identical(given, setup) and received == datagram.bytes
+  }
+
+  claim before Udp.reply(_, to, _) { identical(to, datagram.sender) }
+
   reply = requests.respond(setup, datagram.bytes) else return
 
   // If this is lost, the phone asks again, and every request is safe to repeat.

@@ -30,10 +30,11 @@ pub fn respond(setup: Setup, datagram: [u8]) -> List<u8>? {
 
   claim never uses saved_state.Store except [carry_out]
 
-  // A reply is a refusal, or just what carrying out the request gave.
-  claim if result is some(bytes) {
-    any protocol.encode_reply(_, reply) returned encoded {
-      encoded == bytes and (reply is :refused(_) or carry_out returned reply)
+  // Every request has a reply, with its id. That's a refusal, or just what carrying it out gave.
+  claim (result is none) == (protocol.open_envelope(datagram) is none)
+  claim if result is some(bytes) and protocol.open_envelope(datagram) is some(envelope) {
+    any protocol.encode_reply(id, reply) returned encoded {
+      encoded == bytes and id == envelope.id and (reply is :refused(_) or carry_out returned reply)
     }
   }
 
@@ -101,11 +102,17 @@ fn ask(catalog: Catalog, question: Question) -> Reply fails nothing {
 // Replies only once the checklist is on disk.
 fn submit(setup: Setup, id: ChecklistId, checklist: Checklist) -> Reply fails Refusal {
   claim if succeeds {
-    saved_state.Database<State>.change<Bool> returned true
+    result is :saved
+      and saved_state.Database<State>.change<Bool> returned true
       and State.submit(_, id, checklist, setup.catalog) returned true
   }
 
   claim if fails :superseded { State.submit(_, id, checklist, setup.catalog) returned false }
+  claim if saved_state.Database<State>.change<Bool> returned false { fails :superseded }
+  claim (fails :unknown_species) == not checklist.is_all_listed(setup.catalog)
+
+  // The store never gets to choose which submissions to take when it's full.
+  claim before saved_state.Database<State>.change<Bool> { room.shortage(setup.data) returned none }
   claim never uses saved_state.Store except [saved_state.Database.change]
 
   if checklist.has_unknown_species(setup.catalog) { fail Refusal.unknown_species }

@@ -35,6 +35,13 @@ fn Catalog.of(listings: [Listing]) -> Catalog fails ListedTwice {
     }
   }
 
+  // A sensitive species is known like any other, so it never gets a checklist refused.
+  claim if succeeds {
+    every species: Species {
+      result.has(species) == any listing in listings { listing.id == species }
+    }
+  }
+
   var statuses = Map<Species, Status>()
   for listing in listings {
     if statuses.has(listing.id) { fail ListedTwice { species: listing.id } }
