@@ -54,7 +54,7 @@ A reply is `BRA1`, the request's id, and a status byte.
 | 4 | The species is sensitive, so the judgment is withheld. |
 | 128 | The request is malformed, or a field is out of range. |
 | 129 | A different checklist is saved for this outing and observer, with this revision or a later one. Sensitive species aren't compared. |
-| 130 | The server can't do that now. A checklist may or may not have been saved, so send it again later. |
+| 130 | The server is busy, full or failing. A checklist may or may not have been saved, so send it again later. |
 | 131 | The signature is wrong. |
 | 132 | A species isn't in the server's species file. |
 | 133 | The checklist's date hasn't begun yet, anywhere on Earth. |

@@ -2,7 +2,7 @@
 A UDP server that estimates which birds are likely at a place, height and season, from past checklists. A guide's phone can submit a checklist, ask for the likeliest birds that the guests haven't seen yet, or ask whether a sighting deserves a second look. PROTOCOL.md has the datagrams, and NOTES.md has the rules and the open questions.
 
 ## Try it
-Build the server and start it. The guides' phones share the key, which must be 16 bytes or more.
+Build the server and start it. The guides' phones share the key, which must be 16 bytes or more. It's used as it's written, so don't begin it with a prefix such as `hex:`, which the server would decode.
 
     stet build
     export BIRDS_KEY=$(openssl rand -hex 16)
@@ -47,7 +47,7 @@ The search takes the first of these reaches that has enough evidence, which is 2
 - **A species' chance** is for / (for + against + 0.1). It's the chance that an outing finds the bird, and not that the bird is there.
 - **A sighting** is expected from 10%, uncommon from 2%, rare below that, and unrecorded with no records. The last two deserve a second look. With too few checklists, the server says that it can't tell.
 
-A question's time grows with the checklists nearby. With 200,000 saved, in 130 MB of memory, one took about 10 ms in thinly covered country, and 70 to 300 ms at a spot that had half of them.
+A question's time grows with the checklists nearby. With 200,000 saved, in 130 MB of memory, one took about 10 ms in thinly covered country, and 70 to 300 ms at a spot that had half of them. A question needs memory of its own too: about 460 MB for 100,000 nearby checklists of 40 birds each. STET_MEMORY sets the server's limit, and a question that doesn't fit gets status 130.
 
 ## What's proved
 src/method.stet has the method above as formulas, and src/promises.stet has the proofs that compare two sets of saved checklists. A species is *hidden* if it's sensitive or unlisted.
@@ -75,6 +75,7 @@ src/method.stet has the method above as formulas, and src/promises.stet has the 
 **Where the proofs stop**
 - They trust the libraries, such as the store and the HMAC. Apart from the parser's, they say nothing about a request that panics or is stopped at its time limit.
 - They say nothing of how long a reply takes, or of refusals for lack of memory or disk. Hidden records take some time to skip, and some room.
+- A complete checklist is never wholly hidden. If it has only sensitive birds, it shows as an outing that found nothing (see NOTES.md).
 - They start from the parsed request and the species file's rows.
 
 ## What's only tested
