@@ -118,6 +118,7 @@ def check_full_memory():
         phone.submit(nest, 1, 60, [QUETZAL, MACAW])
         phone.submit(nest, 2, 60, [MACAW], complete=False)
         assert any(is_unavailable(phone.submit, crowded, outing, 60, range(1, 8000)) for outing in range(3, 5000))
+        assert phone.suggest(nest, 30, [])[1] == [(QUETZAL, 9091)]
 
     # At the very limit, room comes and goes with the server's buffers. This is well past it.
     with running_server("marked.csv", "full", STET_MEMORY="54M"):
@@ -125,7 +126,6 @@ def check_full_memory():
             assert is_unavailable(phone.submit, nest, 1, 60, [QUETZAL, *guess]), guess
         for elevation in 400, 300:
             assert is_unavailable(phone.submit, on_slope(elevation), 2, 60, [MACAW], complete=False), elevation
-        assert phone.suggest(nest, 30, [])[1] == [(QUETZAL, 9091)]
 
 
 def check_question_too_large():
