@@ -25,7 +25,7 @@ SPEC.md is a short brief, so these were decided here. The owner may want another
 7. Nobody without the guides' key can get an answer or change the records.
 
 ## Other rules
-- Up to 32 questions and 32 submissions are carried out at once. A request that has waited 2 seconds for its turn gets status 130.
+- Up to 8 questions and 32 submissions are carried out at once. A request that has waited 2 seconds for its turn gets status 130.
 - Once the saved data takes 70% of the memory limit, or the server can't see 16 MiB free on its disk, every submission gets status 130, even a resend or a correction. Questions are still answered, if they fit in the memory that's left.
 - A species that's dropped from the species file is hidden like a sensitive one. Its records are kept, and count again once it's listed as ordinary.
 - A checklist can be corrected, but not removed. To take one back, revise it to be incomplete and empty, and it then counts for nothing.

@@ -5,6 +5,7 @@ import cli
 import io
 import keys
 import net
+import semaphore { Semaphore }
 import serving
 import system
 import tasks
@@ -15,7 +16,7 @@ import ./protocol
 import ./requests { Setup }
 import ./species { Catalog }
 import ./state { State, database }
-import ./turns { Questions, Submissions }
+import ./turns { Questions, Submissions, max_questions, max_submissions }
 
 // Nothing is sent but what `respond` returns, and nothing else searches or submits checklists.
 claim before Udp.reply(_, _, bytes) inside handle_datagram {
@@ -72,7 +73,7 @@ fn serve_until_stopped(address: net.Address, setup: Setup) {
   _serving = serving.begin()
   socket = net.listen_udp(address.host, address.port)
   Console.line("listening on {address}")
-  with Questions = turns.new(), Submissions = turns.new() {
+  with Questions = Semaphore.new(max_questions), Submissions = Semaphore.new(max_submissions) {
     was_told_to_stop =
       tasks.cancel_when(() => serve(socket, setup), () => { _ = Signal.wait_for_term() })
     if not was_told_to_stop { fail config.exit_error(1, "the socket failed") }

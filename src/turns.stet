@@ -4,15 +4,18 @@ import semaphore { Semaphore }
 import tasks
 import ./protocol { Refusal, Reply }
 
-const max_at_once = 32
+// Slow questions share one core and run one after another, so a question that has its turn may
+// still wait for all of these.
+pub const max_questions = 8
+
+// These share the disk's syncs.
+pub const max_submissions = 32
 
 // A phone has sent its request again by then, so a longer queue would only hold stale copies.
 const max_wait = 2s
 
 pub shared port Questions = Semaphore
 pub shared port Submissions = Semaphore
-
-pub fn new() -> Semaphore { Semaphore.new(max_at_once) }
 
 pub fn in_turn(turns: port Semaphore, work: fn() -> Reply fails Refusal) -> Reply fails Refusal {
   semaphore.with_permit(turns, max_wait, work) catch tasks.CancelReason(_) {
