@@ -162,7 +162,12 @@ test "nor does a correction on a full disk, where one that frees a slot would st
 
 test "an incomplete checklist of only sensitive birds can't be found by reusing its id" {
   elsewhere = Visit { ..monteverde, latitude: 9_550_000 }
-  guess = Draft { visit: each(monteverde, elsewhere), is_complete: each(true, false) }
+  guess = Draft {
+    visit: each(monteverde, elsewhere),
+    is_complete: each(true, false),
+    species: each<List<Species>>([], [1]),
+  }
+
   with_server(() => {
     expect submit(Draft { is_complete: false, species: [6] }) == saved
     expect submit(guess) == saved
@@ -209,7 +214,7 @@ test "a checklist with an unknown species or a future date isn't saved" {
   with_server(() => {
     expect submit(Draft { species: [1, 8] }) == unknown_species
     far_future = Visit { ..monteverde, date: time.Date { year: 9999, month: 12, day: 31 } }
-    expect submit(Draft { visit: far_future }) == future_date
+    expect submit(Draft { visit: far_future, species: [1] }) == future_date
 
     // Either of those would supersede this one, had it been saved.
     expect submit(Draft { species: [2, 6] }) == saved

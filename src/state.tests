@@ -10,7 +10,7 @@ fn grid_around(here: Visit, reach: Reach) -> List<Draft> {
       latitude = Latitude.of(here.latitude + north * step) else continue
       turn = (here.longitude + east * step + 180_000_000).floor_mod(360_000_000)
       place = Visit { ..here, latitude, longitude: Longitude(turn - 180_000_000) }
-      drafts.push(Draft { outing: u64(drafts.size), visit: place })
+      drafts.push(Draft { outing: u64(drafts.size), visit: place, species: [1] })
     }
   }
 
@@ -28,7 +28,8 @@ test "the index finds just what a look at every checklist finds" (here: Visit, r
 
 test "a checklist whose place is corrected is found only at the new one" {
   elsewhere = Visit { ..monteverde, latitude: 9_550_000 }
-  state = phone.state_with([Draft {}, Draft { revision: 1, visit: elsewhere }])
+  original = Draft { species: [1] }
+  state = phone.state_with([original, Draft { ..original, revision: 1, visit: elsewhere }])
   expect state.reports(monteverde, :trail, phone.catalog()).is_empty()
   expect state.reports(elsewhere, :trail, phone.catalog()).size == 1
 }
