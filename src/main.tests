@@ -32,6 +32,10 @@ fn with_server(scenario: fn()) {
   )
 }
 
+fn restart_with(species_file: Str) {
+  start(arguments.replace("species.csv", species_file).words().map(word => "{word}"))
+}
+
 // Returns the datagram that comes back, which is empty if none does.
 fn exchange(datagram: [u8], client: Str = "phone") -> List<u8> {
   scenarios.udp_connect_to(client, 8090)
@@ -110,7 +114,7 @@ test "marking a species sensitive hides the records that were already saved" {
       expect submit(Draft { is_complete: false, species: [1] }) == saved
       expect suggest([]) != with_no_records
 
-      start(arguments.replace("species.csv", "marked.csv").words().map(word => "{word}"))
+      restart_with("marked.csv")
       expect suggest([]) == with_no_records
     },
   )
@@ -195,7 +199,7 @@ test "confirmed checklists that differ only in sensitive birds are all kept, unt
       expect submit(Draft { species: [1] }) == saved
 
       // They're one outing, so each chance is 1 / 1.1, which is 0x2383.
-      start(arguments.replace("species.csv", "unmarked.csv").words().map(word => "{word}"))
+      restart_with("unmarked.csv")
       expect suggest([1]) == [2, 4, 0, 0, 0, 0, 1, 0, 6, 0x23, 0x83, 0, 7, 0x23, 0x83]
       expect submit(Draft { revision: 1, species: [1] }) == saved
       expect suggest([1]) == [2, 4, 0, 0, 0, 0, 1]
@@ -302,6 +306,124 @@ test "whatever fails, a confirmed checklist is kept" {
   })
 }
 
+// ## Blank checklists, which have no ordinary species
+
+const nest = Visit {
+  latitude: 9_500_000,
+  longitude: -83_700_000,
+  elevation: 1_500,
+  date: time.Date { year: 2026, month: 3, day: 15 },
+}
+
+// Species 5 is sensitive, and 14 and 16 are ordinary, until a restart with another of these files.
+fn with_nest_server(scenario: fn()) {
+  scenarios.run(
+    main,
+    settings: arguments.words().list() + [key_setting],
+    files: [
+      ("species.csv", "id,status\n5,sensitive\n14,ordinary\n16,ordinary\n"),
+      ("5-ordinary.csv", "id,status\n5,ordinary\n14,ordinary\n16,ordinary\n"),
+      ("14-sensitive.csv", "id,status\n5,sensitive\n14,sensitive\n16,ordinary\n"),
+      ("14-dropped.csv", "id,status\n5,sensitive\n16,ordinary\n"),
+    ],
+    scenario,
+  )
+}
+
+fn at_nest(outing: u64, take species: List<Species>) -> Draft {
+  Draft { outing, visit: nest, species }
+}
+
+fn suggest_at_nest() -> List<u8> { send(phone.suggest_body(nest, 30, [])) }
+
+// The suggestions when even the widest search finds too few. Each bird is a species and its chance.
+fn from_too_few(complete_outings: u8, birds: [(u16, u16)]) -> List<u8> {
+  var reply: List<u8> = [2, 4, 0, 0, 0, 0, complete_outings]
+  for (species, chance) in birds {
+    reply.put_be16(species)
+    reply.put_be16(chance)
+  }
+
+  reply
+}
+
+test "a complete checklist of only sensitive birds isn't an outing" {
+  with_nest_server(() => {
+    expect submit(at_nest(1, [5])) == saved
+    expect suggest_at_nest() == from_too_few(0, [])
+  })
+}
+
+test "a blank checklist counts against no bird, whether it has sensitive ones or none" {
+  with_nest_server(() => {
+    for draft in [at_nest(1, [16]), at_nest(2, [5]), at_nest(3, [])] {
+      expect submit(draft) == saved
+    }
+
+    expect suggest_at_nest() == from_too_few(1, [(16, 9_091)])
+  })
+}
+
+test "a blank checklist doesn't stop the search from widening, but one ordinary bird on it would" {
+  with_nest_server(() => {
+    for draft in phone.repeated(19, at_nest(1, [16])) { expect submit(draft) == saved }
+    expect submit(at_nest(20, [5])) == saved
+    expect send(phone.judge_body(nest, 14)) == [3, 4, 0, 0, 0, 0, 19, 0, 4, 0, 0, 0, 0, 0, 0]
+    expect submit(at_nest(21, [5, 16])) == saved
+    expect send(phone.judge_body(nest, 14)) == [3, 0, 1, 0, 0, 0, 20, 1, 3, 0, 0, 0, 0, 0, 0]
+  })
+}
+
+test "a blank checklist adds no weight to a shared outing, and doesn't make it complete" {
+  with_nest_server(() => {
+    expect submit(at_nest(1, [5])) == saved
+    expect submit(Draft { ..at_nest(1, [16]), observer: 2, is_complete: false }) == saved
+    expect suggest_at_nest() == from_too_few(0, [(16, 7_143)])
+  })
+}
+
+test "a blank checklist at revision 0 stands in the way of no other, and both are kept" {
+  with_nest_server(() => {
+    expect submit(at_nest(1, [5])) == saved
+    expect submit(at_nest(1, [16])) == saved
+    restart_with("5-ordinary.csv")
+    expect suggest_at_nest() == from_too_few(1, [(5, 9_091), (16, 9_091)])
+  })
+}
+
+test "once its bird is listed as ordinary, a blank checklist counts as complete or not, as it was" {
+  (is_complete, outings, chance) = each<(Bool, u8, u16)>((true, 1, 9_091), (false, 0, 7_143))
+  with_nest_server(() => {
+    expect submit(Draft { ..at_nest(1, [5]), revision: each(0, 1), is_complete }) == saved
+    restart_with("5-ordinary.csv")
+    expect suggest_at_nest() == from_too_few(outings, [(5, chance)])
+  })
+}
+
+test "a blank correction takes back the earlier revisions, and looks like any other that does" {
+  with_nest_server(() => {
+    expect submit(at_nest(1, [16])) == saved
+    expect submit(Draft { ..at_nest(1, [5]), revision: 1 }) == saved
+    expect suggest_at_nest() == from_too_few(0, [])
+    expect submit(at_nest(1, [16])) == superseded
+    lower = Visit { ..nest, elevation: 300 }
+    expect submit(Draft { revision: 1, visit: lower, is_complete: false }) == saved
+  })
+}
+
+test "a saved checklist stops counting once the species file leaves it no ordinary bird" {
+  with_nest_server(() => {
+    expect submit(at_nest(1, [16])) == saved
+    expect submit(at_nest(2, [14])) == saved
+    expect suggest_at_nest() == from_too_few(2, [(14, 4_762), (16, 4_762)])
+    restart_with(each("14-sensitive.csv", "14-dropped.csv"))
+    expect suggest_at_nest() == from_too_few(1, [(16, 9_091)])
+    expect submit(at_nest(2, [16])) == saved
+  })
+}
+
+// ## Generated submissions
+
 // With so few choices, submissions often share an id and a revision.
 type Choice = Int where 0 <= it <= 2
 
@@ -397,6 +519,8 @@ test "however little disk is left, sensitive birds change no submission's status
 fn reply_from(state: State, question: Question) -> List<u8> {
   copy protocol.encode_reply(7, :answered(answers.answer(state, phone.catalog(), question)))[12..]
 }
+
+// ## Starting and stopping
 
 test "SIGTERM stops the server promptly" {
   with_server(() => {
