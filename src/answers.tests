@@ -86,7 +86,7 @@ const model_reaches: List<(Int, Int, Int)> = [
 fn is_ordinary(species: Int) -> Bool { species <= 5 }
 
 fn model_weight(series: Series, level: Int) -> Int {
-  if not series.is_complete and not series.species.any(is_ordinary) { return 0 }
+  if not series.species.any(is_ordinary) { return 0 }
   (distance, height, days) = model_reaches[level]
   meters = series.offset.microdegrees_north * 111_195 / 1_000_000
   var weight = 200 * series.minutes / (series.minutes + 60)
@@ -202,10 +202,12 @@ test "suggestions agree with the model" (
 
 // ## The rules
 
-test "every answer is the same without the sensitive records" (world: List<Series>) {
+test "every answer is the same without the sensitive records, and the checklists of nothing else" (
+  world: List<Series>,
+) {
   scrubbed = world
     .map(series => Series { ..series, species: series.species.filter(is_ordinary) })
-    .filter(series => series.is_complete or not series.species.is_empty())
+    .filter(series => not series.species.is_empty())
   expect all_answers(world) == all_answers(scrubbed)
 }
 

@@ -47,7 +47,7 @@ pub fn Checklist.has_unknown_species(self, catalog: Catalog) -> Bool {
 // too.
 
 spec fn Checklist.shows_nothing(self, catalog: Catalog) -> Bool {
-  not @is_complete and every species in @species { not catalog.may_show(species) }
+  every species in @species { not catalog.may_show(species) }
 }
 
 pub spec fn Checklist.is_only_hidden_records(self, catalog: Catalog) -> Bool {
@@ -106,10 +106,9 @@ pub data Report { outing: u64, weight: Weight, is_complete: Bool, species: List<
 pub fn Checklist.report(self, outing: u64, here: Visit, reach: Reach, catalog: Catalog) -> Report? {
   spec gaps = visit.gaps_between(here, @visit)
 
-  // An incomplete checklist of only sensitive species is as good as never sent.
-  claim (result is not none)
-    == (weights.is_within(gaps, reach)
-      and (@is_complete or @species.any(species => catalog.may_show(species))))
+  // With no ordinary species, it would show as an outing that found nothing, and so give away the
+  // place of a sensitive one.
+  claim (result is not none) == (weights.is_within(gaps, reach) and not @shows_nothing(catalog))
   claim if result is some(report) {
     report.outing == outing
       and report.is_complete == @is_complete

@@ -18,3 +18,24 @@ test "with only sensitive species, a complete checklist is empty and an incomple
 test "a checklist that's out of reach has no report" {
   expect report_of(Draft { visit: Visit { ..monteverde, elevation: 1_650 }, species: [1] }) is none
 }
+
+// Any checklist, with its species swapped for some that are sensitive or unlisted, or for none.
+fn blank(draft: Draft, revision: u16) -> Checklist {
+  Draft { ..draft, revision, species: each<List<Species>>([], [6], [7, 8]) }.checklist()
+}
+
+test "only the revision of a blank checklist decides what's refused" (
+  draft: Draft,
+  other_draft: Draft,
+  ordinary_draft: Draft,
+) {
+  catalog = phone.catalog()
+  (revision, other_revision) = (each<u16>(0, 1, 2), each<u16>(0, 1, 2))
+  hidden = blank(draft, revision)
+  other_hidden = blank(other_draft, other_revision)
+  ordinary = Draft { ..ordinary_draft, revision: other_revision, species: [1] }.checklist()
+
+  expect hidden.supersedes(other_hidden, catalog) == (revision > other_revision)
+  expect hidden.supersedes(ordinary, catalog) == (revision > 0 and revision >= other_revision)
+  expect ordinary.supersedes(hidden, catalog) == (other_revision >= revision)
+}

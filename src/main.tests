@@ -164,7 +164,7 @@ test "nor does a correction on a full disk, where one that frees a slot would st
   })
 }
 
-test "an incomplete checklist of only sensitive birds can't be found by reusing its id" {
+test "a checklist of only sensitive birds can't be found by reusing its id" {
   elsewhere = Visit { ..monteverde, latitude: 9_550_000 }
   guess = Draft {
     visit: each(monteverde, elsewhere),
@@ -173,7 +173,7 @@ test "an incomplete checklist of only sensitive birds can't be found by reusing 
   }
 
   with_server(() => {
-    expect submit(Draft { is_complete: false, species: [6] }) == saved
+    expect submit(Draft { is_complete: each(true, false), species: [6] }) == saved
     expect submit(guess) == saved
   })
 }
@@ -443,8 +443,9 @@ type Steps = List<Step> where it.size <= 12
 
 // Submits to a model that has one checklist for each outing, and returns the status.
 fn submit_to_model(edit model: Map<u64, Draft>, draft: Draft) -> List<u8> {
-  is_blank = not draft.is_complete and draft.species.is_empty()
-  known = if is_blank { Draft { ..draft, visit: monteverde } } else { draft }
+  is_blank = draft.species.is_empty()
+  retraction = Draft { outing: draft.outing, revision: draft.revision, is_complete: false }
+  known = if is_blank { retraction } else { draft }
   if model.get(draft.outing) is some(earlier) and earlier.revision >= draft.revision {
     return if earlier == known { saved } else { superseded }
   }

@@ -5,6 +5,7 @@ import ./method
 import ./protocol
 import ./species { Catalog, Species }
 import ./state { State }
+import ./suggestions { Count }
 import ./visit { Visit }
 import ./weights { Reach }
 
@@ -81,6 +82,26 @@ pub fn hidden_checklist_leaves_no_trace(
   spec before = state
   _ = state.submit(id, sent, catalog)
   proof_only(state.looks_like(before, catalog))
+}
+
+// A guide who has seen nothing yet is never told of outings that found no bird, since it would be
+// easy to guess that they found a sensitive one.
+pub proof fn outings_always_show_a_bird(state: State, catalog: Catalog, here: Visit, count: Count) {
+  spec question = Question.suggest(here, count, [])
+
+  claim if answers.answer(state, catalog, question) returns :suggestions(basis, birds) {
+    basis.complete_outings == 0 or not birds.is_empty()
+  }
+
+  if answers.answer(state, catalog, question) returns :suggestions(basis, _) {
+    reports = state.all_reports(here, basis.reach, catalog)
+    if reports.first() is some(report) {
+      prove not report.species.is_empty()
+      prove method.is_recorded(report.species[0], reports)
+    } else {
+      prove method.outing_ids(reports).is_empty()
+    }
+  }
 }
 
 // ## Shared outings and incomplete checklists
