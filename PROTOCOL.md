@@ -28,7 +28,9 @@ A species is a number from 1 to 65,535. A **species list** is in rising order, a
 | 1 | 1 if the checklist is complete (it has every bird that was identified), or else 0 |
 | | the species list |
 
-Sensitive species never get a checklist refused. One that differs from the saved one only in those, at the same revision, is confirmed, and both are kept. So it takes a higher revision to remove a sensitive bird, as it does any other. An incomplete checklist at revision 0 with no ordinary species doesn't stand in the way of another.
+Sensitive species never get a checklist refused. One that differs from the saved one only in those, at the same revision, is confirmed, and both are kept. So it takes a higher revision to remove a sensitive bird, as it does any other.
+
+A checklist with no ordinary species counts for nothing in any answer, whether it's complete or not, and whether it has only sensitive species or none at all. It's still confirmed and kept, and counts in full if one of its species is later listed as ordinary. At revision 0 it stands in the way of no other checklist. At a later revision it takes back the earlier ones, and late copies of those get status 129. No status depends on its place, date, minutes or completeness, once those are valid.
 
 ### Kind 2: suggest new birds
 | Bytes | Field |
@@ -53,7 +55,7 @@ A reply is `BRA1`, the request's id, and a status byte.
 | 3 | A basis, and then a judgment. |
 | 4 | The species is sensitive, so the judgment is withheld. |
 | 128 | The request is malformed, or a field is out of range. |
-| 129 | A different checklist is saved for this outing and observer, with this revision or a later one. Sensitive species aren't compared. |
+| 129 | A different checklist is saved for this outing and observer, with this revision or a later one. Sensitive species aren't compared, and two checklists with no ordinary species differ only by revision. |
 | 130 | The server is busy, full or failing. A checklist may or may not have been saved, so send it again later. |
 | 131 | The signature is wrong. |
 | 132 | A species isn't in the server's species file. |
@@ -65,7 +67,7 @@ A **chance** is in hundredths of a percent. A **basis** says what the answer res
 |-|-|
 | 1 | how far the search widened, from 0 to 4 (README.md has the distances) |
 | 1 | 1 if it found enough checklists, or 0 if even the widest search found too few |
-| 4 | the number of complete outings that it found |
+| 4 | the number of complete outings that it found, leaving out checklists with no ordinary species |
 
 A **judgment** has:
 

@@ -19,7 +19,7 @@ demo/phone.py plays a phone. A visit is a latitude, a longitude, an elevation an
     from 52 complete outings within 5 km
     $ demo/phone.py judge 9.42 -83.7 300 2027-01-05 20
     unrecorded: 0.0%, reported on 0 outings. Take a second look!
-    from 34 complete outings within 5 km
+    from 33 complete outings within 5 km
     $ demo/phone.py judge 9.42 -83.7 300 2027-01-05 5
     withheld: that species is sensitive
     $ demo/phone.py submit 9.53 -83.7 2200 2027-01-05 14 16 17 --minutes 90 --outing 5001
@@ -42,6 +42,7 @@ The search takes the first of these reaches that has enough evidence, which is 2
 | 3 | 40 km | 400 m | 90 days |
 | 4 | 100 km | 500 m | 184 days, which is all year |
 
+- **A checklist with no ordinary species** is *blank*, and counts for nothing, even if it's complete. It adds no outing and no weight, counts against no bird, and doesn't change how far the search goes. Otherwise an hour at a sensitive bird's nest would show as a walk that found nothing. It's still kept, and counts in full if one of its species is later listed as ordinary.
 - **A checklist's weight** is the product of its closeness in those three ways, and its effort. Each closeness falls steadily from 1 to 0 at the edge of the reach. Effort is 2m / (m + 60) for m minutes, so an hour is 1. An incomplete checklist gets a quarter of that weight.
 - **An outing** counts *for* each species that anyone on it reported, with the weight of its heaviest checklist. It counts *against* the others with the weight of its heaviest complete checklist, if it has one.
 - **A species' chance** is for / (for + against + 0.1). It's the chance that an outing finds the bird, and not that the bird is there.
@@ -53,18 +54,19 @@ A question's time grows with the checklists nearby. With 200,000 saved, in 130 M
 src/method.stet has the method above as formulas, and src/promises.stet has the proofs that compare two sets of saved checklists. A species is *hidden* if it's sensitive or unlisted.
 
 **Answers**
-- An answer is what the method gives from all of the saved checklists, given each one's weight. That covers where the search stops, the count of outings, each chance and each verdict. The index misses no checklist that's within reach.
+- An answer is what the method gives from all of the saved checklists that aren't blank, given each one's weight. That covers where the search stops, the count of outings, each chance and each verdict. The index misses none that's within reach.
 - The suggestions are the likeliest recorded birds that the question didn't list as seen, likeliest first, and ties go by species number. The reply's bytes have just those birds and chances, in that order.
 - A hidden species is never suggested, and a sighting of one is never judged.
 - A sighting is flagged exactly when there's enough evidence and its chance is under 2%.
 - An outing counts once, for or against each species, and a companion's copy of a checklist changes no answer.
 - Only a complete checklist counts against a bird. Adding incomplete ones never lowers a bird's chance, gets a sighting flagged or changes how far the search goes.
-- Every checklist within reach has some weight, and no other has. Being closer or taking longer never makes it weigh less.
+- A checklist has some weight exactly if it's within reach and isn't blank. Being closer or taking longer never makes it weigh less.
+- With no birds seen yet, suggestions that rest on a complete outing always have a bird.
 
 **Sensitive birds.** Take two servers with one species file, whose checklists differ only in hidden records.
 - They give the same answer to every question, and it's encoded as the same bytes.
 - If a checklist reaches the store, with the same hidden birds or with others, both accept it or both refuse it as superseded. They then still differ only in hidden records. One with an unlisted species is refused before that, and a sensitive species is never taken for an unlisted one.
-- An incomplete checklist at revision 0 that has no ordinary species is itself a hidden record, place and all. At a later revision it's the same as taking the checklist back (see NOTES.md).
+- A blank checklist at revision 0, complete or not, is itself a hidden record, so one server may have it and the other not. At a later revision it's the same as taking the checklist back (see NOTES.md), and its place, date, minutes and completeness are hidden too.
 
 **Submissions and requests**
 - A checklist that reaches the store is refused exactly when a saved one supersedes it, as PROTOCOL.md says. Otherwise it's added, and only its own earlier revisions are removed. It's confirmed only after the store says that it's on disk.
@@ -75,7 +77,6 @@ src/method.stet has the method above as formulas, and src/promises.stet has the 
 **Where the proofs stop**
 - They trust the libraries, such as the store and the HMAC. Apart from the parser's, they say nothing about a request that panics or is stopped at its time limit.
 - They say nothing of how long a reply takes, or of refusals for lack of memory or disk. Hidden records take some time to skip, and some room.
-- A complete checklist is never wholly hidden. If it has only sensitive birds, it shows as an outing that found nothing (see NOTES.md).
 - They start from the parsed request and the species file's rows.
 
 ## What's only tested

@@ -64,9 +64,9 @@ pub spec fn Checklist.shows_the_same_as(self, other: Checklist, catalog: Catalog
           == other.species.filter(species => catalog.may_show(species))))
 }
 
-// It's incomplete and has no species that may be shown, so it counts for nothing.
+// It has no species that may be shown, so it counts for nothing, even if it's complete.
 fn Checklist.is_blank(self, catalog: Catalog) -> Bool {
-  not @is_complete and not @species.any(species => catalog.may_show(species))
+  not @species.any(species => catalog.may_show(species))
 }
 
 // Without its hidden records, there would have been nothing to send. That isn't so of a blank
@@ -75,7 +75,7 @@ fn Checklist.is_wholly_hidden(self, catalog: Catalog) -> Bool {
   @revision == 0 and @is_blank(catalog)
 }
 
-// The two differ only in their hidden records. In a blank checklist, the place is one of those.
+// The two differ only in their hidden records. A blank checklist hides all but its revision.
 fn Checklist.looks_like(self, other: Checklist, catalog: Catalog) -> Bool {
   if @revision != other.revision { return false }
   if @is_blank(catalog) and other.is_blank(catalog) { return true }
@@ -119,7 +119,7 @@ pub fn Checklist.report(self, outing: u64, here: Visit, reach: Reach, catalog: C
   weight = weights.weigh(visit.gaps_between(here, @visit), @minutes, @is_complete, reach)
   if weight == 0 { return none }
   shown = @species.filter(species => catalog.may_show(species))
-  if shown.is_empty() and not @is_complete { return none }
+  if shown.is_empty() { return none }
   Report { outing, weight, is_complete: @is_complete, species: shown }
 }
 

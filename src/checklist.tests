@@ -10,9 +10,9 @@ test "a report leaves out sensitive and unlisted species" {
     == Report { outing: 1, weight: ideal_hour, is_complete: true, species: [1] }
 }
 
-test "with only sensitive species, a complete checklist is empty and an incomplete one is nothing" {
-  expect report_of(Draft { species: [6] }) is some(Report { species: [], .. })
-  expect report_of(Draft { species: [6], is_complete: false }) is none
+test "a checklist with no ordinary species has no report, whether it's complete or not" {
+  species = each<List<Species>>([], [6], [7, 8])
+  expect report_of(Draft { species, is_complete: each(true, false) }) is none
 }
 
 test "a checklist that's out of reach has no report" {
