@@ -9,6 +9,7 @@ import datetime
 import os
 import pathlib
 import random
+import re
 import subprocess
 import sys
 
@@ -67,6 +68,17 @@ def patiently(request, *args):
     return request(*args)
 
 
+def check_readme_questions():
+    """Each question in README.md's example prints what's shown there, once the server is filled."""
+    readme = (DEMO.parent / "README.md").read_text()
+    examples = re.findall(r"^    \$ demo/phone.py ((?:suggest|judge) .*)\n((?:    [^$].*\n)+)", readme, re.M)
+    assert examples
+    for arguments, shown in examples:
+        command = [sys.executable, DEMO / "phone.py", "--port", str(PORT), *arguments.split()]
+        printed = subprocess.check_output(command, env={**os.environ, "BIRDS_KEY": KEY}, text=True)
+        assert printed.splitlines() == [line[4:] for line in shown.splitlines()], printed
+
+
 def check_mountain():
     phone = new_phone()
 
@@ -88,6 +100,7 @@ def check_mountain():
         assert MACAW not in suggested(on_slope(300)) and phone.judge(on_slope(300), MACAW) is None
         assert is_flagged(on_slope(300), JUNCO) and not is_flagged(on_slope(3200), JUNCO)
         assert is_flagged(on_slope(2200, JULY), WARBLER) and not is_flagged(on_slope(2200), WARBLER)
+        check_readme_questions()
         server.terminate()
         assert server.wait(10) == 0
 
