@@ -1,5 +1,5 @@
 # Likely Birds Right Here
-A UDP server that estimates which birds are likely at a place, height and season, from past checklists. A guide's phone can submit a checklist, ask for the likeliest birds that the guests haven't seen yet, or ask whether a sighting deserves a second look. PROTOCOL.md has the datagrams, and NOTES.md has the rules and the open questions.
+A UDP server that estimates which birds are likely at a place, height and season, from past checklists. A guide's phone can submit a checklist, ask for the likeliest birds that the guests haven't seen yet, or ask whether a sighting deserves a second look. PROTOCOL.md has the datagrams, and NOTES.md has the rules.
 
 ## Try it
 Build the server and start it. The guides' phones share the key, which must be 16 bytes or more. It's used as it's written, so don't begin it with a prefix such as `hex:`, which the server would decode.
@@ -29,7 +29,7 @@ The species file is CSV, with the columns `id` (1 to 65,535) and `status` (`ordi
 
 Data from before checklists had slots (src/state.stet) is upgraded at startup. An older build can't read it after that, so take a backup first.
 
-Requests are signed but not encrypted, and replies are neither. Someone who can watch the network can read a checklist as it's sent, sensitive birds included, so use a VPN on a network that you don't trust.
+Requests are signed but not encrypted, and replies are neither. Someone who can watch the network can read a checklist as it's sent, sensitive birds included. Someone who records a request can send it again, with no key, to get its answer, get its checklist saved or crowd out other questions. Someone who can alter the traffic can tell a phone that its checklist was saved. The remedy for all of these is a VPN, so use one on a network that you don't trust.
 
 ## How it estimates
 The search takes the first of these reaches that has enough evidence, which is 20 complete outings with a total weight of at least 2. If none has, it uses the last, and the reply says that there were too few.
