@@ -5,6 +5,7 @@ import ./checklist { Report }
 import ./evidence { Chance, Evidence }
 import ./method
 import ./search { Search }
+import ./sources { Sources }
 import ./species { Catalog, Species }
 import ./state { State }
 import ./suggestions { Count, Suggestion }
@@ -35,9 +36,15 @@ pub type Answer =
 
 // ## The right answer
 
-spec fn Basis.is_right(self, state: State, catalog: Catalog, here: Visit) -> Bool {
-  reports = state.all_reports(here, @reach, catalog)
-  search.stops_at(@reach, state, catalog, here)
+spec fn Basis.is_right(
+  self,
+  state: State,
+  catalog: Catalog,
+  here: Visit,
+  sources: Sources,
+) -> Bool {
+  reports = state.all_reports(here, @reach, sources, catalog)
+  search.stops_at(@reach, state, catalog, here, sources)
     and @is_enough == method.is_enough(reports)
     and @complete_outings == method.complete_outings(reports)
 }
@@ -52,18 +59,18 @@ spec fn Judgment.is_right(self, species: Species, reports: [Report]) -> Bool {
 pub spec fn Answer.is_right(self, state: State, catalog: Catalog, question: Question) -> Bool {
   match question {
     :suggest(here, count, seen) => self is :suggestions(basis, birds)
-      and basis.is_right(state, catalog, here)
+      and basis.is_right(state, catalog, here, :all)
       and suggestions.are_likeliest(
         birds,
-        state.all_reports(here, basis.reach, catalog),
+        state.all_reports(here, basis.reach, :all, catalog),
         seen,
         count,
       )
     :judge(_, species) if not catalog.has(species) => self is :unknown_species
     :judge(_, species) if not catalog.may_show(species) => self is :withheld
     :judge(here, species) => self is :judgment(basis, judgment)
-      and basis.is_right(state, catalog, here)
-      and judgment.is_right(species, state.all_reports(here, basis.reach, catalog))
+      and basis.is_right(state, catalog, here, :all)
+      and judgment.is_right(species, state.all_reports(here, basis.reach, :all, catalog))
   }
 }
 
@@ -86,13 +93,13 @@ pub fn answer(state: State, catalog: Catalog, question: Question) -> Answer {
 
   match question {
     :suggest(here, count, seen) => {
-      found = search.search(state, catalog, here)
+      found = search.search(state, catalog, here, :all)
       :suggestions(basis_of(found), suggestions.likeliest(found.evidence, seen, count))
     }
     :judge(here, species) => {
       if not catalog.has(species) { return :unknown_species }
       if not catalog.may_show(species) { return :withheld }
-      found = search.search(state, catalog, here)
+      found = search.search(state, catalog, here, :all)
       :judgment(basis_of(found), judgment_of(species, found.evidence))
     }
   }

@@ -29,11 +29,11 @@ pub proof fn hidden_records_change_no_answer(
   here = question.here()
   prove every reach: Reach {
     method.are_same_reports(
-      a.all_reports(here, reach, catalog),
-      b.all_reports(here, reach, catalog),
+      a.all_reports(here, reach, :all, catalog),
+      b.all_reports(here, reach, :all, catalog),
     )
   } by {
-    state.look_alikes_have_same_reports(a, b, here, reach, catalog)
+    state.look_alikes_have_same_reports(a, b, here, reach, :all, catalog)
   }
 
   answers.same_reports_give_same_answer(a, b, catalog, question)
@@ -94,7 +94,7 @@ pub proof fn outings_always_show_a_bird(state: State, catalog: Catalog, here: Vi
   }
 
   if answers.answer(state, catalog, question) returns :suggestions(basis, _) {
-    reports = state.all_reports(here, basis.reach, catalog)
+    reports = state.all_reports(here, basis.reach, :all, catalog)
 
     // An outing has a report, and every report has a bird that could be suggested.
     if reports.first() is some(report) { prove method.is_recorded(report.species[0], reports) }
@@ -116,14 +116,14 @@ pub proof fn copies_change_no_answer(a: State, b: State, catalog: Catalog, quest
   here = question.here()
   prove every reach: Reach {
     method.are_same_reports(
-      a.all_reports(here, reach, catalog),
-      b.all_reports(here, reach, catalog),
+      a.all_reports(here, reach, :all, catalog),
+      b.all_reports(here, reach, :all, catalog),
     )
   } by {
-    state.copies_have_same_reports(a, b, here, reach, catalog)
+    state.copies_have_same_reports(a, b, here, reach, :all, catalog)
 
     // The same holds the other way.
-    state.copies_have_same_reports(b, a, here, reach, catalog)
+    state.copies_have_same_reports(b, a, here, reach, :all, catalog)
   }
 
   answers.same_reports_give_same_answer(a, b, catalog, question)
@@ -150,14 +150,14 @@ pub proof fn incomplete_checklists_count_against_nothing(
 
   prove every reach: Reach {
     method.has_no_lower_chances(
-      more.all_reports(here, reach, catalog),
-      fewer.all_reports(here, reach, catalog),
+      more.all_reports(here, reach, :all, catalog),
+      fewer.all_reports(here, reach, :all, catalog),
     )
   } by {
-    state.incomplete_checklists_add_incomplete_reports(more, fewer, here, reach, catalog)
+    state.incomplete_checklists_add_incomplete_reports(more, fewer, here, reach, :all, catalog)
     method.incomplete_reports_lower_no_chance(
-      more.all_reports(here, reach, catalog),
-      fewer.all_reports(here, reach, catalog),
+      more.all_reports(here, reach, :all, catalog),
+      fewer.all_reports(here, reach, :all, catalog),
     )
   }
 }

@@ -1,7 +1,8 @@
+import time
 import ./phone { Draft, monteverde, repeated }
 
-fn search_among(drafts: [Draft]) -> Search {
-  search(phone.state_with(drafts), phone.catalog(), monteverde)
+fn search_among(drafts: [Draft], sources: Sources = :all) -> Search {
+  search(phone.state_with(drafts), phone.catalog(), monteverde, sources)
 }
 
 const uphill = Visit { ..monteverde, elevation: 1_720 }
@@ -30,4 +31,26 @@ test "neither incomplete checklists nor one large party stop the search from wid
   )
   found = search_among(drafts)
   expect found.reach == :region and not found.evidence.is_enough()
+}
+
+fn on(year: Int, month: Int, day: Int) -> Visit {
+  Visit { ..monteverde, date: time.Date.of(year, month, day) else panic("that's a date") }
+}
+
+test "a search of earlier checklists leaves out the outing's own, and those of its day or later" {
+  drafts = [
+    Draft { outing: 1, visit: on(2020, 3, 14), species: [1] },
+    Draft { outing: 2, visit: on(2019, 3, 16), species: [2] },
+    Draft { outing: 3, visit: on(2020, 3, 15), species: [3] },
+    Draft { outing: 4, visit: on(2021, 3, 14), species: [4] },
+    Draft { outing: 5, visit: on(2020, 3, 14), species: [5] },
+  ]
+  found = search_among(drafts, :earlier(other_than: 5, before: monteverde.date))
+  expect found.evidence.recorded_species().sorted() == [1, 2]
+}
+
+test "the checklists that a search leaves out don't stop it from widening" {
+  drafts = repeated(20, Draft { visit: on(2020, 3, 14), species: [1] })
+  expect search_among(drafts, :earlier(other_than: 21, before: monteverde.date)).reach == :trail
+  expect search_among(drafts, :earlier(other_than: 20, before: monteverde.date)).reach == :region
 }

@@ -5,6 +5,7 @@ import server/saved_state
 import server/store
 import ./checklist { Checklist, ChecklistId, Report }
 import ./method
+import ./sources { Sources }
 import ./species { Catalog }
 import ./visit { Point, Visit }
 import ./weights { Reach }
@@ -139,20 +140,34 @@ fn State.key_for(self, id: ChecklistId, checklist: Checklist) -> Key {
 // ## Finding reports
 
 // The reports that a look at every saved checklist would give.
-pub spec fn State.all_reports(self, here: Visit, reach: Reach, catalog: Catalog) -> [Report] {
+pub spec fn State.all_reports(
+  self,
+  here: Visit,
+  reach: Reach,
+  sources: Sources,
+  catalog: Catalog,
+) -> [Report] {
   claim every report in result {
-    any key: Key { @report_at(key, here, reach, catalog) == report }
+    any key: Key { @report_at(key, here, reach, sources, catalog) == report }
   }
 
   claim every key: Key {
-    if @report_at(key, here, reach, catalog) is some(report) { result.has(report) }
+    if @report_at(key, here, reach, sources, catalog) is some(report) { result.has(report) }
   }
 
-  @checklists.entries().filter_map(((key, _)) => @report_at(key, here, reach, catalog))
+  @checklists.entries().filter_map(((key, _)) => @report_at(key, here, reach, sources, catalog))
 }
 
-spec fn State.report_at(self, key: Key, here: Visit, reach: Reach, catalog: Catalog) -> Report? {
+spec fn State.report_at(
+  self,
+  key: Key,
+  here: Visit,
+  reach: Reach,
+  sources: Sources,
+  catalog: Catalog,
+) -> Report? {
   saved = try @checklists.row(key)
+  if not sources.has(key.0.outing, saved.visit.date) { return none }
   saved.report(key.0.outing, here, reach, catalog)
 }
 
@@ -163,20 +178,26 @@ spec fn State.is_in_cells(self, key: Key, lowest: Int, highest: Int) -> Bool {
     and lowest <= cell_number(cell_of(point.x), cell_of(point.y), cell_of(point.z)) <= highest
 }
 
-// Returns the reports of all the checklists that are within reach of `here`.
-pub fn State.reports(self, here: Visit, reach: Reach, catalog: Catalog) -> List<Report> {
+// Returns the reports of all the checklists in `sources` that are within reach of `here`.
+pub fn State.reports(
+  self,
+  here: Visit,
+  reach: Reach,
+  sources: Sources,
+  catalog: Catalog,
+) -> List<Report> {
   claim every report in result {
     every species in report.species { catalog.may_show(species) }
   }
 
   // The index adds nothing, and misses nothing.
-  claim every report in result { @all_reports(here, reach, catalog).has(report) }
-  claim every report in @all_reports(here, reach, catalog) { result.has(report) }
+  claim every report in result { @all_reports(here, reach, sources, catalog).has(report) }
+  claim every report in @all_reports(here, reach, sources, catalog) { result.has(report) }
 
   center = here.point()
   radius = reach.distance
   prove every key: Key {
-    if @report_at(key, here, reach, catalog) is not none {
+    if @report_at(key, here, reach, sources, catalog) is not none {
       @point_at(key) is some(point)
         and (point.x - center.x).abs() < radius
         and (point.y - center.y).abs() < radius
@@ -187,14 +208,16 @@ pub fn State.reports(self, here: Visit, reach: Reach, catalog: Catalog) -> List<
   var reports = List<Report>()
   for x in cell_of(center.x - radius)..cell_of(center.x + radius) + 1 {
     invariant every key: Key {
-      if @report_at(key, here, reach, catalog) is some(report) and @point_at(key) is some(point) {
+      if @report_at(key, here, reach, sources, catalog) is some(report)
+          and @point_at(key) is some(point) {
         cell_of(point.x) >= x or reports.has(report)
       }
     }
 
     for y in cell_of(center.y - radius)..cell_of(center.y + radius) + 1 {
       invariant every key: Key {
-        if @report_at(key, here, reach, catalog) is some(report) and @point_at(key) is some(point) {
+        if @report_at(key, here, reach, sources, catalog) is some(report)
+            and @point_at(key) is some(point) {
           cell_of(point.x) > x
             or (cell_of(point.x) == x and cell_of(point.y) >= y)
             or reports.has(report)
@@ -203,7 +226,7 @@ pub fn State.reports(self, here: Visit, reach: Reach, catalog: Catalog) -> List<
 
       lowest = cell_number(x, y, cell_of(center.z - radius))
       highest = cell_number(x, y, cell_of(center.z + radius))
-      reports.append(@reports_in_cells(lowest, highest, here, reach, catalog))
+      reports.append(@reports_in_cells(lowest, highest, here, reach, sources, catalog))
     }
   }
 
@@ -216,16 +239,17 @@ fn State.reports_in_cells(
   highest: Int,
   here: Visit,
   reach: Reach,
+  sources: Sources,
   catalog: Catalog,
 ) -> List<Report> {
   claim every report in result {
     every species in report.species { catalog.may_show(species) }
   }
 
-  claim every report in result { @all_reports(here, reach, catalog).has(report) }
+  claim every report in result { @all_reports(here, reach, sources, catalog).has(report) }
   claim every key: Key {
     if @is_in_cells(key, lowest, highest)
-        and @report_at(key, here, reach, catalog) is some(report) {
+        and @report_at(key, here, reach, sources, catalog) is some(report) {
       result.has(report)
     }
   }
@@ -251,15 +275,17 @@ fn State.reports_in_cells(
 
   var reports = List<Report>()
   for row in take rows {
-    invariant every report in reports { @all_reports(here, reach, catalog).has(report) }
+    invariant every report in reports { @all_reports(here, reach, sources, catalog).has(report) }
     invariant every key: Key {
       if @is_in_cells(key, lowest, highest)
-          and @report_at(key, here, reach, catalog) is some(report) {
+          and @report_at(key, here, reach, sources, catalog) is some(report) {
         _rest.rows_left().has(key) or reports.has(report)
       }
     }
 
-    reports.push(row.value().report(row.key().0.outing, here, reach, catalog) else continue)
+    (outing, saved) = (row.key().0.outing, row.value())
+    if not sources.has(outing, saved.visit.date) { continue }
+    reports.push(saved.report(outing, here, reach, catalog) else continue)
   }
 
   reports

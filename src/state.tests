@@ -22,7 +22,7 @@ test "the index finds just what a look at every checklist finds" (here: Visit, r
   drafts = grid_around(here, reach)
   expected =
     drafts.filter_map(draft => draft.checklist().report(draft.outing, here, reach, catalog))
-  found = phone.state_with(drafts).reports(here, reach, catalog)
+  found = phone.state_with(drafts).reports(here, reach, :all, catalog)
   expect found.sorted_by(report => report.outing) == expected
 }
 
@@ -30,8 +30,8 @@ test "a checklist whose place is corrected is found only at the new one" {
   elsewhere = Visit { ..monteverde, latitude: 9_550_000 }
   original = Draft { species: [1] }
   state = phone.state_with([original, Draft { ..original, revision: 1, visit: elsewhere }])
-  expect state.reports(monteverde, :trail, phone.catalog()).is_empty()
-  expect state.reports(elsewhere, :trail, phone.catalog()).size == 1
+  expect state.reports(monteverde, :trail, :all, phone.catalog()).is_empty()
+  expect state.reports(elsewhere, :trail, :all, phone.catalog()).size == 1
 }
 
 fn breaks_a_rule(change: fn(edit State)) -> Bool {

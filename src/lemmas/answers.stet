@@ -11,8 +11,8 @@ pub proof fn same_reports_give_same_answer(
 
   require every reach: Reach {
     method.are_same_reports(
-      a.all_reports(here, reach, catalog),
-      b.all_reports(here, reach, catalog),
+      a.all_reports(here, reach, :all, catalog),
+      b.all_reports(here, reach, :all, catalog),
     )
   }
 
@@ -22,13 +22,13 @@ pub proof fn same_reports_give_same_answer(
 
   prove every reach: Reach {
     method.have_same_totals(
-      a.all_reports(here, reach, catalog),
-      b.all_reports(here, reach, catalog),
+      a.all_reports(here, reach, :all, catalog),
+      b.all_reports(here, reach, :all, catalog),
     )
   } by {
     method.same_reports_have_same_totals(
-      a.all_reports(here, reach, catalog),
-      b.all_reports(here, reach, catalog),
+      a.all_reports(here, reach, :all, catalog),
+      b.all_reports(here, reach, :all, catalog),
     )
   }
 
@@ -47,8 +47,8 @@ proof fn same_totals_give_same_answer(
 ) {
   require every reach: Reach {
     method.have_same_totals(
-      a.all_reports(question.here(), reach, catalog),
-      b.all_reports(question.here(), reach, catalog),
+      a.all_reports(question.here(), reach, :all, catalog),
+      b.all_reports(question.here(), reach, :all, catalog),
     )
   }
 
@@ -60,7 +60,7 @@ proof fn same_totals_give_same_answer(
       and in_a is :suggestions(basis_a, birds_a)
       and in_b is :suggestions(basis_b, birds_b) {
     prove basis_a == basis_b
-    reports = a.all_reports(here, basis_a.reach, catalog)
+    reports = a.all_reports(here, basis_a.reach, :all, catalog)
     prove suggestions.are_likeliest(birds_b, reports, seen, count)
     only_one_list(birds_a, birds_b, reports, seen, count)
   }
