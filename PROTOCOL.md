@@ -43,7 +43,15 @@ A checklist with no ordinary species counts for nothing in any answer, whether i
 |-|-|
 | 2 | the species |
 
-Ask this before you submit the checklist that has the sighting, or it counts as evidence for itself.
+Ask this before you submit the checklist that has the sighting, or it counts as evidence for itself. Kind 4 can be asked at any time.
+
+### Kind 4: check a list
+| Bytes | Field |
+|-|-|
+| 8 | the outing |
+| | the species list |
+
+The reply says which of those birds are doubtful. An ordinary bird is **doubtful** for an outing, at a place and date, if kind 3 would flag it using only other outings' checklists with an earlier date. Sensitive species are passed over, and an unlisted one gets status 132.
 
 ## Replies
 A reply is `BRA1`, the request's id, and a status byte.
@@ -54,6 +62,7 @@ A reply is `BRA1`, the request's id, and a status byte.
 | 2 | Suggestions: a basis, and then 2 bytes of species and 2 of chance for each bird, likeliest first. Ties go by species number. |
 | 3 | A basis, and then a judgment. |
 | 4 | The species is sensitive, so the judgment is withheld. |
+| 5 | A doubt list. |
 | 128 | The request is malformed, or a field is out of range. |
 | 129 | A different checklist is saved for this outing and observer, with this revision or a later one. Sensitive species aren't compared, and two checklists with no ordinary species differ only by revision. |
 | 130 | The server is busy, full or failing. A checklist may or may not have been saved, so send it again later. |
@@ -77,3 +86,11 @@ A **judgment** has:
 | 1 | the verdict: 0 expected, 1 uncommon, 2 rare, 3 unrecorded, or 4 if there are too few checklists to tell |
 | 2 | the chance |
 | 4 | the number of outings, complete or not, that reported the species |
+
+A **doubt list** has:
+
+| Bytes | Field |
+|-|-|
+| 6 | the basis, of the search among other outings' earlier checklists |
+| 2 | the number of doubtful birds, which is 0 if there are too few checklists to tell |
+| | 2 bytes of species and 2 of chance for each of the first 30, least likely first. Ties go by species number. |

@@ -2,6 +2,7 @@
 part lemmas/answers
 
 import ./checklist { Report }
+import ./doubts { Doubt }
 import ./evidence { Chance, Evidence }
 import ./method
 import ./search { Search }
@@ -10,16 +11,18 @@ import ./species { Catalog, Species }
 import ./state { State }
 import ./suggestions { Count, Suggestion }
 import ./verdicts { Verdict }
-import ./visit { Visit }
+import ./visit { OutingVisit, Visit }
 import ./weights { Reach }
 
 pub type Question =
   | suggest(here: Visit, count: Count, seen: List<Species>)
   | judge(here: Visit, species: Species)
+  | check_list(at: OutingVisit, birds: List<Species>)
 
 pub spec fn Question.here(self) -> Visit {
   match self {
     :suggest(here, _, _) | :judge(here, _) => here
+    :check_list(at, _) => at.visit
   }
 }
 
@@ -28,9 +31,13 @@ pub data Basis { reach: Reach, is_enough: Bool, complete_outings: Size }
 
 pub data Judgment { verdict: Verdict, chance: Chance, outings_with_species: Size }
 
+// This has all of the doubtful birds, though a reply lists only the first few.
+pub data DoubtList { basis: Basis, birds: List<Doubt> }
+
 pub type Answer =
   | suggestions(Basis, List<Suggestion>)
   | judgment(Basis, Judgment)
+  | doubts(DoubtList)
   | withheld
   | unknown_species
 
@@ -55,6 +62,22 @@ spec fn Judgment.is_right(self, species: Species, reports: [Report]) -> Bool {
     and @outings_with_species == method.outings_with(species, reports)
 }
 
+spec fn DoubtList.is_right(
+  self,
+  state: State,
+  catalog: Catalog,
+  at: OutingVisit,
+  birds: [Species],
+) -> Bool {
+  earlier = Sources.earlier(other_than: at.outing, before: at.visit.date)
+  @basis.is_right(state, catalog, at.visit, earlier)
+    and doubts.are_flagged(
+      @birds,
+      state.all_reports(at.visit, @basis.reach, earlier, catalog),
+      birds.filter(species => catalog.may_show(species)),
+    )
+}
+
 // It's what the method gives, from all of the saved checklists.
 pub spec fn Answer.is_right(self, state: State, catalog: Catalog, question: Question) -> Bool {
   match question {
@@ -71,6 +94,9 @@ pub spec fn Answer.is_right(self, state: State, catalog: Catalog, question: Ques
     :judge(here, species) => self is :judgment(basis, judgment)
       and basis.is_right(state, catalog, here, :all)
       and judgment.is_right(species, state.all_reports(here, basis.reach, :all, catalog))
+    :check_list(_, birds) if not birds.all(species => catalog.has(species)) =>
+      self is :unknown_species
+    :check_list(at, birds) => self is :doubts(list) and list.is_right(state, catalog, at, birds)
   }
 }
 
@@ -84,6 +110,9 @@ pub fn answer(state: State, catalog: Catalog, question: Question) -> Answer {
 
   // Whatever is saved, a sensitive species is never suggested.
   claim if result is :suggestions(_, birds) { birds.all(bird => catalog.may_show(bird.species)) }
+
+  // Nor is one ever doubted.
+  claim if result is :doubts(list) { list.birds.all(bird => catalog.may_show(bird.species)) }
 
   // A question about a sensitive species gets the same answer everywhere.
   claim if question is :judge(_, species) {
@@ -102,7 +131,20 @@ pub fn answer(state: State, catalog: Catalog, question: Question) -> Answer {
       found = search.search(state, catalog, here, :all)
       :judgment(basis_of(found), judgment_of(species, found.evidence))
     }
+    :check_list(at, birds) => {
+      if not birds.all(species => catalog.has(species)) { return :unknown_species }
+      :doubts(doubt_list(state, catalog, at, birds))
+    }
   }
+}
+
+fn doubt_list(state: State, catalog: Catalog, at: OutingVisit, birds: [Species]) -> DoubtList {
+  claim result.is_right(state, catalog, at, birds)
+
+  earlier = Sources.earlier(other_than: at.outing, before: at.visit.date)
+  found = search.search(state, catalog, at.visit, earlier)
+  in_question = birds.filter(species => catalog.may_show(species))
+  DoubtList { basis: basis_of(found), birds: doubts.flagged(found.evidence, in_question) }
 }
 
 fn basis_of(found: Search) -> Basis {

@@ -259,7 +259,11 @@ test "a request that's signed with another key, or changed on the way, does noth
 
 test "a stranger's question isn't answered" {
   with_server(() => {
-    body = each(phone.suggest_body(monteverde, 30, []), phone.judge_body(monteverde, 1))
+    body = each(
+      phone.suggest_body(monteverde, 30, []),
+      phone.judge_body(monteverde, 1),
+      phone.check_body(monteverde, 1, [1]),
+    )
     expect exchange(phone.datagram(7, body, "a stranger's guess at the key"))[12..] == bad_signature
   })
 }
@@ -419,6 +423,87 @@ test "a saved checklist stops counting once the species file leaves it no ordina
     restart_with(each("14-sensitive.csv", "14-dropped.csv"))
     expect suggest_at_nest() == from_too_few(1, [(16, 9_091)])
     expect submit(at_nest(2, [16])) == saved
+  })
+}
+
+// ## Doubtful birds
+
+// Lists species 1 to 60.
+fn sixty_species(sensitive: [Species]) -> Text {
+  var file = "id,status\n"
+  for id in 1..=60 {
+    file.add("{id},{if sensitive.has(Species(id)) { "sensitive" } else { "ordinary" }}\n")
+  }
+
+  file
+}
+
+fn in_march(day: Int) -> Visit { Visit { ..nest, date: nest.date.with_day(day) } }
+
+fn on_day(day: Int, outing: u64, take species: List<Species>) -> Draft {
+  Draft { outing, visit: in_march(day), species }
+}
+
+// Only species 5 is sensitive, and outings 1 to 20 are saved on the 15th, each with species 16.
+fn with_twenty_outings(scenario: fn()) {
+  scenarios.run(
+    main,
+    settings: arguments.words().list() + [key_setting],
+    files: [("species.csv", sixty_species([5]))],
+    () => {
+      for draft in phone.repeated(20, on_day(15, 1, [16])) { expect submit(draft) == saved }
+      scenario()
+    },
+  )
+}
+
+fn check_on(day: Int, outing: u64, species: [Species]) -> List<u8> {
+  send(phone.check_body(in_march(day), outing, species))
+}
+
+fn judge_on(day: Int, species: Species) -> List<u8> {
+  send(phone.judge_body(in_march(day), species))
+}
+
+// A doubt list from reach 0, with enough evidence. Each bird is a species and its chance.
+fn doubt_list(complete_outings: u8, count: u8, birds: [(u16, u16)]) -> List<u8> {
+  var list: List<u8> = [0, 1, 0, 0, 0, complete_outings, 0, count]
+  for (species, chance) in birds {
+    list.put_be16(species)
+    list.put_be16(chance)
+  }
+
+  list
+}
+
+fn checked(complete_outings: u8, birds: [(u16, u16)]) -> List<u8> {
+  concat([[5], doubt_list(complete_outings, u8(birds.size), birds)])
+}
+
+// The judgment of a bird that's on one outing of 21, where its chance is 5.03%.
+const uncommon: List<u8> = [3, 0, 1, 0, 0, 0, 21, 0, 1, 0x01, 0xf7, 0, 0, 0, 1]
+
+test "a mistaken bird stays doubtful once its checklist is saved" {
+  with_twenty_outings(() => {
+    expect check_on(16, 21, [5, 14, 16]) == checked(20, [(14, 0)])
+    expect submit(on_day(16, 21, [5, 14, 16])) == saved
+    for day in [16, 17] {
+      expect check_on(day, 21, [5, 14, 16]) == checked(20, [(14, 0)])
+    }
+
+    expect judge_on(16, 14) == uncommon
+    expect check_on(15, 21, [5, 14, 16]) == [5, 4, 0, 0, 0, 0, 0, 0, 0]
+    expect check_on(16, 21, [61]) == unknown_species
+  })
+}
+
+test "a check counts every doubtful bird, and lists the 30 least likely" {
+  with_twenty_outings(() => {
+    expect submit(on_day(15, 21, [2, 16])) == saved
+    for draft in phone.repeated(39, on_day(15, 22, [16])) { expect submit(draft) == saved }
+    expect check_on(16, 61, [2, 3, 16]) == checked(60, [(3, 0), (2, 167)])
+    expect check_on(16, 61, [2] + List.filled_by(35, i => Species(21 + i)))
+      == concat([[5], doubt_list(60, 36, List.filled_by(30, i => (u16(21 + i), u16(0))))])
   })
 }
 

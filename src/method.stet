@@ -96,6 +96,10 @@ pub spec fn chance(species: Species, reports: [Report]) -> Int {
   share(weight_for(species, reports), weight_against(species, reports))
 }
 
+pub spec fn is_flagged(species: Species, reports: [Report]) -> Bool {
+  is_enough(reports) and chance(species, reports) < 200
+}
+
 // ## Comparing two lists of reports
 
 // They may be in any order, and repeated.

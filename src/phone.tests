@@ -92,6 +92,13 @@ pub fn judge_body(here: Visit, species: Species) -> List<u8> {
   body
 }
 
+pub fn check_body(here: Visit, outing: u64, species: [Species]) -> List<u8> {
+  var body = begin_body(4, here)
+  body.put_be64(outing)
+  put_species_list(edit body, species)
+  body
+}
+
 pub fn datagram(id: u64, body: [u8], key: Str = guides_key) -> List<u8> {
   signed = concat(["BRQ1", id.be_bytes(), body])
   concat([signed, sha256.hmac_bytes(key, signed)])

@@ -1,11 +1,11 @@
 // Reads requests and writes replies, each of which is one datagram. PROTOCOL.md has the layouts.
 import cursor { Cursor }
 import time
-import ./answers { Answer, Basis, Question }
+import ./answers { Answer, Basis, DoubtList, Question }
 import ./checklist { Checklist, ChecklistId }
 import ./species { Species }
 import ./suggestions { Count }
-import ./visit { Elevation, Latitude, Longitude, Visit }
+import ./visit { Elevation, Latitude, Longitude, OutingVisit, Visit }
 import ./weights { Minutes }
 
 pub const max_request_size = 8_192
@@ -13,6 +13,7 @@ pub const max_request_size = 8_192
 const request_magic = "BRQ1"
 const reply_magic = "BRA1"
 const signature_size = 32
+const max_listed_doubts = 30
 
 // The phone chooses `id`, and the reply repeats it. `signed` is all that comes before the
 // signature.
@@ -71,6 +72,10 @@ fn read_request(edit input: Cursor) -> Request {
       species = Species.of(input.be16()) else fail Refusal.malformed
       if not input.is_at_end() { fail Refusal.malformed }
       :ask(:judge(visit, species))
+    }
+    4 => {
+      at = OutingVisit { outing: input.be64(), visit }
+      :ask(:check_list(at, read_species_list(edit input)))
     }
     else => fail Refusal.malformed
   }
@@ -145,6 +150,10 @@ pub fn encode_reply(id: u64, reply: Reply) -> List<u8> {
       out.put_be32(u32(judgment.outings_with_species))
     }
     :answered(:withheld) => out.push(4)
+    :answered(:doubts(list)) => {
+      out.push(5)
+      put_doubt_list(edit out, list)
+    }
     :answered(:unknown_species) => out.push(Refusal.unknown_species.status)
     :refused(refusal) => out.push(refusal.status)
   }
@@ -156,4 +165,13 @@ fn put_basis(edit out: List<u8>, basis: Basis) {
   out.push(u8(Int(basis.reach)))
   out.push(if basis.is_enough { 1 } else { 0 })
   out.put_be32(u32(basis.complete_outings))
+}
+
+fn put_doubt_list(edit out: List<u8>, list: DoubtList) {
+  put_basis(edit out, list.basis)
+  out.put_be16(u16(list.birds.size))
+  for bird in list.birds.first_items(max_listed_doubts) {
+    out.put_be16(u16(bird.species))
+    out.put_be16(u16(bird.chance))
+  }
 }

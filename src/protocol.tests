@@ -1,4 +1,5 @@
 import ./answers { Judgment }
+import ./doubts { Doubt }
 import ./phone { Draft, monteverde }
 import ./suggestions { Suggestion }
 
@@ -78,4 +79,18 @@ test "a claimed sighting has exactly one species" {
   expect parse_request(body) == :ask(:judge(monteverde, 300))
   expect parse_request(concat([body, [1]])) fails :malformed
   expect parse_request(concat([body[..15], [0, 0]])) fails :malformed
+}
+
+test "a list to check reads back as it was sent" (at: OutingVisit, birds: Set<Species>) {
+  body = phone.check_body(at.visit, at.outing, birds.keys())
+  expect parse_request(body) == :ask(:check_list(at, birds.keys().sorted()))
+  expect parse_request(body[..22]) fails :malformed
+}
+
+test "a doubt list counts all of its birds, and lists the first 30" {
+  basis = Basis { reach: :slope, is_enough: true, complete_outings: 20 }
+  birds = List.filled_by(65_535, i => Doubt { species: Species(1 + i), chance: 199 })
+  reply = encode_reply(7, :answered(:doubts(DoubtList { basis, birds })))
+  expect reply[12..25] == [5, 1, 1, 0, 0, 0, 20, 0xff, 0xff, 0, 1, 0, 199]
+  expect reply[21 + 4 * 29..] == [0, 30, 0, 199]
 }

@@ -10,6 +10,9 @@ pub type Elevation = Int where -500 <= it <= 9_000
 
 pub data Visit { latitude: Latitude, longitude: Longitude, elevation: Elevation, date: time.Date }
 
+// An outing, at one place and date. Its checklists needn't all have the same ones.
+pub data OutingVisit { outing: u64, visit: Visit }
+
 // ## Distances
 
 const earth_radius = 6_371_000
