@@ -74,7 +74,10 @@ spec fn DoubtList.is_right(
     and doubts.are_flagged(
       @birds,
       state.all_reports(at.visit, @basis.reach, earlier, catalog),
-      birds.filter(species => catalog.may_show(species)),
+      birds.filter(
+        species => catalog.may_show(species)
+          and state.rulings.decision_on(at.outing, species) is not :accepted
+      ),
     )
 }
 
@@ -143,7 +146,9 @@ fn doubt_list(state: State, catalog: Catalog, at: OutingVisit, birds: [Species])
 
   earlier = Sources.earlier(other_than: at.outing, before: at.visit.date)
   found = search.search(state, catalog, at.visit, earlier)
-  in_question = birds.filter(species => catalog.may_show(species))
+  in_question = birds.filter(
+    species => catalog.may_show(species) and not state.rulings.is_accepted(at.outing, species)
+  )
   DoubtList { basis: basis_of(found), birds: doubts.flagged(found.evidence, in_question) }
 }
 

@@ -1,10 +1,11 @@
-// The saved checklists, and an index that finds them by place.
+// The saved checklists and rulings, and an index that finds the checklists by place.
 part lemmas/state
 
 import server/saved_state
 import server/store
 import ./checklist { Checklist, ChecklistId, Report }
 import ./method
+import ./rulings { Record, Ruling, Rulings }
 import ./sources { Sources }
 import ./species { Catalog }
 import ./visit { Point, Visit }
@@ -35,6 +36,7 @@ ChecklistIndexes is store.Indexes<Key, Checklist> {
 
 pub type State {
   checklists: store.Table<Key, Checklist, store.InMemory, ChecklistIndexes> = store.Table(),
+  pub readonly rulings: Rulings = Rulings.new(),
 }
 
 pub State is store.Tables { checklists as store.key_version(2, by: in_first_slot) }
@@ -57,6 +59,11 @@ pub State is saved_state.Stored {
     )
     kept = tx.keeps_rule("a checklist is only ever replaced by a later revision", only_revised)
     proved require kept
+
+    rulings_revised = after.rulings.has_only_revised(before.rulings)
+    kept_rulings =
+      tx.keeps_rule("a ruling is only ever replaced by a later revision", rulings_revised)
+    proved require kept_rulings
   }
 }
 
@@ -95,6 +102,7 @@ pub spec fn State.has_saved(self, id: ChecklistId, sent: Checklist, before: Stat
 pub fn State.submit(edit self, id: ChecklistId, checklist: Checklist, catalog: Catalog) -> Bool {
   claim result == not (old self).refuses(id, checklist, catalog)
   claim if result { @has_saved(id, checklist, before: old self) } else { identical(self, old self) }
+  claim identical(@rulings, old @rulings)
 
   if @saved_as(id).any(saved => saved.supersedes(checklist, catalog)) { return false }
 
@@ -137,6 +145,12 @@ fn State.key_for(self, id: ChecklistId, checklist: Checklist) -> Key {
   (id, slot)
 }
 
+pub fn State.rule(edit self, record: Record, ruling: Ruling) -> Bool {
+  claim identical(@checklists, old @checklists)
+
+  @rulings.rule(record, ruling)
+}
+
 // ## Finding reports
 
 // The reports that a look at every saved checklist would give.
@@ -168,7 +182,7 @@ spec fn State.report_at(
 ) -> Report? {
   saved = try @checklists.row(key)
   if not sources.has(key.0.outing, saved.visit.date) { return none }
-  saved.report(key.0.outing, here, reach, catalog)
+  @rulings.apply_to(try saved.report(key.0.outing, here, reach, catalog))
 }
 
 fn State.point_at(self, key: Key) -> Point? { (try @checklists.get(key)).visit.point() }
@@ -285,7 +299,8 @@ fn State.reports_in_cells(
 
     (outing, saved) = (row.key().0.outing, row.value())
     if not sources.has(outing, saved.visit.date) { continue }
-    reports.push(saved.report(outing, here, reach, catalog) else continue)
+    report = saved.report(outing, here, reach, catalog) else continue
+    reports.push(@rulings.apply_to(report) else continue)
   }
 
   reports

@@ -58,3 +58,14 @@ test "resending takes no more room, and a correction frees every slot" {
   expect phone.state_with(twins + twins).checklists.size() == 2
   expect phone.state_with(twins + [Draft { revision: 1 }]).checklists.size() == 1
 }
+
+test "a rejected bird is left off every checklist of its outing, until that's lifted" {
+  drafts = [Draft { species: [1, 2] }, Draft { observer: 2, species: [1, 6] }]
+  var state = phone.state_with(drafts)
+  before = state.reports(monteverde, :trail, :all, phone.catalog())
+  expect state.rule((1, 1), Ruling { revision: 0, decision: :rejected })
+  expect state.reports(monteverde, :trail, :all, phone.catalog()).map(report => report.species)
+    == [[2]]
+  expect state.rule((1, 1), Ruling { revision: 1, decision: each(:undecided, :accepted) })
+  expect state.reports(monteverde, :trail, :all, phone.catalog()) == before
+}
