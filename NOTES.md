@@ -1,7 +1,7 @@
 # Notes
 
 ## Open questions
-None.
+- **Should an empty BIRDS_REVIEW_KEY stop the server?** It's under 16 bytes, but Stet treats an empty key as not set, and hides the variable from the program. So the server starts with a warning, and kinds 5 and 6 get status 131.
 
 ## Rules that must always hold
 1. Nobody, not even a reviewer, can find a sensitive bird through this server's replies. They're the same as if its records had never been made, and as if a checklist of nothing else, at revision 0, had never been sent.

@@ -14,7 +14,9 @@ A datagram that isn't a request gets no reply, and nor does one of over 8,192 by
 | 2 | elevation, signed, from -500 to 9,000 meters |
 | 2, 1, 1 | the year, month and day, in local time |
 | | the fields for that kind, as below |
-| 32 | the HMAC-SHA-256 of all that comes before, under the guides' key |
+| 32 | the HMAC-SHA-256 of all that comes before, under the key for that kind |
+
+Kind 6 is signed with the reviewers' key, and any other with the guides' key. The wrong key gets status 131, and so does kind 6 if the server has no reviewers' key.
 
 A species is a number from 1 to 65,535. A **species list** is in rising order, and gives each species by how far it is past the one before, as an unsigned LEB128 number. So 3, 5, 300 is `03 02 a7 02`. That's about a byte for each species. The list has no count, and may be empty.
 
@@ -51,21 +53,37 @@ Ask this before you submit the checklist that has the sighting, or it counts as 
 | 8 | the outing |
 | | the species list |
 
-The reply says which of those birds are doubtful. An ordinary bird is **doubtful** for an outing, at a place and date, if kind 3 would flag it using only other outings' checklists with an earlier date. Sensitive species are passed over, and an unlisted one gets status 132.
+The reply says which of those birds are doubtful. An ordinary bird is **doubtful** for an outing, at a place and date, if it isn't accepted for that outing, and kind 3 would flag it using only other outings' checklists with an earlier date. Sensitive species are passed over, and an unlisted one gets status 132.
+
+### Kind 6: rule on a record
+This has no place or date, so these fields come straight after the kind.
+
+| Bytes | Field |
+|-|-|
+| 8 | the outing |
+| 2 | the species |
+| 2 | the revision |
+| 1 | the ruling: 0 for none, 1 for accepted or 2 for rejected |
+
+A higher revision replaces the saved ruling for that outing and species, and an exact repeat gets status 1 too. Any other gets 129. A sensitive species gets 4 and an unlisted one 132, and nothing is saved.
+
+A rejected bird counts as left off every checklist of its outing, and a checklist that's then left with no ordinary species counts for nothing. An accepted bird counts as before, and isn't doubtful for that outing.
+
+A ruling is kept even if no checklist has that record yet, and it outlasts corrections, restarts and changes to the species file. It alters no checklist and no submission's status, so lifting it, with a ruling of 0, restores every answer.
 
 ## Replies
 A reply is `BRA1`, the request's id, and a status byte.
 
 | Status | Meaning |
 |-|-|
-| 1 | The checklist is on disk. |
+| 1 | The checklist or the ruling is on disk. |
 | 2 | Suggestions: a basis, and then 2 bytes of species and 2 of chance for each bird, likeliest first. Ties go by species number. |
 | 3 | A basis, and then a judgment. |
-| 4 | The species is sensitive, so the judgment is withheld. |
+| 4 | The species is sensitive, so the judgment is withheld, or the ruling isn't saved. |
 | 5 | A doubt list. |
 | 128 | The request is malformed, or a field is out of range. |
-| 129 | A different checklist is saved for this outing and observer, with this revision or a later one. Sensitive species aren't compared, and two checklists with no ordinary species differ only by revision. |
-| 130 | The server is busy, full or failing. A checklist may or may not have been saved, so send it again later. |
+| 129 | A different checklist is saved for this outing and observer, with this revision or a later one. Sensitive species aren't compared, and two checklists with no ordinary species differ only by revision. For kind 6, a different ruling is saved with this revision or a later one. |
+| 130 | The server is busy, full or failing. A checklist or a ruling may or may not have been saved, so send it again later. |
 | 131 | The signature is wrong. |
 | 132 | A species isn't in the server's species file. |
 | 133 | The checklist's date hasn't begun yet, anywhere on Earth. |

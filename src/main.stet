@@ -1,9 +1,9 @@
-// BIRDS_KEY=SECRET birds --listen HOST:PORT --species FILE --data FOLDER
+// BIRDS_KEY=SECRET [BIRDS_REVIEW_KEY=SECRET] birds --listen HOST:PORT --species FILE --data FOLDER
 //
 // A UDP server that estimates which birds are likely at a place, height and season.
 import cli
 import io
-import keys
+import keys { Keys }
 import net
 import semaphore { Semaphore }
 import serving
@@ -14,11 +14,12 @@ import server/saved_state
 import ./promises
 import ./protocol
 import ./requests { Setup }
+import ./rulings { Rulings }
 import ./species { Catalog }
 import ./state { State, database }
 import ./turns { Questions, Submissions, max_questions, max_submissions }
 
-// Nothing is sent but what `respond` returns, and nothing else searches or submits checklists.
+// Nothing is sent but what `respond` returns, and nothing else searches, submits or rules.
 claim before Udp.reply(_, _, bytes) inside handle_datagram {
   any requests.respond(_, _) returned reply { reply is some(sent) and sent == bytes }
 }
@@ -26,6 +27,7 @@ claim before Udp.reply(_, _, bytes) inside handle_datagram {
 claim never uses Udp.send
 claim never uses State.reports except [requests.respond]
 claim never uses State.submit except [requests.respond]
+claim never uses Rulings.rule except [requests.respond]
 
 data Options is cli.Cli {
   listen: net.Address,  // where phones send their requests
@@ -80,9 +82,24 @@ fn serve_until_stopped(address: net.Address, setup: Setup) {
   }
 }
 
-fn read_key() -> keys.Key {
+fn read_guides_key() -> keys.Key {
   key = config.key("BIRDS_KEY")
   if not keys.has_min_size(key, 16) { fail config.invalid("BIRDS_KEY", "must be 16 bytes or more") }
+  key
+}
+
+// Returns none if it isn't set. If a signing key is under 16 bytes, the runtime exits with code 2.
+fn read_reviewers_key(guides_key: keys.Key) -> keys.Key? {
+  key = try Keys.get_signing_key("BIRDS_REVIEW_KEY")
+
+  // The program can't read a key, so it tells two apart by what they sign.
+  sample = "a sample"
+  :ok(signatures) = Keys.sign_by_each(key, sample)
+    else fail config.invalid("BIRDS_REVIEW_KEY", "can't be used to sign")
+  if signatures.any(signature => keys.verify(guides_key, sample, signature) is not none) {
+    fail config.invalid("BIRDS_REVIEW_KEY", "must differ from BIRDS_KEY")
+  }
+
   key
 }
 
@@ -97,8 +114,10 @@ fn read_catalog(path: Path) -> Catalog {
 fn main() {
   system.private_file_modes()  // so that this machine's other users can't read the checklists
   options = cli.read<Options>("birds")
+  guides_key = read_guides_key()
   setup = Setup {
-    key: read_key(),
+    guides_key,
+    reviewers_key: read_reviewers_key(guides_key),
     catalog: read_catalog(options.species.path()),
     data: options.data.path(),
   }

@@ -22,6 +22,7 @@ const future_date: List<u8> = [133]
 
 const arguments = "--listen 127.0.0.1:8090 --species species.csv --data data"
 const key_setting: Text = "BIRDS_KEY={phone.guides_key}"
+const review_key_setting: Text = "BIRDS_REVIEW_KEY={phone.reviewers_key}"
 
 fn with_server(scenario: fn()) {
   scenarios.run(
@@ -43,8 +44,8 @@ fn exchange(datagram: [u8], client: Str = "phone") -> List<u8> {
 }
 
 // Returns the reply from its status on, which is empty if there's no reply.
-fn send(body: [u8], client: Str = "phone") -> List<u8> {
-  reply = exchange(phone.datagram(7, body), client)
+fn send(body: [u8], client: Str = "phone", key: Str = phone.guides_key) -> List<u8> {
+  reply = exchange(phone.datagram(7, body, key), client)
   if reply.is_empty() { return [] }
   expect reply.starts_with("BRA1\0\0\0\0\0\0\0\u{7}")
   copy reply[12..]
@@ -448,8 +449,8 @@ fn on_day(day: Int, outing: u64, take species: List<Species>) -> Draft {
 fn with_twenty_outings(scenario: fn()) {
   scenarios.run(
     main,
-    settings: arguments.words().list() + [key_setting],
-    files: [("species.csv", sixty_species([5]))],
+    settings: arguments.words().list() + [key_setting, review_key_setting],
+    files: [("species.csv", sixty_species([5])), ("14-sensitive.csv", sixty_species([5, 14]))],
     () => {
       for draft in phone.repeated(20, on_day(15, 1, [16])) { expect submit(draft) == saved }
       scenario()
@@ -504,6 +505,157 @@ test "a check counts every doubtful bird, and lists the 30 least likely" {
     expect check_on(16, 61, [2, 3, 16]) == checked(60, [(3, 0), (2, 167)])
     expect check_on(16, 61, [2] + List.filled_by(35, i => Species(21 + i)))
       == concat([[5], doubt_list(60, 36, List.filled_by(30, i => (u16(21 + i), u16(0))))])
+  })
+}
+
+// ## Rulings
+
+const lifted: u8 = 0
+const accepted: u8 = 1
+const rejected: u8 = 2
+
+fn rule(
+  outing: u64,
+  species: Species,
+  revision: u16,
+  ruling: u8,
+  client: Str = "reviewer",
+) -> List<u8> {
+  send(phone.rule_body(outing, species, revision, ruling), client, phone.reviewers_key)
+}
+
+fn unrecorded(complete_outings: u8) -> List<u8> {
+  [3, 0, 1, 0, 0, 0, complete_outings, 1, 3, 0, 0, 0, 0, 0, 0]
+}
+
+test "a ruling can be resent, replaced and lifted, and a late copy doesn't undo that" {
+  with_twenty_outings(() => {
+    expect submit(on_day(16, 21, [14, 16])) == saved
+    expect rule(21, 14, 0, rejected) == saved
+    expect check_on(16, 21, [14, 16]) == checked(20, [(14, 0)])
+    expect judge_on(16, 14) == unrecorded(21)
+
+    for _ in 0..2 { expect rule(21, 14, 1, accepted) == saved }
+    for revision in 0..2 { expect rule(21, 14, u16(revision), rejected) == superseded }
+    expect check_on(16, 21, [14, 16]) == checked(20, [])
+    expect check_on(16, 22, [14, 16]) == checked(20, [(14, 0)])
+    expect judge_on(16, 14) == uncommon
+
+    expect rule(21, 14, 2, lifted) == saved
+    expect rule(21, 14, 1, accepted) == superseded
+    expect check_on(16, 21, [14, 16]) == checked(20, [(14, 0)])
+  })
+}
+
+test "a rejection can come first and leave a checklist with nothing, and it changes no status" {
+  with_twenty_outings(() => {
+    expect rule(21, 14, 0, rejected) == saved
+    expect submit(on_day(16, 21, [5, 14])) == saved
+    expect judge_on(16, 14) == unrecorded(20)
+    expect submit(on_day(16, 21, [16])) == superseded
+  })
+}
+
+test "a ruling on a sensitive or unlisted species saves nothing, and one of 3 is malformed" {
+  with_twenty_outings(() => {
+    for outing in [1, 99] { expect rule(u64(outing), 5, 0, rejected) == withheld }
+    expect rule(1, 61, 0, rejected) == unknown_species
+    expect rule(1, 16, 0, 3) == malformed
+
+    restart_with("14-sensitive.csv")
+    expect rule(21, 14, 9, rejected) == withheld
+    restart_with("species.csv")
+    expect rule(21, 14, 0, accepted) == saved
+  })
+}
+
+test "a ruling outlasts a time when its species is sensitive" {
+  with_twenty_outings(() => {
+    expect submit(on_day(16, 21, [14, 16])) == saved
+    expect rule(21, 14, 0, rejected) == saved
+    restart_with("14-sensitive.csv")
+    expect rule(21, 14, 0, lifted) == withheld and rule(21, 14, 1, lifted) == withheld
+    restart_with("species.csv")
+    expect judge_on(16, 14) == unrecorded(21)
+  })
+}
+
+test "each kind of request takes its own key" {
+  with_twenty_outings(() => {
+    expect send(phone.rule_body(1, 16, 0, rejected)) == bad_signature
+    for body in [
+      phone.submit_body(on_day(16, 21, [14])),
+      phone.suggest_body(nest, 30, []),
+      phone.judge_body(nest, 14),
+      phone.check_body(nest, 21, [14]),
+    ] {
+      expect send(body, key: phone.reviewers_key) == bad_signature
+    }
+
+    expect judge_on(16, 14) == unrecorded(20)
+  })
+}
+
+test "with no reviewers' key, nobody can rule" {
+  with_server(() => {
+    expect send(
+      phone.rule_body(1, 1, 0, rejected),
+      key: each(phone.guides_key, phone.reviewers_key, ""),
+    ) == bad_signature
+  })
+}
+
+// Outing 1 has species 1 and 2.
+fn with_one_outing(scenario: fn()) {
+  scenarios.run(
+    main,
+    settings: arguments.words().list() + [key_setting, review_key_setting],
+    files: [("species.csv", phone.species_file)],
+    () => {
+      expect submit(Draft { species: [1, 2] }) == saved
+      scenario()
+    },
+  )
+}
+
+test "of two reviewers who disagree at once, one succeeds, whatever a guide sends meanwhile" {
+  with_one_outing(() => {
+    (accepting, rejecting, correcting) = simulate(
+      only: [],
+      () => tasks.all(
+        () => rule(1, 1, 0, accepted, "first"),
+        () => rule(1, 1, 0, rejected, "second"),
+        () => submit(Draft { revision: 1, species: [1, 2] }),
+      ),
+    )
+
+    expect [accepting, rejecting].sorted() == [saved, superseded] and correcting == saved
+    expect suggest([2])
+      == if rejecting == saved { from_too_few(1, []) } else { from_too_few(1, [(1, 9_091)]) }
+  })
+}
+
+test "a ruling that can't be saved isn't confirmed, and a full server refuses even a repeat" {
+  with_one_outing(() => {
+    set_disk_fault(each(:full, :error))
+    expect rule(1, 1, 0, accepted) == unavailable
+    set_disk_fault(:ok)
+    expect rule(1, 1, 0, rejected) == saved
+    set_free_disk((16 << 20) - 1)
+    expect rule(1, 1, 0, rejected) == unavailable and rule(1, 1, 1, lifted) == unavailable
+    expect suggest([2]) == from_too_few(1, [])
+  })
+}
+
+test "whatever fails, a confirmed ruling is kept" {
+  with_one_outing(() => {
+    reply = simulate(() => rule(1, 1, 1, rejected))
+    power_loss()
+    start([])
+    if reply == saved {
+      expect rule(1, 1, 0, accepted, "later") == superseded
+      expect send(phone.suggest_body(monteverde, 30, [2]), "later") == from_too_few(1, [])
+    }
   })
 }
 
@@ -620,6 +772,15 @@ test "SIGTERM stops the server promptly" {
 test "the server doesn't start without a key that's long enough" {
   scenarios.run(main, autostart: false, files: [("species.csv", phone.species_file)], () => {
     expect scenarios.run_command("{each("", "BIRDS_KEY=short")} {arguments}").exit_code == 2
+  })
+}
+
+// A scene can't begin with a short one, so test/run.py tries that.
+test "the server doesn't start if the reviewers' key is the guides' key, however it's written" {
+  key = each("0123456789abcdef", "hex:30313233343536373839616263646566")
+  scenarios.run(main, autostart: false, files: [("species.csv", phone.species_file)], () => {
+    ended = scenarios.run_command("BIRDS_KEY=0123456789abcdef BIRDS_REVIEW_KEY={key} {arguments}")
+    expect ended.exit_code == 2 and ended.stderr.contains("BIRDS_REVIEW_KEY")
   })
 }
 

@@ -9,6 +9,7 @@ import ./visit { Visit }
 import ./weights { Minutes }
 
 pub const guides_key = "the guides' key, which is for tests alone"
+pub const reviewers_key = "the reviewers' key, which is for tests alone"
 
 // Species 1 to 5 are ordinary, 6 and 7 are sensitive, and 8 is unknown.
 pub const species_file = """
@@ -97,6 +98,11 @@ pub fn check_body(here: Visit, outing: u64, species: [Species]) -> List<u8> {
   body.put_be64(outing)
   put_species_list(edit body, species)
   body
+}
+
+// `ruling` is 0 for none, 1 for accepted and 2 for rejected.
+pub fn rule_body(outing: u64, species: Species, revision: u16, ruling: u8) -> List<u8> {
+  concat([[6], outing.be_bytes(), u16(species).be_bytes(), revision.be_bytes(), [ruling]])
 }
 
 pub fn datagram(id: u64, body: [u8], key: Str = guides_key) -> List<u8> {

@@ -3,6 +3,7 @@ import cursor { Cursor }
 import time
 import ./answers { Answer, Basis, DoubtList, Question }
 import ./checklist { Checklist, ChecklistId }
+import ./rulings { Decision, Record, Ruling }
 import ./species { Species }
 import ./suggestions { Count }
 import ./visit { Elevation, Latitude, Longitude, OutingVisit, Visit }
@@ -19,7 +20,10 @@ const max_listed_doubts = 30
 // signature.
 pub data Envelope { id: u64, body: [u8], signed: [u8], signature: [u8] }
 
-pub type Request = submit(ChecklistId, Checklist) | ask(Question)
+pub type Request = submit(ChecklistId, Checklist) | ask(Question) | rule(Record, Ruling)
+
+// It changes a ruling.
+pub spec fn Request.is_for_reviewers(self) -> Bool { self is :rule(_, _) }
 
 pub table Refusal | status: u8 {
   malformed       | 128
@@ -52,8 +56,12 @@ pub fn open_envelope(datagram: [u8]) -> Envelope? {
   Envelope { id: try rest.be64(0), body: rest[8..], signed, signature: datagram[signed.size..] }
 }
 
+// The kind says which key signs a request, so that nothing else is read until that's verified.
+pub fn needs_reviewers_key(body: [u8]) -> Bool { body.first() is some(6) }
+
 pub fn parse_request(body: [u8]) -> Request fails Refusal {
   claim never panics
+  claim if succeeds { result.is_for_reviewers() == needs_reviewers_key(body) }
 
   var input = cursor.new(body)
   read_request(edit input) catch cursor.Error(_) { fail Refusal.malformed }
@@ -61,6 +69,7 @@ pub fn parse_request(body: [u8]) -> Request fails Refusal {
 
 fn read_request(edit input: Cursor) -> Request {
   kind = input.u8()
+  if kind == 6 { return read_ruling(edit input) }
   visit = read_visit(edit input)
   match kind {
     1 => read_submission(edit input, visit)
@@ -102,6 +111,21 @@ fn read_submission(edit input: Cursor, visit: Visit) -> Request {
   :submit(id, Checklist(revision, visit, minutes, is_complete, read_species_list(edit input)))
 }
 
+fn read_ruling(edit input: Cursor) -> Request {
+  outing = input.be64()
+  species = Species.of(input.be16()) else fail Refusal.malformed
+  revision = input.be16()
+  decision: Decision = match input.u8() {
+    0 => :undecided
+    1 => :accepted
+    2 => :rejected
+    else => fail Refusal.malformed
+  }
+
+  if not input.is_at_end() { fail Refusal.malformed }
+  :rule((outing, species), Ruling { revision, decision })
+}
+
 // The list fills the rest of the body. It's in rising order, and each species is given by how far
 // it is past the one before, which usually takes one byte.
 fn read_species_list(edit input: Cursor) -> List<Species> {
@@ -126,7 +150,7 @@ pub fn encode_reply(id: u64, reply: Reply) -> List<u8> {
     }
   }
 
-  // Nothing else has the status that confirms a checklist.
+  // Nothing else has the status that confirms a checklist or a ruling.
   claim result.size > 12 and (result[12] == 1) == (reply is :saved)
 
   var out = copy reply_magic.bytes

@@ -94,3 +94,20 @@ test "a doubt list counts all of its birds, and lists the first 30" {
   expect reply[12..25] == [5, 1, 1, 0, 0, 0, 20, 0xff, 0xff, 0, 1, 0, 199]
   expect reply[21 + 4 * 29..] == [0, 30, 0, 199]
 }
+
+test "a ruling reads back as it was sent" (outing: u64, species: Species, revision: u16) {
+  (code, decision) = each<(u8, Decision)>((0, :undecided), (1, :accepted), (2, :rejected))
+  expect parse_request(phone.rule_body(outing, species, revision, code))
+    == :rule((outing, species), Ruling { revision, decision })
+}
+
+test "a ruling has just its four fields, each in range" {
+  body = phone.rule_body(1, 14, 0, 2)
+  bad = each(
+    concat([body, [0]]),
+    copy body[..13],
+    phone.rule_body(1, 14, 0, 3),
+    concat([body[..9], [0, 0], body[11..]]),
+  )
+  expect parse_request(bad) fails :malformed
+}

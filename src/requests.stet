@@ -7,24 +7,37 @@ import server/rules
 import server/saved_state
 import ./answers { Question }
 import ./checklist { Checklist, ChecklistId }
-import ./protocol { Envelope, Refusal, Reply }
+import ./protocol { Envelope, Refusal, Reply, Request }
 import ./room
+import ./rulings { Record, Ruling, Rulings }
 import ./species { Catalog }
 import ./state { State, database }
 import ./turns { Questions, Submissions, in_turn }
 
 // What the operator gave the server at startup.
-pub data Setup { key: keys.Key, catalog: Catalog, data: Path }
+pub data Setup { guides_key: keys.Key, reviewers_key: keys.Key?, catalog: Catalog, data: Path }
+
+spec fn Setup.is_key_for(self, key: keys.Key, request: Request) -> Bool {
+  if request.is_for_reviewers() {
+    @reviewers_key is some(own) and identical(key, own)
+  } else {
+    identical(key, @guides_key)
+  }
+}
 
 // Returns none if the datagram gets no reply.
 pub fn respond(setup: Setup, datagram: [u8]) -> List<u8>? {
-  // Nothing is read or changed unless this datagram was signed with the guides' key.
+  // Nothing is read or changed unless this datagram was signed with the key for what it asks.
   claim before carry_out(given, request) {
     identical(given, setup)
       and protocol.open_envelope(datagram) is some(envelope)
       and request.body == envelope.body
       and any keys.verify(key, signed, signature) returned some(_) {
-        identical(key, setup.key) and signed == envelope.signed and signature == envelope.signature
+        signed == envelope.signed
+          and signature == envelope.signature
+          and if protocol.parse_request(envelope.body) returns asked {
+            setup.is_key_for(key, asked)
+          }
       }
   }
 
@@ -40,7 +53,7 @@ pub fn respond(setup: Setup, datagram: [u8]) -> List<u8>? {
 
   envelope = try protocol.open_envelope(datagram)
   reply = {
-    request = authenticate(setup.key, envelope)
+    request = authenticate(setup, envelope)
 
     // A request that panics or is stopped at a limit still gets a reply.
     tasks.isolated(() => carry_out(setup, request))
@@ -54,19 +67,25 @@ pub fn respond(setup: Setup, datagram: [u8]) -> List<u8>? {
   protocol.encode_reply(envelope.id, reply)
 }
 
-// The body of a request that was signed with the guides' key.
-check FromGuide { body: [u8] }
+// The body of a request that was signed with the key for its kind.
+check Signed { body: [u8] }
 
-fn authenticate(key: keys.Key, envelope: Envelope) -> FromGuide fails Refusal {
+fn authenticate(setup: Setup, envelope: Envelope) -> Signed fails Refusal {
+  key = if protocol.needs_reviewers_key(envelope.body) {
+    setup.reviewers_key else fail Refusal.bad_signature
+  } else {
+    setup.guides_key
+  }
+
   verified = keys.verify(key, envelope.signed, envelope.signature) catch _ {
     fail Refusal.unavailable
   }
 
   if verified is none { fail Refusal.bad_signature }
-  FromGuide { body: envelope.body }
+  Signed { body: envelope.body }
 }
 
-fn carry_out(setup: Setup, request: FromGuide) -> Reply fails Refusal {
+fn carry_out(setup: Setup, request: Signed) -> Reply fails Refusal {
   claim before ask(listed, question) {
     identical(listed, setup.catalog)
       and protocol.parse_request(request.body) returns :ask(asked)
@@ -80,12 +99,25 @@ fn carry_out(setup: Setup, request: FromGuide) -> Reply fails Refusal {
       and sent == checklist
   }
 
-  claim if succeeds { ask returned result or submit returned result }
-  claim never uses saved_state.Store except [ask, submit]
+  claim before rule(given, record, ruling) {
+    identical(given, setup)
+      and protocol.parse_request(request.body) returns :rule(sent_record, sent)
+      and sent_record == record
+      and sent == ruling
+  }
+
+  claim if succeeds {
+    ask returned result or submit returned result or rule returned result
+  }
+
+  claim never uses saved_state.Store except [ask, submit, rule]
+  claim never uses State.submit except [submit]
+  claim never uses Rulings.rule except [rule]
 
   match protocol.parse_request(request.body) {
     :submit(id, checklist) => in_turn(Submissions, () => submit(setup, id, checklist))
     :ask(question) => in_turn(Questions, () => ask(setup.catalog, question))
+    :rule(record, ruling) => in_turn(Submissions, () => rule(setup, record, ruling))
   }
 }
 
@@ -117,16 +149,50 @@ fn submit(setup: Setup, id: ChecklistId, checklist: Checklist) -> Reply fails Re
 
   if checklist.has_unknown_species(setup.catalog) { fail Refusal.unknown_species }
   if is_in_future(checklist.visit.date, Clock.now()) { fail Refusal.future_date }
+  save(setup, "checklist", (edit state) => state.submit(id, checklist, setup.catalog))
+}
+
+// Replies only once the ruling is on disk.
+fn rule(setup: Setup, record: Record, ruling: Ruling) -> Reply fails Refusal {
+  spec is_ordinary = setup.catalog.may_show(record.1)
+
+  claim if succeeds and is_ordinary {
+    result is :saved
+      and saved_state.Database<State>.change<Bool> returned true
+      and State.rule(_, record, ruling) returned true
+  }
+
+  claim if fails :superseded { State.rule(_, record, ruling) returned false }
+  claim if saved_state.Database<State>.change<Bool> returned false { fails :superseded }
+  claim (fails :unknown_species) == not setup.catalog.has(record.1)
+
+  // A ruling on a sensitive species gets the same reply for every outing, and saves nothing.
+  claim if setup.catalog.has(record.1) and not is_ordinary {
+    succeeds and result is :answered(:withheld)
+  }
+
+  claim before saved_state.Database<State>.change<Bool> {
+    is_ordinary and room.shortage(setup.data) returned none
+  }
+
+  claim never uses saved_state.Store except [saved_state.Database.change]
+
+  (_, species) = record
+  if not setup.catalog.has(species) { fail Refusal.unknown_species }
+  if not setup.catalog.may_show(species) { return :answered(:withheld) }
+  save(setup, "ruling", (edit state) => state.rule(record, ruling))
+}
+
+// `change` returns false if what it would save is superseded.
+inline fn save(setup: Setup, what: Literal, change: pure fn(edit State) -> Bool) -> Reply
+    fails Refusal {
   if room.shortage(setup.data) is some(shortage) {
-    Log.line("can't save a checklist: too little {shortage.name} is left")
+    Log.line("can't save a {what}: too little {shortage.name} is left")
     fail Refusal.unavailable
   }
 
-  is_saved = database.change(
-    rules.no_caller(),
-    (state, _) => state.submit(id, checklist, setup.catalog),
-  ) catch e {
-    Log.line("can't save a checklist: {e}")
+  is_saved = database.change(rules.no_caller(), (state, _) => change(edit state)) catch e {
+    Log.line("can't save a {what}: {e}")
     fail Refusal.unavailable
   }
 

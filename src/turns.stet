@@ -8,7 +8,7 @@ import ./protocol { Refusal, Reply }
 // still wait for all of these.
 pub const max_questions = 8
 
-// These share the disk's syncs.
+// These share the disk's syncs. A ruling takes its turn as a submission.
 pub const max_submissions = 32
 
 // A phone has sent its request again by then, so a longer queue would only hold stale copies.

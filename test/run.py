@@ -19,15 +19,23 @@ sys.path.insert(0, str(DEMO))
 import phone as demo
 
 KEY = "a key that's only for this test"
+REVIEW_KEY = "sixteen bytes, 1"
 PORT = int(os.environ["PORT"])
 MARCH, JULY = datetime.date(2026, 3, 15), datetime.date(2026, 7, 15)
 MACAW, WARBLER, QUETZAL, JUNCO = 5, 15, 16, 20
 
 
+def server_command(species, data):
+    return [os.environ["PROGRAM"], "--listen", f"127.0.0.1:{PORT}", "--species", species, "--data", data]
+
+
+def environment(**settings):
+    return {**os.environ, "BIRDS_KEY": KEY, "BIRDS_REVIEW_KEY": REVIEW_KEY, **settings}
+
+
 @contextlib.contextmanager
 def running_server(species, data, **settings):
-    command = [os.environ["PROGRAM"], "--listen", f"127.0.0.1:{PORT}", "--species", species, "--data", data]
-    with subprocess.Popen(command, env={**os.environ, "BIRDS_KEY": KEY, **settings}, stdout=subprocess.PIPE) as server:
+    with subprocess.Popen(server_command(species, data), env=environment(**settings), stdout=subprocess.PIPE) as server:
         try:
             assert server.stdout.readline().startswith(b"listening on")
             yield server
@@ -75,7 +83,7 @@ def check_readme_questions():
     assert examples
     for arguments, shown in examples:
         command = [sys.executable, DEMO / "phone.py", "--port", str(PORT), *arguments.split()]
-        printed = subprocess.check_output(command, env={**os.environ, "BIRDS_KEY": KEY}, text=True)
+        printed = subprocess.check_output(command, env=environment(), text=True)
         assert printed.splitlines() == [line[4:] for line in shown.splitlines()], printed
 
 
@@ -103,6 +111,13 @@ def check_mountain():
         check_readme_questions()
         server.terminate()
         assert server.wait(10) == 0
+
+
+def check_bad_review_keys():
+    for key in REVIEW_KEY[:15], KEY:
+        command = server_command(DEMO / "species.csv", "unused")
+        ended = subprocess.run(command, env=environment(BIRDS_REVIEW_KEY=key), capture_output=True, timeout=30)
+        assert ended.returncode == 2 and b"BIRDS_REVIEW_KEY" in ended.stderr, ended
 
 
 def check_largest_requests():
@@ -177,6 +192,7 @@ def check_overload():
 
 
 check_mountain()
+check_bad_review_keys()
 check_largest_requests()
 check_full_memory()
 check_question_too_large()
