@@ -16,7 +16,7 @@ A datagram that isn't a request gets no reply, and nor does one of over 8,192 by
 | | the fields for that kind, as below |
 | 32 | the HMAC-SHA-256 of all that comes before, under the key for that kind |
 
-Kind 6 is signed with the reviewers' key, and any other with the guides' key. The wrong key gets status 131, and so does kind 6 if the server has no reviewers' key.
+Kinds 5 and 6 are signed with the reviewers' key, and any other with the guides' key. The wrong key gets status 131, and so do kinds 5 and 6 if the server has no reviewers' key.
 
 A species is a number from 1 to 65,535. A **species list** is in rising order, and gives each species by how far it is past the one before, as an unsigned LEB128 number. So 3, 5, 300 is `03 02 a7 02`. That's about a byte for each species. The list has no count, and may be empty.
 
@@ -55,6 +55,13 @@ Ask this before you submit the checklist that has the sighting, or it counts as 
 
 The reply says which of those birds are doubtful. An ordinary bird is **doubtful** for an outing, at a place and date, if it isn't accepted for that outing, and kind 3 would flag it using only other outings' checklists with an earlier date. Sensitive species are passed over, and an unlisted one gets status 132.
 
+### Kind 5: the next checklist to review
+| Bytes | Field |
+|-|-|
+| 8 | the outing |
+
+The checklists that count are ordered by date, outing, latitude, longitude and elevation, and those that are equal in all five are taken as one. The reply has the first that comes after the request's five values, even if none of its birds is doubtful. To go on, send back that reply's place, date and outing.
+
 ### Kind 6: rule on a record
 This has no place or date, so these fields come straight after the kind.
 
@@ -81,6 +88,8 @@ A reply is `BRA1`, the request's id, and a status byte.
 | 3 | A basis, and then a judgment. |
 | 4 | The species is sensitive, so the judgment is withheld, or the ruling isn't saved. |
 | 5 | A doubt list. |
+| 6 | A checklist to review: its place and date (14 bytes, as in a request), its outing (8), and the doubt list of its birds that count. |
+| 7 | There are no more checklists to review. |
 | 128 | The request is malformed, or a field is out of range. |
 | 129 | A different checklist is saved for this outing and observer, with this revision or a later one. Sensitive species aren't compared, and two checklists with no ordinary species differ only by revision. For kind 6, a different ruling is saved with this revision or a later one. |
 | 130 | The server is busy, full or failing. A checklist or a ruling may or may not have been saved, so send it again later. |

@@ -1,4 +1,4 @@
-// The questions that a phone can ask about a place, and their answers.
+// The questions that a phone can ask, and their answers.
 part lemmas/answers
 
 import ./checklist { Report }
@@ -18,11 +18,12 @@ pub type Question =
   | suggest(here: Visit, count: Count, seen: List<Species>)
   | judge(here: Visit, species: Species)
   | check_list(at: OutingVisit, birds: List<Species>)
+  | next_to_review(after: OutingVisit)
 
 pub spec fn Question.here(self) -> Visit {
   match self {
     :suggest(here, _, _) | :judge(here, _) => here
-    :check_list(at, _) => at.visit
+    :check_list(at, _) | :next_to_review(at) => at.visit
   }
 }
 
@@ -38,6 +39,8 @@ pub type Answer =
   | suggestions(Basis, List<Suggestion>)
   | judgment(Basis, Judgment)
   | doubts(DoubtList)
+  | to_review(OutingVisit, DoubtList)
+  | no_more
   | withheld
   | unknown_species
 
@@ -100,6 +103,12 @@ pub spec fn Answer.is_right(self, state: State, catalog: Catalog, question: Ques
     :check_list(_, birds) if not birds.all(species => catalog.has(species)) =>
       self is :unknown_species
     :check_list(at, birds) => self is :doubts(list) and list.is_right(state, catalog, at, birds)
+    :next_to_review(after) => match self {
+      :to_review(at, list) => state.is_next(at, after, catalog)
+        and list.is_right(state, catalog, at, state.all_birds_at(at, catalog))
+      :no_more => state.is_next(none, after, catalog)
+      else => false
+    }
   }
 }
 
@@ -115,7 +124,12 @@ pub fn answer(state: State, catalog: Catalog, question: Question) -> Answer {
   claim if result is :suggestions(_, birds) { birds.all(bird => catalog.may_show(bird.species)) }
 
   // Nor is one ever doubted.
-  claim if result is :doubts(list) { list.birds.all(bird => catalog.may_show(bird.species)) }
+  claim if result is :doubts(list) | :to_review(_, list) {
+    list.birds.all(bird => catalog.may_show(bird.species))
+  }
+
+  // Only the reviewer's question lists a checklist.
+  claim if result is :to_review(_, _) { question is :next_to_review(_) }
 
   // A question about a sensitive species gets the same answer everywhere.
   claim if question is :judge(_, species) {
@@ -137,6 +151,10 @@ pub fn answer(state: State, catalog: Catalog, question: Question) -> Answer {
     :check_list(at, birds) => {
       if not birds.all(species => catalog.has(species)) { return :unknown_species }
       :doubts(doubt_list(state, catalog, at, birds))
+    }
+    :next_to_review(after) => {
+      at = state.next_to_review(after, catalog) else return :no_more
+      :to_review(at, doubt_list(state, catalog, at, state.birds_at(at, catalog)))
     }
   }
 }

@@ -1,6 +1,6 @@
 // One observer's list of the birds found on one outing. Its species are private to this module, and
-// reach a reply only through `report` and `supersedes`, which leave out the hidden ones. A species
-// is hidden if it's sensitive or unlisted.
+// reach a reply only through `shown_species`, `report` and `supersedes`, which leave out the hidden
+// ones. A species is hidden if it's sensitive or unlisted.
 import server/store
 import ./species { Catalog, Species }
 import ./visit { Visit }
@@ -33,6 +33,8 @@ pub fn Checklist.new(
 
 pub spec fn Checklist.is_marked_complete(self) -> Bool { @is_complete }
 
+pub spec fn Checklist.lists(self, species: Species) -> Bool { @species.has(species) }
+
 pub spec fn Checklist.is_all_listed(self, catalog: Catalog) -> Bool {
   every species in @species { catalog.has(species) }
 }
@@ -62,6 +64,10 @@ pub spec fn Checklist.shows_the_same_as(self, other: Checklist, catalog: Catalog
         and @is_complete == other.is_complete
         and @species.filter(species => catalog.may_show(species))
           == other.species.filter(species => catalog.may_show(species))))
+}
+
+pub fn Checklist.shown_species(self, catalog: Catalog) -> List<Species> {
+  @species.filter(species => catalog.may_show(species))
 }
 
 // It has no species that may be shown, so it counts for nothing, even if it's complete.
@@ -118,7 +124,7 @@ pub fn Checklist.report(self, outing: u64, here: Visit, reach: Reach, catalog: C
 
   weight = weights.weigh(visit.gaps_between(here, @visit), @minutes, @is_complete, reach)
   if weight == 0 { return none }
-  shown = @species.filter(species => catalog.may_show(species))
+  shown = @shown_species(catalog)
   if shown.is_empty() { return none }
   Report { outing, weight, is_complete: @is_complete, species: shown }
 }

@@ -19,13 +19,14 @@ import ./species { Catalog }
 import ./state { State, database }
 import ./turns { Questions, Submissions, max_questions, max_submissions }
 
-// Nothing is sent but what `respond` returns, and nothing else searches, submits or rules.
+// Nothing is sent but what `respond` returns, and nothing else searches, lists, submits or rules.
 claim before Udp.reply(_, _, bytes) inside handle_datagram {
   any requests.respond(_, _) returned reply { reply is some(sent) and sent == bytes }
 }
 
 claim never uses Udp.send
 claim never uses State.reports except [requests.respond]
+claim never uses State.next_to_review except [requests.respond]
 claim never uses State.submit except [requests.respond]
 claim never uses Rulings.rule except [requests.respond]
 

@@ -13,6 +13,7 @@ with scenarios
 // The statuses are PROTOCOL.md's.
 const saved: List<u8> = [1]
 const withheld: List<u8> = [4]
+const no_more: List<u8> = [7]
 const malformed: List<u8> = [128]
 const superseded: List<u8> = [129]
 const unavailable: List<u8> = [130]
@@ -508,7 +509,7 @@ test "a check counts every doubtful bird, and lists the 30 least likely" {
   })
 }
 
-// ## Rulings
+// ## Reviewing
 
 const lifted: u8 = 0
 const accepted: u8 = 1
@@ -524,8 +525,80 @@ fn rule(
   send(phone.rule_body(outing, species, revision, ruling), client, phone.reviewers_key)
 }
 
+fn next_after(outing: u64, visit: Visit) -> List<u8> {
+  send(phone.next_body(visit, outing), "reviewer", phone.reviewers_key)
+}
+
+fn to_review(outing: u64, visit: Visit, complete_outings: u8, birds: [(u16, u16)]) -> List<u8> {
+  concat([[6], phone.next_body(visit, outing)[1..], checked(complete_outings, birds)[1..]])
+}
+
 fn unrecorded(complete_outings: u8) -> List<u8> {
   [3, 0, 1, 0, 0, 0, complete_outings, 1, 3, 0, 0, 0, 0, 0, 0]
+}
+
+fn submit_a_mistake_and_its_chaser() {
+  for draft in [
+    on_day(16, 21, [14, 16]),
+    Draft { ..on_day(16, 21, [14, 16]), observer: 2 },
+    on_day(17, 22, [14, 16]),
+    on_day(18, 23, [5]),
+  ] {
+    expect submit(draft) == saved
+  }
+}
+
+test "a reviewer gets a shared checklist once, and never one of only sensitive birds" {
+  with_twenty_outings(() => {
+    submit_a_mistake_and_its_chaser()
+    expect next_after(20, in_march(15)) == to_review(21, in_march(16), 20, [(14, 0)])
+    expect next_after(21, in_march(16)) == to_review(22, in_march(17), 21, [])
+    expect next_after(22, in_march(17)) == no_more
+  })
+}
+
+fn expect_no_trace_of_the_mistake() {
+  expect judge_on(17, 14) == unrecorded(22)
+
+  // The chance is 99.49%.
+  expect send(phone.suggest_body(in_march(17), 30, [])) == [2, 0, 1, 0, 0, 0, 22, 0, 16, 0x26, 0xdd]
+}
+
+test "rejecting a first report puts the next in doubt, and neither comes back" {
+  with_twenty_outings(() => {
+    submit_a_mistake_and_its_chaser()
+    expect rule(21, 14, 0, rejected) == saved
+    expect next_after(20, in_march(15)) == to_review(21, in_march(16), 20, [])
+    expect next_after(21, in_march(16)) == to_review(22, in_march(17), 21, [(14, 0)])
+    expect rule(22, 14, 0, rejected) == saved
+    expect_no_trace_of_the_mistake()
+
+    expect submit(Draft { ..on_day(16, 21, [14, 16]), revision: 1 }) == saved
+    expect_no_trace_of_the_mistake()
+
+    start(["BIRDS_REVIEW_KEY="])
+    expect_no_trace_of_the_mistake()
+    expect next_after(20, in_march(15)) == bad_signature
+  })
+}
+
+test "an outing's checklists are reviewed together, unless their places differ" {
+  lower = Visit { ..in_march(16), elevation: 1_490 }
+  with_twenty_outings(() => {
+    expect submit(on_day(16, 21, [14, 16])) == saved
+    expect submit(Draft { ..on_day(16, 21, [16, 17]), observer: 2 }) == saved
+    expect submit(Draft {
+      outing: 21,
+      observer: 3,
+      visit: lower,
+      is_complete: false,
+      species: [18],
+    }) == saved
+
+    expect next_after(20, in_march(15)) == to_review(21, lower, 20, [(18, 0)])
+    expect next_after(21, lower) == to_review(21, in_march(16), 20, [(14, 0), (17, 0)])
+    expect next_after(21, in_march(16)) == no_more
+  })
 }
 
 test "a ruling can be resent, replaced and lifted, and a late copy doesn't undo that" {
@@ -552,6 +625,7 @@ test "a rejection can come first and leave a checklist with nothing, and it chan
     expect rule(21, 14, 0, rejected) == saved
     expect submit(on_day(16, 21, [5, 14])) == saved
     expect judge_on(16, 14) == unrecorded(20)
+    expect next_after(20, in_march(15)) == no_more
     expect submit(on_day(16, 21, [16])) == superseded
   })
 }
@@ -582,6 +656,7 @@ test "a ruling outlasts a time when its species is sensitive" {
 
 test "each kind of request takes its own key" {
   with_twenty_outings(() => {
+    expect send(phone.next_body(nest, 0)) == bad_signature
     expect send(phone.rule_body(1, 16, 0, rejected)) == bad_signature
     for body in [
       phone.submit_body(on_day(16, 21, [14])),
@@ -596,12 +671,10 @@ test "each kind of request takes its own key" {
   })
 }
 
-test "with no reviewers' key, nobody can rule" {
+test "with no reviewers' key, nobody can review or rule" {
+  body = each(phone.next_body(monteverde, 0), phone.rule_body(1, 1, 0, rejected))
   with_server(() => {
-    expect send(
-      phone.rule_body(1, 1, 0, rejected),
-      key: each(phone.guides_key, phone.reviewers_key, ""),
-    ) == bad_signature
+    expect send(body, key: each(phone.guides_key, phone.reviewers_key, "")) == bad_signature
   })
 }
 

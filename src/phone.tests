@@ -100,6 +100,10 @@ pub fn check_body(here: Visit, outing: u64, species: [Species]) -> List<u8> {
   body
 }
 
+pub fn next_body(here: Visit, outing: u64) -> List<u8> {
+  concat([begin_body(5, here), outing.be_bytes()])
+}
+
 // `ruling` is 0 for none, 1 for accepted and 2 for rejected.
 pub fn rule_body(outing: u64, species: Species, revision: u16, ruling: u8) -> List<u8> {
   concat([[6], outing.be_bytes(), u16(species).be_bytes(), revision.be_bytes(), [ruling]])

@@ -22,8 +22,10 @@ pub data Envelope { id: u64, body: [u8], signed: [u8], signature: [u8] }
 
 pub type Request = submit(ChecklistId, Checklist) | ask(Question) | rule(Record, Ruling)
 
-// It changes a ruling.
-pub spec fn Request.is_for_reviewers(self) -> Bool { self is :rule(_, _) }
+// It changes a ruling or lists a checklist.
+pub spec fn Request.is_for_reviewers(self) -> Bool {
+  self is :rule(_, _) | :ask(:next_to_review(_))
+}
 
 pub table Refusal | status: u8 {
   malformed       | 128
@@ -57,7 +59,7 @@ pub fn open_envelope(datagram: [u8]) -> Envelope? {
 }
 
 // The kind says which key signs a request, so that nothing else is read until that's verified.
-pub fn needs_reviewers_key(body: [u8]) -> Bool { body.first() is some(6) }
+pub fn needs_reviewers_key(body: [u8]) -> Bool { body.first() is some(5 | 6) }
 
 pub fn parse_request(body: [u8]) -> Request fails Refusal {
   claim never panics
@@ -85,6 +87,11 @@ fn read_request(edit input: Cursor) -> Request {
     4 => {
       at = OutingVisit { outing: input.be64(), visit }
       :ask(:check_list(at, read_species_list(edit input)))
+    }
+    5 => {
+      after = OutingVisit { outing: input.be64(), visit }
+      if not input.is_at_end() { fail Refusal.malformed }
+      :ask(:next_to_review(after))
     }
     else => fail Refusal.malformed
   }
@@ -178,11 +185,27 @@ pub fn encode_reply(id: u64, reply: Reply) -> List<u8> {
       out.push(5)
       put_doubt_list(edit out, list)
     }
+    :answered(:to_review(at, list)) => {
+      out.push(6)
+      put_visit(edit out, at.visit)
+      out.put_be64(at.outing)
+      put_doubt_list(edit out, list)
+    }
+    :answered(:no_more) => out.push(7)
     :answered(:unknown_species) => out.push(Refusal.unknown_species.status)
     :refused(refusal) => out.push(refusal.status)
   }
 
   out
+}
+
+fn put_visit(edit out: List<u8>, visit: Visit) {
+  out.put_be32(u32.wrap(visit.latitude))
+  out.put_be32(u32.wrap(visit.longitude))
+  out.put_be16(u16.wrap(visit.elevation))
+  out.put_be16(u16(visit.date.year))
+  out.push(u8(visit.date.month))
+  out.push(u8(visit.date.day))
 }
 
 fn put_basis(edit out: List<u8>, basis: Basis) {

@@ -72,6 +72,12 @@ test "the longest reply is under three times the size of its request" {
   basis = Basis { reach: :trail, is_enough: true, complete_outings: 20 }
   birds = List.filled(30, Suggestion { species: 1, chance: 1 })
   expect encode_reply(7, :answered(:suggestions(basis, birds))).size < 3 * request.size
+
+  list = DoubtList { basis, birds: List.filled(31, Doubt { species: 1, chance: 1 }) }
+  expect encode_reply(
+    7,
+    :answered(:to_review(OutingVisit { outing: 1, visit: monteverde }, list)),
+  ).size < 3 * phone.datagram(7, phone.next_body(monteverde, 1)).size
 }
 
 test "a claimed sighting has exactly one species" {
@@ -93,6 +99,17 @@ test "a doubt list counts all of its birds, and lists the first 30" {
   reply = encode_reply(7, :answered(:doubts(DoubtList { basis, birds })))
   expect reply[12..25] == [5, 1, 1, 0, 0, 0, 20, 0xff, 0xff, 0, 1, 0, 199]
   expect reply[21 + 4 * 29..] == [0, 30, 0, 199]
+}
+
+test "a checklist to review is laid out like the request for the one after it" (at: OutingVisit) {
+  body = phone.next_body(at.visit, at.outing)
+  expect parse_request(body) == :ask(:next_to_review(at))
+  expect parse_request(each(concat([body, [0]]), copy body[..22])) fails :malformed
+
+  basis = Basis { reach: :slope, is_enough: true, complete_outings: 20 }
+  list = DoubtList { basis, birds: [Doubt { species: 256, chance: 1 }] }
+  expect encode_reply(7, :answered(:to_review(at, list)))[12..]
+    == concat([[6], body[1..], [1, 1, 0, 0, 0, 20, 0, 1, 1, 0, 0, 1]])
 }
 
 test "a ruling reads back as it was sent" (outing: u64, species: Species, revision: u16) {

@@ -1,5 +1,5 @@
-// The saved checklists and rulings, and an index that finds the checklists by place.
-part lemmas/state
+// The saved checklists and rulings, and indexes that find the checklists by place and by date.
+part review_order, lemmas/state
 
 import server/saved_state
 import server/store
@@ -7,11 +7,11 @@ import ./checklist { Checklist, ChecklistId, Report }
 import ./method
 import ./rulings { Record, Ruling, Rulings }
 import ./sources { Sources }
-import ./species { Catalog }
-import ./visit { Point, Visit }
+import ./species { Catalog, Species }
+import ./visit { OutingVisit, Point, Visit }
 import ./weights { Reach }
 
-// The index divides space into cubes, which are this many meters wide.
+// The index `cell` divides space into cubes, which are this many meters wide.
 const cell_size = 5_000
 
 fn cell_of(meters: Int) -> Int { meters.floor_div(cell_size) }
@@ -25,12 +25,13 @@ fn cell_number(x: Int, y: Int, z: Int) -> Int { (x * 4_096 + y) * 4_096 + z }
 // share an outing, and so count once.
 pub type Key = (ChecklistId, Int)
 
-data ChecklistIndexes { cell: store.Index<Int> }
+data ChecklistIndexes { cell: store.Index<Int>, day: store.Index<OutingDay> }
 
 ChecklistIndexes is store.Indexes<Key, Checklist> {
-  fn add_keys(edit self, _key: Key, checklist: Checklist) {
+  fn add_keys(edit self, key: Key, checklist: Checklist) {
     point = checklist.visit.point()
     @cell.add(cell_number(cell_of(point.x), cell_of(point.y), cell_of(point.z)))
+    @day.add(day_of(outing_visit(key, checklist)))
   }
 }
 

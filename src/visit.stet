@@ -13,6 +13,17 @@ pub data Visit { latitude: Latitude, longitude: Longitude, elevation: Elevation,
 // An outing, at one place and date. Its checklists needn't all have the same ones.
 pub data OutingVisit { outing: u64, visit: Visit }
 
+// The order in which a reviewer gets the checklists.
+pub spec fn OutingVisit.comes_before(self, other: OutingVisit) -> Bool {
+  (a, b) = (@visit, other.visit)
+  (a.date, @outing, a.latitude, a.longitude, a.elevation)
+    < (b.date, other.outing, b.latitude, b.longitude, b.elevation)
+}
+
+pub fn OutingVisit.rank(self) -> (time.Date, u64, Int, Int, Int) {
+  (@visit.date, @outing, @visit.latitude, @visit.longitude, @visit.elevation)
+}
+
 // ## Distances
 
 const earth_radius = 6_371_000
