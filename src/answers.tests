@@ -1,6 +1,8 @@
 // These try whole answers in small generated worlds: against a plain model of README.md's method,
 // and against the rules in NOTES.md.
+import time
 import ./phone { Draft, monteverde }
+import ./rulings { Decision, Ruling }
 import ./weights { Minutes }
 
 // ## Worlds
@@ -37,16 +39,16 @@ fn Series.has_outing(self, outing: Int) -> Bool {
   min(@first, @last) <= outing <= max(@first, @last)
 }
 
-fn Series.visit(self) -> Visit {
+fn Offset.visit(self) -> Visit {
   Visit {
-    latitude: monteverde.latitude + @offset.microdegrees_north,
+    latitude: monteverde.latitude + @microdegrees_north,
     longitude: monteverde.longitude,
-    elevation: monteverde.elevation + @offset.meters_up,
-    date: monteverde.date.plus_days(@offset.days_later) else panic("that's in 2019 or 2020"),
+    elevation: monteverde.elevation + @meters_up,
+    date: monteverde.date.plus_days(@days_later) else panic("that's in 2019 or 2020"),
   }
 }
 
-fn state_of(world: [Series]) -> State {
+fn drafts_of(world: [Series]) -> List<Draft> {
   var drafts = List<Draft>()
   for observer, series in world {
     for outing in 0..=30 {
@@ -54,7 +56,7 @@ fn state_of(world: [Series]) -> State {
       drafts.push(Draft {
         outing: u64(outing),
         observer: u32(observer),
-        visit: series.visit(),
+        visit: series.offset.visit(),
         minutes: series.minutes,
         is_complete: series.is_complete,
         species: series.species.map(species => Species(species)),
@@ -62,8 +64,10 @@ fn state_of(world: [Series]) -> State {
     }
   }
 
-  phone.state_with(drafts)
+  drafts
 }
+
+fn state_of(world: [Series]) -> State { phone.state_with(drafts_of(world)) }
 
 // Returns the suggestions, and then the answer about each species from 1 to 8.
 fn all_answers(world: [Series]) -> List<Answer> {
@@ -198,6 +202,147 @@ test "suggestions agree with the model" (
   question = Question.suggest(monteverde, count, seen.map(species => Species(species)))
   expect answer(state_of(world), phone.catalog(), question)
     == :suggestions(model_basis(world, level), copy birds.first_items(count))
+}
+
+// ## The model of a review, which has no rulings but edits the checklists, and asks for judgments
+
+type EarlyOuting = Int where 0 <= it <= 3
+
+data SmallDraft {
+  outing: EarlyOuting,
+  offset: Offset,
+  is_west: Bool,
+  is_complete: Bool,
+  species: List<FewSpecies>,
+}
+
+fn SmallDraft.visit(self) -> Visit {
+  there = @offset.visit()
+  Visit { ..there, longitude: there.longitude - if @is_west { 100 } else { 0 } }
+}
+
+// Of those on one record, the last is the one that stands.
+data Decided { outing: EarlyOuting, species: FewSpecies, decision: Decision }
+
+data Review { sent: List<SmallDraft>, decided: List<Decided>, regulars: FewOutings }
+  where sent.size <= 8 and decided.size <= 12
+
+// The regulars came in an earlier year. There are from 18 to 48, so there's usually enough
+// evidence.
+fn Review.drafts(self) -> List<Draft> {
+  last_year = Visit { ..monteverde, date: time.Date { year: 2019, month: 3, day: 15 } }
+  var drafts = phone.repeated(18 + @regulars, Draft {
+    outing: 100,
+    visit: last_year,
+    minutes: 600,
+    species: [1],
+  })
+
+  for observer, sent in @sent {
+    drafts.push(Draft {
+      outing: u64(sent.outing),
+      observer: u32(observer),
+      visit: sent.visit(),
+      is_complete: sent.is_complete,
+      species: sent.species.map(species => Species(species)),
+    })
+  }
+
+  drafts
+}
+
+fn Review.state(self) -> State {
+  var state = phone.state_with(@drafts())
+  for revision, it in @decided {
+    expect state.rule((u64(it.outing), it.species), Ruling {
+      revision: u16(revision),
+      decision: it.decision,
+    })
+  }
+
+  state
+}
+
+fn Review.decision(self, outing: u64, species: Species) -> Decision {
+  @decided.last_where(it => u64(it.outing) == outing and it.species == species)?.decision
+    else :undecided
+}
+
+// The checklists that count, with just their birds that do.
+fn Review.counted(self) -> List<Draft> {
+  @drafts()
+    .map(draft => Draft {
+      ..draft,
+      species: draft.species.filter(
+        species => is_ordinary(species) and @decision(draft.outing, species) != :rejected
+      ),
+    })
+    .filter(draft => not draft.species.is_empty())
+}
+
+fn Review.doubt_list(self, at: OutingVisit, birds: [Species]) -> DoubtList {
+  earlier = phone.state_with(
+    @counted()
+      .filter(draft => draft.outing != at.outing and draft.visit.date.is_before(at.visit.date))
+  )
+  var found = List<Doubt>(), basis: Basis? = none
+  for species in 1..=5 {
+    :judgment(rests_on, judgment) = answer(earlier, phone.catalog(), :judge(at.visit, species))
+      else panic("it's an ordinary species")
+    basis = rests_on
+    if birds.has(species)
+        and @decision(at.outing, species) != :accepted
+        and judgment.verdict.deserves_second_look {
+      found.push(Doubt { species, chance: judgment.chance })
+    }
+  }
+
+  DoubtList {
+    basis: basis else panic("five birds were judged"),
+    birds: found.sorted_by(doubt => doubt.chance),
+  }
+}
+
+test "with rulings, suggestions and judgments are as if the rejected birds had been left off" (
+  review: Review,
+  species: FewSpecies,
+) {
+  question = each(Question.suggest(monteverde, 30, []), Question.judge(monteverde, species))
+  expect answer(review.state(), phone.catalog(), question)
+    == answer(phone.state_with(review.counted()), phone.catalog(), question)
+}
+
+test "a check agrees with the model" (review: Review, list: SmallDraft) {
+  at = OutingVisit { outing: u64(list.outing), visit: list.visit() }
+  birds = list.species.map(species => Species(species))
+  expect answer(review.state(), phone.catalog(), :check_list(at, birds))
+    == :doubts(review.doubt_list(at, birds))
+}
+
+fn model_order(outing: u64, visit: Visit) -> (Text, u64, Int, Int, Int) {
+  ("{visit.date}", outing, visit.latitude, visit.longitude, visit.elevation)
+}
+
+test "from any start, a reviewer gets just the model's checklists, in its order" (
+  review: Review,
+  start: SmallDraft,
+) {
+  state = review.state()
+  var after = OutingVisit { outing: u64(start.outing), visit: start.visit() }
+  left = review.counted()
+    .filter(
+      draft => model_order(draft.outing, draft.visit) > model_order(after.outing, after.visit)
+    )
+    .sorted_by(draft => model_order(draft.outing, draft.visit))
+
+  for alike in left.chunks_by(draft => (draft.outing, draft.visit)) {
+    at = OutingVisit { outing: alike[0].outing, visit: alike[0].visit }
+    expect answer(state, phone.catalog(), :next_to_review(after))
+      == :to_review(at, review.doubt_list(at, alike.flat_map(draft => copy draft.species)))
+    after = at
+  }
+
+  expect answer(state, phone.catalog(), :next_to_review(after)) == :no_more
 }
 
 // ## The rules

@@ -4,9 +4,10 @@ import time
 import server/scenarios { checkpoint, power_loss, send_sigterm, set_disk_fault, start }
 import ./answers { Question }
 import ./phone { Draft, monteverde }
+import ./rulings { Decision, Record, Ruling }
 import ./species { Species }
 import ./state { State }
-import ./visit { Visit }
+import ./visit { OutingVisit, Visit }
 
 with scenarios
 
@@ -28,7 +29,7 @@ const review_key_setting: Text = "BIRDS_REVIEW_KEY={phone.reviewers_key}"
 fn with_server(scenario: fn()) {
   scenarios.run(
     main,
-    settings: arguments.words().list() + [key_setting],
+    settings: arguments.words().list() + [key_setting, review_key_setting],
     files: [("species.csv", phone.species_file)],
     scenario,
   )
@@ -673,22 +674,22 @@ test "each kind of request takes its own key" {
 
 test "with no reviewers' key, nobody can review or rule" {
   body = each(phone.next_body(monteverde, 0), phone.rule_body(1, 1, 0, rejected))
-  with_server(() => {
-    expect send(body, key: each(phone.guides_key, phone.reviewers_key, "")) == bad_signature
-  })
+  scenarios.run(
+    main,
+    settings: arguments.words().list() + [key_setting],
+    files: [("species.csv", phone.species_file)],
+    () => {
+      expect send(body, key: each(phone.guides_key, phone.reviewers_key, "")) == bad_signature
+    },
+  )
 }
 
 // Outing 1 has species 1 and 2.
 fn with_one_outing(scenario: fn()) {
-  scenarios.run(
-    main,
-    settings: arguments.words().list() + [key_setting, review_key_setting],
-    files: [("species.csv", phone.species_file)],
-    () => {
-      expect submit(Draft { species: [1, 2] }) == saved
-      scenario()
-    },
-  )
+  with_server(() => {
+    expect submit(Draft { species: [1, 2] }) == saved
+    scenario()
+  })
 }
 
 test "of two reviewers who disagree at once, one succeeds, whatever a guide sends meanwhile" {
@@ -745,8 +746,14 @@ table Birds    | ordinary: List<Species> | sensitive: List<Species> {
   both         | [1]                     | [7]
 }
 
+table RuledOn | id: Species {
+  common      | 1
+  secret      | 7
+}
+
 type Step =
   | send(outing: Choice, revision: Choice, is_uphill: Bool, is_complete: Bool, birds: Birds)
+  | rule(outing: Choice, species: RuledOn, revision: Choice, ruling: Choice)
   | lose_power
 
 type Steps = List<Step> where it.size <= 12
@@ -764,9 +771,18 @@ fn submit_to_model(edit model: Map<u64, Draft>, draft: Draft) -> List<u8> {
   saved
 }
 
+// Rules in a model that has one ruling for each record, and returns the status.
+fn rule_in_model(edit model: Map<Record, Ruling>, record: Record, ruling: Ruling) -> List<u8> {
+  if record.1 == RuledOn.secret.id { return withheld }
+  earlier = model.get_or_insert(record, ruling)
+  if ruling.revision <= earlier.revision and ruling != earlier { return superseded }
+  model[record] = ruling
+  saved
+}
+
 test "every reply agrees with a model that's never told of a sensitive bird" (steps: Steps) {
   with_server(() => {
-    var model = Map<u64, Draft>()
+    var model = Map<u64, Draft>(), rulings = Map<Record, Ruling>()
     for step in steps {
       match step {
         :send(outing, revision, is_uphill, is_complete, birds) => {
@@ -781,15 +797,25 @@ test "every reply agrees with a model that's never told of a sensitive bird" (st
           expect submit(Draft { ..draft, species: birds.ordinary + birds.sensitive })
             == submit_to_model(edit model, draft)
         }
+        :rule(outing, species, revision, code) => {
+          ruling = Ruling { revision: u16(revision), decision: Decision.all[code] }
+          expect rule(u64(outing), species.id, u16(revision), u8(code))
+            == rule_in_model(edit rulings, (u64(outing), species.id), ruling)
+        }
         :lose_power => {
           power_loss()
           start([])
         }
       }
 
-      state = phone.state_with(model.values())
+      var state = phone.state_with(model.values())
+      for record, ruling in rulings { expect state.rule(record, ruling) }
       expect suggest([]) == reply_from(state, :suggest(monteverde, 30, []))
       expect judge(1) == reply_from(state, :judge(monteverde, 1))
+      for outing in 0..=2 {
+        at = OutingVisit { outing: u64(outing), visit: Visit { ..monteverde, elevation: 0 } }
+        expect next_after(at.outing, at.visit) == reply_from(state, :next_to_review(at))
+      }
     }
   })
 }
