@@ -206,19 +206,30 @@ test "suggestions agree with the model" (
 
 // ## The model of a review, which has no rulings but edits the checklists, and asks for judgments
 
-type EarlyOuting = Int where 0 <= it <= 3
+// With so few choices, checklists and rulings often share an outing, a date or part of a place.
+type EarlyOuting = Int where 0 <= it <= 1
 
 data SmallDraft {
   outing: EarlyOuting,
-  offset: Offset,
+  is_later: Bool,
+  is_north: Bool,
   is_west: Bool,
+  is_higher: Bool,
   is_complete: Bool,
   species: List<FewSpecies>,
 }
 
 fn SmallDraft.visit(self) -> Visit {
-  there = @offset.visit()
-  Visit { ..there, longitude: there.longitude - if @is_west { 100 } else { 0 } }
+  Visit {
+    latitude: monteverde.latitude + if @is_north { 100 } else { 0 },
+    longitude: monteverde.longitude - if @is_west { 100 } else { 0 },
+    elevation: monteverde.elevation + if @is_higher { 10 } else { 0 },
+    date: time.Date {
+      year: 2020,
+      month: if @is_later { 4 } else { 3 },
+      day: if @is_later { 1 } else { 15 },
+    },
+  }
 }
 
 // Of those on one record, the last is the one that stands.
@@ -314,7 +325,8 @@ test "with rulings, suggestions and judgments are as if the rejected birds had b
 
 test "a check agrees with the model" (review: Review, list: SmallDraft) {
   at = OutingVisit { outing: u64(list.outing), visit: list.visit() }
-  birds = list.species.map(species => Species(species))
+  birds =
+    each(list.species.map(species => Species(species)), List.filled_by(7, i => Species(1 + i)))
   expect answer(review.state(), phone.catalog(), :check_list(at, birds))
     == :doubts(review.doubt_list(at, birds))
 }
