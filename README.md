@@ -1,11 +1,12 @@
 # Likely Birds Right Here
-A UDP server that estimates which birds are likely at a place, height and season, from past checklists. A guide's phone can submit a checklist, ask for the likeliest birds that the guests haven't seen yet, or ask whether a sighting deserves a second look. PROTOCOL.md has the datagrams, and NOTES.md has the rules.
+A UDP server that estimates which birds are likely at a place, height and season, from past checklists. A guide's phone can submit a checklist, ask for the likeliest birds that the guests haven't seen yet, or ask whether a sighting, or any on a list, deserves a second look. A reviewer's phone can go through the checklists, and accept or reject their records. PROTOCOL.md has the datagrams, and NOTES.md has the rules.
 
 ## Try it
-Build the server and start it. The guides' phones share the key, which must be 16 bytes or more. It's used as it's written, so don't begin it with a prefix such as `hex:`, which the server would decode.
+Build the server and start it. The guides' phones share the key, which must be 16 bytes or more. It's used as it's written, so don't begin it with a prefix such as `hex:`, which the server would decode. The reviewers share a second key, of which the same is true, and it must differ from the first. Without it nobody can review or rule, but saved rulings still apply.
 
     stet build
     export BIRDS_KEY=$(openssl rand -hex 16)
+    export BIRDS_REVIEW_KEY=$(openssl rand -hex 16)
     tmp/main --listen 127.0.0.1:7447 --species demo/species.csv --data data &
 
 demo/phone.py plays a phone. A visit is a latitude, a longitude, an elevation and a date.
@@ -24,6 +25,30 @@ demo/phone.py plays a phone. A visit is a latitude, a longitude, an elevation an
     withheld: that species is sensitive
     $ demo/phone.py submit 9.53 -83.7 2200 2027-01-05 14 16 17 --minutes 90 --outing 5001
     saved as outing 5001
+
+A mistake vouches for itself in a judgment, once it's saved. A check still doubts it, and a reviewer can find it and reject it. `next` shows the checklist after the one that it's given, and its first line is what to give it to go on.
+
+    $ demo/phone.py submit 9.42 -83.7 300 2027-01-06 1 3 20 --minutes 60 --outing 5002
+    saved as outing 5002
+    $ demo/phone.py judge 9.42 -83.7 300 2027-01-06 20
+    expected: 15.3%, reported on 1 outings
+    from 35 complete outings within 5 km
+    $ demo/phone.py check 9.42 -83.7 300 2027-01-06 1 3 20 --outing 5002
+    1 doubtful
+      0.0%  20 Volcano Junco
+    from 34 complete outings within 5 km
+    $ demo/phone.py next 9.53 -83.7 2200 2027-01-05 --outing 5001
+    9.420000 -83.700000 300 2027-01-06 --outing 5002
+    1 doubtful
+      0.0%  20 Volcano Junco
+    from 34 complete outings within 5 km
+    $ demo/phone.py rule 5002 20 rejected
+    saved
+    $ demo/phone.py judge 9.42 -83.7 300 2027-01-06 20
+    unrecorded: 0.0%, reported on 0 outings. Take a second look!
+    from 35 complete outings within 5 km
+    $ demo/phone.py next 9.42 -83.7 300 2027-01-06 --outing 5002
+    no more checklists
 
 The species file is CSV, with the columns `id` (1 to 65,535) and `status` (`ordinary` or `sensitive`). The server ignores any others. To mark a species, edit the file and restart the server, which also hides the records that it already has. SIGTERM stops it.
 

@@ -1,5 +1,6 @@
 #!/usr/bin/env python3
-"""A guide's phone, on the command line. It speaks PROTOCOL.md, and signs with BIRDS_KEY."""
+"""A guide's or a reviewer's phone, on the command line. It speaks PROTOCOL.md, and signs with
+BIRDS_KEY, or with BIRDS_REVIEW_KEY for next and rule."""
 import argparse
 import csv
 import datetime
@@ -12,10 +13,10 @@ import socket
 import struct
 import sys
 
-SAVED, SUGGESTIONS, JUDGMENT, WITHHELD = 1, 2, 3, 4
+SAVED, SUGGESTIONS, JUDGMENT, WITHHELD, DOUBTS, TO_REVIEW, NO_MORE = 1, 2, 3, 4, 5, 6, 7
 REFUSALS = {
     128: "the request is malformed",
-    129: "a different checklist is saved with this revision or a later one",
+    129: "a different checklist or ruling is saved with this revision or a later one",
     130: "the server can't do that now",
     131: "the key is wrong",
     132: "the server doesn't know that species",
@@ -23,6 +24,7 @@ REFUSALS = {
 }
 REACHES = ["2 km", "5 km", "15 km", "40 km", "100 km"]
 VERDICTS = ["expected", "uncommon", "rare", "unrecorded", "too few checklists to tell"]
+RULINGS = ["none", "accepted", "rejected"]
 
 
 class Refused(Exception):
@@ -34,6 +36,11 @@ def visit(latitude, longitude, elevation, date):
     return struct.pack(">iihHBB", *place, date.year, date.month, date.day)
 
 
+def read_visit(here):
+    latitude, longitude, elevation, *date = struct.unpack(">iihHBB", here)
+    return latitude / 1e6, longitude / 1e6, elevation, "{:04}-{:02}-{:02}".format(*date)
+
+
 def species_list(species):
     out, previous = bytearray(), 0
     for number in sorted(set(species)):
@@ -43,6 +50,12 @@ def species_list(species):
             gap >>= 7
         out.append(gap)
     return bytes(out)
+
+
+def read_doubt_list(reply):
+    """Returns the basis, the number of doubtful birds, and the first few as (species, chance)."""
+    *basis, count = struct.unpack(">B?IH", reply[:8])
+    return tuple(basis), count, list(struct.iter_unpack(">HH", reply[8:]))
 
 
 class Phone:
@@ -87,6 +100,23 @@ class Phone:
             return None
         return struct.unpack(">B?I", reply[:6]), struct.unpack(">?BHI", reply[6:])
 
+    def check(self, here, outing, species):
+        """Returns the doubt list."""
+        _, reply = self.request(b"\4" + here + struct.pack(">Q", outing) + species_list(species))
+        return read_doubt_list(reply)
+
+    def next_to_review(self, here, outing):
+        """Returns the next checklist's visit, outing and doubt list, or None if there are no more."""
+        status, reply = self.request(b"\5" + here + struct.pack(">Q", outing))
+        if status == NO_MORE:
+            return None
+        return *struct.unpack(">14sQ", reply[:22]), read_doubt_list(reply[22:])
+
+    def rule(self, outing, species, ruling, revision=0):
+        """Returns False if the species is sensitive, so that nothing was saved."""
+        status, _ = self.request(b"\6" + struct.pack(">QHHB", outing, species, revision, RULINGS.index(ruling)))
+        return status == SAVED
+
 
 def read_birds():
     with open(pathlib.Path(__file__).with_name("species.csv")) as file:
@@ -120,6 +150,18 @@ def print_basis(reach, is_enough, outings):
     print(f"from {outings} complete outings within {REACHES[reach]}{'' if is_enough else ' (too few)'}")
 
 
+def print_chances(chances, birds):
+    for species, chance in chances:
+        print(f"{chance / 100:5.1f}%  {species:2} {birds.get(species, {}).get('name', '')}")
+
+
+def print_doubt_list(doubt_list, birds):
+    basis, count, first = doubt_list
+    print(f"{count} doubtful")
+    print_chances(first, birds)
+    print_basis(*basis)
+
+
 def parse_arguments():
     parser = argparse.ArgumentParser(description=__doc__)
     parser.add_argument("--host", default="127.0.0.1")
@@ -144,15 +186,29 @@ def parse_arguments():
     submit.add_argument("--outing", type=int, default=secrets.randbits(64))
     submit.add_argument("--observer", type=int, default=1)
     submit.add_argument("--revision", type=int, default=0)
+    check = commands.add_parser("check", parents=[place], help="say which birds on a list are doubtful")
+    check.add_argument("species", type=int, nargs="*")
+    check.add_argument("--outing", type=int, default=secrets.randbits(64))
+    review = commands.add_parser("next", parents=[place], help="show the next checklist to review")
+    review.add_argument("--outing", type=int, default=0)
+    rule = commands.add_parser("rule", help="rule on an outing's record of a species")
+    rule.add_argument("outing", type=int)
+    rule.add_argument("species", type=int)
+    rule.add_argument("ruling", choices=RULINGS)
+    rule.add_argument("--revision", type=int, default=0)
     return parser.parse_args()
 
 
 def main():
     args = parse_arguments()
-    key = os.environ.get("BIRDS_KEY") or sys.exit("phone: BIRDS_KEY isn't set")
+    setting = "BIRDS_REVIEW_KEY" if args.command in ("next", "rule") else "BIRDS_KEY"
+    key = os.environ.get(setting) or sys.exit(f"phone: {setting} isn't set")
     phone, birds = Phone(args.host, args.port, key), read_birds()
     if args.command == "fill":
         return fill(phone, birds)
+    if args.command == "rule":
+        is_saved = phone.rule(args.outing, args.species, args.ruling, args.revision)
+        return print("saved" if is_saved else "not saved: that species is sensitive")
 
     here = visit(args.latitude, args.longitude, args.elevation, args.date)
     if args.command == "submit":
@@ -161,9 +217,16 @@ def main():
         print(f"saved as outing {args.outing}")
     elif args.command == "suggest":
         basis, suggestions = phone.suggest(here, args.count, args.seen)
-        for species, chance in suggestions:
-            print(f"{chance / 100:5.1f}%  {species:2} {birds.get(species, {}).get('name', '')}")
+        print_chances(suggestions, birds)
         print_basis(*basis)
+    elif args.command == "check":
+        print_doubt_list(phone.check(here, args.outing, args.species), birds)
+    elif args.command == "next":
+        if not (found := phone.next_to_review(here, args.outing)):
+            return print("no more checklists")
+        there, outing, doubt_list = found
+        print("{:.6f} {:.6f} {} {} --outing {}".format(*read_visit(there), outing))
+        print_doubt_list(doubt_list, birds)
     elif answer := phone.judge(here, args.species):
         basis, (is_flagged, verdict, chance, outings) = answer
         advice = ". Take a second look!" if is_flagged else ""

@@ -43,8 +43,8 @@ def running_server(species, data, **settings):
             server.kill()
 
 
-def new_phone():
-    return demo.Phone("127.0.0.1", PORT, KEY)
+def new_phone(key=KEY):
+    return demo.Phone("127.0.0.1", PORT, key)
 
 
 def on_slope(elevation, date=MARCH):
@@ -76,10 +76,10 @@ def patiently(request, *args):
     return request(*args)
 
 
-def check_readme_questions():
-    """Each question in README.md's example prints what's shown there, once the server is filled."""
+def check_readme_examples():
+    """Each command in README.md's examples prints what's shown there, once the server is filled."""
     readme = (DEMO.parent / "README.md").read_text()
-    examples = re.findall(r"^    \$ demo/phone.py ((?:suggest|judge) .*)\n((?:    [^$].*\n)+)", readme, re.M)
+    examples = re.findall(r"^    \$ demo/phone.py ((?!fill).*)\n((?:    [^$].*\n)+)", readme, re.M)
     assert examples
     for arguments, shown in examples:
         command = [sys.executable, DEMO / "phone.py", "--port", str(PORT), *arguments.split()]
@@ -108,7 +108,7 @@ def check_mountain():
         assert MACAW not in suggested(on_slope(300)) and phone.judge(on_slope(300), MACAW) is None
         assert is_flagged(on_slope(300), JUNCO) and not is_flagged(on_slope(3200), JUNCO)
         assert is_flagged(on_slope(2200, JULY), WARBLER) and not is_flagged(on_slope(2200), WARBLER)
-        check_readme_questions()
+        check_readme_examples()
         server.terminate()
         assert server.wait(10) == 0
 
@@ -137,6 +137,28 @@ def check_largest_requests():
         assert new_phone().suggest(here, 1, [])[0] == (0, True, 32)
 
 
+def check_largest_review():
+    """A list of 8,192 bytes is checked, and a shared outing that has every species is reviewed."""
+    write_species_file("all.csv")
+    phone, reviewer, basis = new_phone(), new_phone(REVIEW_KEY), (0, True, 20)
+    before, here = on_slope(1500), on_slope(1500, MARCH + datetime.timedelta(1))
+
+    def unrecorded_from(first):
+        return [(species, 0) for species in range(first, first + 30)]
+
+    with running_server("all.csv", "review"):
+        for outing in range(20):
+            phone.submit(before, outing, 60, [1])
+        for observer, first in enumerate(range(1, 65536, 8000)):
+            phone.submit(here, 99, 60, range(first, min(first + 8000, 65536)), observer=observer)
+        assert phone.check(here, 99, range(1, 8126)) == (basis, 8124, unrecorded_from(2))
+        assert reviewer.next_to_review(before, 19) == (here, 99, (basis, 65534, unrecorded_from(2)))
+        assert reviewer.rule(99, 2, "rejected") and reviewer.rule(99, 3, "accepted")
+
+    with running_server("all.csv", "review"):
+        assert reviewer.next_to_review(before, 19) == (here, 99, (basis, 65532, unrecorded_from(4)))
+
+
 def check_full_memory():
     """Once memory is full, a right guess at a sensitive bird or its place is refused like a wrong one."""
     write_species_file("marked.csv", sensitive=[MACAW, JUNCO])
@@ -154,6 +176,7 @@ def check_full_memory():
             assert is_unavailable(phone.submit, nest, 1, 60, [QUETZAL, *guess]), guess
         for elevation in 400, 300:
             assert is_unavailable(phone.submit, on_slope(elevation), 2, 60, [MACAW], complete=False), elevation
+        assert is_unavailable(new_phone(REVIEW_KEY).rule, 1, QUETZAL, "rejected")
 
 
 def check_question_too_large():
@@ -194,6 +217,7 @@ def check_overload():
 check_mountain()
 check_bad_review_keys()
 check_largest_requests()
+check_largest_review()
 check_full_memory()
 check_question_too_large()
 check_overload()
