@@ -20,13 +20,6 @@ pub type Question =
   | check_list(at: OutingVisit, birds: List<Species>)
   | next_to_review(after: OutingVisit)
 
-pub spec fn Question.here(self) -> Visit {
-  match self {
-    :suggest(here, _, _) | :judge(here, _) => here
-    :check_list(at, _) | :next_to_review(at) => at.visit
-  }
-}
-
 // What an answer rests on.
 pub data Basis { reach: Reach, is_enough: Bool, complete_outings: Size }
 
@@ -65,6 +58,17 @@ spec fn Judgment.is_right(self, species: Species, reports: [Report]) -> Bool {
     and @outings_with_species == method.outings_with(species, reports)
 }
 
+spec fn earlier_than(at: OutingVisit) -> Sources {
+  :earlier(other_than: at.outing, before: at.visit.date)
+}
+
+spec fn open_to_doubt(birds: [Species], outing: u64, state: State, catalog: Catalog) -> [Species] {
+  birds.filter(
+    species => catalog.may_show(species)
+      and state.rulings.decision_on(outing, species) is not :accepted
+  )
+}
+
 spec fn DoubtList.is_right(
   self,
   state: State,
@@ -72,15 +76,11 @@ spec fn DoubtList.is_right(
   at: OutingVisit,
   birds: [Species],
 ) -> Bool {
-  earlier = Sources.earlier(other_than: at.outing, before: at.visit.date)
-  @basis.is_right(state, catalog, at.visit, earlier)
+  @basis.is_right(state, catalog, at.visit, earlier_than(at))
     and doubts.are_flagged(
       @birds,
-      state.all_reports(at.visit, @basis.reach, earlier, catalog),
-      birds.filter(
-        species => catalog.may_show(species)
-          and state.rulings.decision_on(at.outing, species) is not :accepted
-      ),
+      state.all_reports(at.visit, @basis.reach, earlier_than(at), catalog),
+      open_to_doubt(birds, at.outing, state, catalog),
     )
 }
 
@@ -152,11 +152,23 @@ pub fn answer(state: State, catalog: Catalog, question: Question) -> Answer {
       if not birds.all(species => catalog.has(species)) { return :unknown_species }
       :doubts(doubt_list(state, catalog, at, birds))
     }
-    :next_to_review(after) => {
-      at = state.next_to_review(after, catalog) else return :no_more
-      :to_review(at, doubt_list(state, catalog, at, state.birds_at(at, catalog)))
-    }
+    :next_to_review(after) => next_to_review(state, catalog, after)
   }
+}
+
+fn next_to_review(state: State, catalog: Catalog, after: OutingVisit) -> Answer {
+  claim result.is_right(state, catalog, :next_to_review(after))
+
+  at = state.next_to_review(after, catalog) else return :no_more
+  birds = state.birds_at(at, catalog)
+  list = doubt_list(state, catalog, at, birds)
+  proof doubts.order_of_birds_is_ignored(
+    list.birds,
+    state.all_reports(at.visit, list.basis.reach, earlier_than(at), catalog),
+    open_to_doubt(birds, at.outing, state, catalog),
+    open_to_doubt(state.all_birds_at(at, catalog), at.outing, state, catalog),
+  )
+  :to_review(at, list)
 }
 
 fn doubt_list(state: State, catalog: Catalog, at: OutingVisit, birds: [Species]) -> DoubtList {

@@ -33,7 +33,9 @@ pub fn Checklist.new(
 
 pub spec fn Checklist.is_marked_complete(self) -> Bool { @is_complete }
 
-pub spec fn Checklist.lists(self, species: Species) -> Bool { @species.has(species) }
+pub spec fn Checklist.weighs_the_same_as(self, other: Checklist) -> Bool {
+  @visit == other.visit and @minutes == other.minutes and @is_complete == other.is_complete
+}
 
 pub spec fn Checklist.is_all_listed(self, catalog: Catalog) -> Bool {
   every species in @species { catalog.has(species) }
@@ -45,8 +47,12 @@ pub fn Checklist.has_unknown_species(self, catalog: Catalog) -> Bool {
 
 // ## What others may learn of it
 
-// The proofs use these three, and not the code below, so that a slip there can't change the rule
+// The proofs use these four, and not the code below, so that a slip there can't change the rule
 // too.
+
+pub spec fn Checklist.ordinary_species(self, catalog: Catalog) -> [Species] {
+  @species.filter(species => catalog.may_show(species))
+}
 
 spec fn Checklist.shows_nothing(self, catalog: Catalog) -> Bool {
   every species in @species { not catalog.may_show(species) }
@@ -67,6 +73,8 @@ pub spec fn Checklist.shows_the_same_as(self, other: Checklist, catalog: Catalog
 }
 
 pub fn Checklist.shown_species(self, catalog: Catalog) -> List<Species> {
+  claim result == @ordinary_species(catalog)
+
   @species.filter(species => catalog.may_show(species))
 }
 

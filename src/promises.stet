@@ -9,6 +9,30 @@ import ./suggestions { Count }
 import ./visit { Visit }
 import ./weights { Reach }
 
+// ## Rulings
+
+// A rejected bird might as well have been left off, and a checklist with no other ordinary bird
+// might as well not have been sent. Nothing else about a ruling matters but that it accepts a bird,
+// so lifting one restores every answer.
+pub proof fn only_birds_that_count_change_an_answer(
+  a: State,
+  b: State,
+  catalog: Catalog,
+  question: Question,
+) {
+  require a.counts_like(b, catalog)
+
+  claim if answers.answer(a, catalog, question) returns in_a
+      and answers.answer(b, catalog, question) returns in_b {
+    identical(in_a, in_b)
+  }
+
+  if answers.answer(a, catalog, question) returns in_a
+      and answers.answer(b, catalog, question) returns in_b {
+    answers.only_one_answer(a, b, catalog, question, in_a, in_b)
+  }
+}
+
 // ## Sensitive birds
 
 pub proof fn hidden_records_change_no_answer(
@@ -26,17 +50,9 @@ pub proof fn hidden_records_change_no_answer(
       and protocol.encode_reply(id, :answered(in_a)) == protocol.encode_reply(id, :answered(in_b))
   }
 
-  here = question.here()
-  prove every reach: Reach {
-    method.are_same_reports(
-      a.all_reports(here, reach, :all, catalog),
-      b.all_reports(here, reach, :all, catalog),
-    )
-  } by {
-    state.look_alikes_have_same_reports(a, b, here, reach, :all, catalog)
-  }
-
-  answers.same_reports_give_same_answer(a, b, catalog, question)
+  state.look_alikes_count_alike(a, b, catalog)
+  state.look_alikes_count_alike(b, a, catalog)
+  only_birds_that_count_change_an_answer(a, b, catalog, question)
 }
 
 // The same checklist, give or take its hidden records, gets the same reply in two states that look
@@ -113,20 +129,9 @@ pub proof fn copies_change_no_answer(a: State, b: State, catalog: Catalog, quest
     identical(in_a, in_b)
   }
 
-  here = question.here()
-  prove every reach: Reach {
-    method.are_same_reports(
-      a.all_reports(here, reach, :all, catalog),
-      b.all_reports(here, reach, :all, catalog),
-    )
-  } by {
-    state.copies_have_same_reports(a, b, here, reach, :all, catalog)
-
-    // The same holds the other way.
-    state.copies_have_same_reports(b, a, here, reach, :all, catalog)
-  }
-
-  answers.same_reports_give_same_answer(a, b, catalog, question)
+  state.copies_count_alike(a, b, catalog)
+  state.copies_count_alike(b, a, catalog)
+  only_birds_that_count_change_an_answer(a, b, catalog, question)
 }
 
 // Incomplete checklists never make a bird less likely, or a sighting of it suspect, and they don't

@@ -11,56 +11,132 @@ fn outing_visit(key: Key, checklist: Checklist) -> OutingVisit {
   OutingVisit { outing: key.0.outing, visit: checklist.visit }
 }
 
-// A checklist at `at` has this bird, which is neither hidden nor rejected.
-pub spec fn State.counts(self, at: OutingVisit, species: Species, catalog: Catalog) -> Bool {
-  catalog.may_show(species)
-    and @rulings.decision_on(at.outing, species) is not :rejected
-    and any key: Key {
-      key.0.outing == at.outing
-        and @checklists.row(key) is some(saved)
-        and saved.visit == at.visit
-        and saved.lists(species)
-    }
+// ## The terms of the claims
+
+// The checklist's birds that are neither hidden nor rejected.
+spec fn State.birds_of(self, key: Key, catalog: Catalog) -> [Species] {
+  saved = @checklists.row(key) else return []
+  saved.ordinary_species(catalog)
+    .filter(species => @rulings.decision_on(key.0.outing, species) is not :rejected)
+}
+
+// The checklist's outing, place and date, or none if it counts for nothing.
+spec fn State.counted_at(self, key: Key, catalog: Catalog) -> OutingVisit? {
+  saved = try @checklists.row(key)
+  if @birds_of(key, catalog).is_empty() { return none }
+  OutingVisit { outing: key.0.outing, visit: saved.visit }
 }
 
 pub spec fn State.all_birds_at(self, at: OutingVisit, catalog: Catalog) -> [Species] {
-  claim every species: Species { result.has(species) == @counts(at, species, catalog) }
+  claim every species in result {
+    any key: Key {
+      @counted_at(key, catalog) == at and @birds_of(key, catalog).has(species)
+    }
+  }
 
-  range_list(1, 65_536)
-    .filter_map(number => Species.of(number))
-    .filter(species => @counts(at, species, catalog))
+  claim every key: Key {
+    if @counted_at(key, catalog) == at {
+      every species in @birds_of(key, catalog) { result.has(species) }
+    }
+  }
+
+  @checklists.entries().flat_map(((key, _)) => if @counted_at(key, catalog) == at {
+    @birds_of(key, catalog)
+  } else {
+    []
+  })
 }
 
-// `next` is the first after `after` that has a bird that counts, or none if none has.
+// `next` is the first after `after` that counts, or none if there are no more.
 pub spec fn State.is_next(self, next: OutingVisit?, after: OutingVisit, catalog: Catalog) -> Bool {
   (if next is some(at) {
-    after.comes_before(at) and any species: Species { @counts(at, species, catalog) }
+    after.comes_before(at) and any key: Key { @counted_at(key, catalog) == at }
   })
-    and every other: OutingVisit, species: Species {
-      if after.comes_before(other) and @counts(other, species, catalog) {
+    and every key: Key {
+      if @counted_at(key, catalog) is some(other) and after.comes_before(other) {
         next is some(at) and not other.comes_before(at)
       }
     }
 }
 
+// ## Finding them
+
 pub fn State.next_to_review(self, after: OutingVisit, catalog: Catalog) -> OutingVisit? {
   claim @is_next(result, after, catalog)
 
+  proof days_are_in_order()
   var day = day_of(after)
   loop {
+    invariant every key: Key {
+      if @counted_at(key, catalog) is some(other) and after.comes_before(other) {
+        day <= day_of(other)
+      }
+    }
+
     if @first_on(day, after, catalog) is some(next) { return next }
     day = try @day_after(day)
   }
 }
 
 fn State.day_after(self, day: OutingDay) -> OutingDay? {
-  key = try @checklists.all_by(it => it.day).after(day).limit(1).keys().first()
+  claim every key: Key {
+    if @point_at(key) is not none
+        and @checklists.row(key) is some(saved)
+        and day < day_of(outing_visit(key, saved)) {
+      result is some(next) and next <= day_of(outing_visit(key, saved))
+    }
+  }
+
+  prove every key: Key {
+    if @point_at(key) is not none and @checklists.row(key) is some(saved) {
+      @checklists.rows_with(it => it.day, day_of(outing_visit(key, saved))).has(key)
+    }
+  }
+
+  later = @checklists.all_by(it => it.day).after(day)
+  prove every key: Key {
+    if @point_at(key) is not none
+        and @checklists.row(key) is some(saved)
+        and day < day_of(outing_visit(key, saved)) {
+      later.rows_left().has(key)
+    }
+  }
+
+  key = try later.limit(1).keys().first()
   day_of(outing_visit(key, @checklists.get(key) else panic("the index has only saved rows")))
 }
 
 fn State.first_on(self, day: OutingDay, after: OutingVisit, catalog: Catalog) -> OutingVisit? {
+  claim if result is some(at) {
+    day_of(at) == day
+      and after.comes_before(at)
+      and any key: Key { @counted_at(key, catalog) == at }
+  }
+
+  claim every key: Key {
+    if @counted_at(key, catalog) is some(other)
+        and day_of(other) == day
+        and after.comes_before(other) {
+      result is some(at) and not other.comes_before(at)
+    }
+  }
+
   var first: OutingVisit? = none
   for row in @checklists.all_with_key(it => it.day, day) {
+    invariant if first is some(at) {
+      day_of(at) == day
+        and after.comes_before(at)
+        and any key: Key { @counted_at(key, catalog) == at }
+    }
+
+    invariant every key: Key {
+      if @counted_at(key, catalog) is some(other)
+          and day_of(other) == day
+          and after.comes_before(other) {
+        _rest.rows_left().has(key) or (first is some(at) and not other.comes_before(at))
+      }
+    }
+
     saved = row.value()
     at = outing_visit(row.key(), saved)
     if at.rank() <= after.rank() or (first is some(best) and best.rank() <= at.rank()) { continue }
@@ -72,12 +148,25 @@ fn State.first_on(self, day: OutingDay, after: OutingVisit, catalog: Catalog) ->
 
 // Returns the birds that count, on all of the checklists at `at`.
 pub fn State.birds_at(self, at: OutingVisit, catalog: Catalog) -> List<Species> {
-  claim every species: Species { result.has(species) == @counts(at, species, catalog) }
+  claim every species in result { @all_birds_at(at, catalog).has(species) }
+  claim every species in @all_birds_at(at, catalog) { result.has(species) }
 
   var birds = Set<Species>()
   for row in @checklists.all_with_key(it => it.day, day_of(at)) {
+    invariant every species in birds { @all_birds_at(at, catalog).has(species) }
+    invariant every key: Key {
+      if @counted_at(key, catalog) == at and not _rest.rows_left().has(key) {
+        every species in @birds_of(key, catalog) { birds.has(species) }
+      }
+    }
+
     saved = row.value()
-    if saved.visit == at.visit { birds.extend(@counted_birds(at.outing, saved, catalog)) }
+    if saved.visit != at.visit { continue }
+    counted = @counted_birds(at.outing, saved, catalog)
+    prove counted == @birds_of(row.key(), catalog)
+    prove counted.is_empty() or @counted_at(row.key(), catalog) == at
+    prove every species in counted { @all_birds_at(at, catalog).has(species) }
+    birds.extend(counted)
   }
 
   birds.keys()

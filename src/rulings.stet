@@ -2,7 +2,7 @@
 // no submission can undo one, and lifting one restores every answer.
 import server/store
 import ./checklist { Report }
-import ./species { Species }
+import ./species { Catalog, Species }
 
 // An outing's record of a species, on whichever of its checklists.
 pub type Record = (u64, Species)
@@ -73,21 +73,36 @@ pub fn Rulings.without_rejected(self, outing: u64, take birds: List<Species>) ->
   birds.filter(species => @by_record.get((outing, species))?.decision != :rejected)
 }
 
+pub spec fn Rulings.applied_to(self, report: Report) -> Report? {
+  kept = report.species.filter(species => @decision_on(report.outing, species) is not :rejected)
+  if kept.is_empty() { none } else { Report { ..report, species: kept } }
+}
+
 // Returns none if all of the report's birds are rejected. It's then like a blank checklist, which
 // could give away the place of a sensitive bird if it counted.
 pub fn Rulings.apply_to(self, take report: Report) -> Report? {
-  spec sent = old report
-  spec kept = sent.species.filter(species => @decision_on(sent.outing, species) is not :rejected)
-  claim (result is none) == kept.is_empty()
-  claim if result is some(counted) {
-    counted.outing == sent.outing
-      and counted.weight == sent.weight
-      and counted.is_complete == sent.is_complete
-      and counted.species == kept
-  }
+  claim result == @applied_to(old report)
 
   Report { outing, weight, is_complete, species } = take report
   counted = @without_rejected(outing, species)
   if counted.is_empty() { return none }
   Report { outing, weight, is_complete, species: counted }
+}
+
+// ## Comparing two servers' rulings, for promises.stet
+
+// They differ only in rulings on hidden species.
+pub spec fn Rulings.looks_like(self, other: Rulings, catalog: Catalog) -> Bool {
+  every record: Record {
+    if catalog.may_show(record.1) { @saved_for(record) == other.saved_for(record) }
+  }
+}
+
+pub spec fn Rulings.accepts_the_same_as(self, other: Rulings, catalog: Catalog) -> Bool {
+  every outing: u64, species: Species {
+    if catalog.may_show(species) {
+      (@decision_on(outing, species) is :accepted)
+        == (other.decision_on(outing, species) is :accepted)
+    }
+  }
 }

@@ -1,6 +1,7 @@
 // The saved checklists and rulings, and indexes that find the checklists by place and by date.
 part review_order, lemmas/state
 
+import time
 import server/saved_state
 import server/store
 import ./checklist { Checklist, ChecklistId, Report }
@@ -183,7 +184,7 @@ spec fn State.report_at(
 ) -> Report? {
   saved = try @checklists.row(key)
   if not sources.has(key.0.outing, saved.visit.date) { return none }
-  @rulings.apply_to(try saved.report(key.0.outing, here, reach, catalog))
+  @rulings.applied_to(try saved.report(key.0.outing, here, reach, catalog))
 }
 
 fn State.point_at(self, key: Key) -> Point? { (try @checklists.get(key)).visit.point() }
@@ -309,9 +310,36 @@ fn State.reports_in_cells(
 
 // ## Comparing two states, for promises.stet
 
-// The two states differ only in hidden records.
+// The two states have the same checklists that count, with the same birds that count, and the same
+// acceptances. They may differ in any hidden or rejected records, and in who sent what.
+pub spec fn State.counts_like(self, other: State, catalog: Catalog) -> Bool {
+  @counts_no_more_than(other, catalog)
+    and other.counts_no_more_than(self, catalog)
+    and @rulings.accepts_the_same_as(other.rulings, catalog)
+}
+
+pub spec fn State.counts_no_more_than(self, other: State, catalog: Catalog) -> Bool {
+  every key: Key {
+    if @counted_at(key, catalog) is not none {
+      any twin: Key { @is_twin(key, other, twin, catalog) }
+    }
+  }
+}
+
+// Its checklist `key` and the other's `twin` count for just the same.
+spec fn State.is_twin(self, key: Key, other: State, twin: Key, catalog: Catalog) -> Bool {
+  key.0.outing == twin.0.outing
+    and @checklists.row(key) is some(saved)
+    and other.checklists.row(twin) is some(alike)
+    and saved.weighs_the_same_as(alike)
+    and @birds_of(key, catalog) == other.birds_of(twin, catalog)
+}
+
+// The two states differ only in hidden records, and in rulings on those.
 pub spec fn State.looks_like(self, other: State, catalog: Catalog) -> Bool {
-  @shows_no_more_than(other, catalog) and other.shows_no_more_than(self, catalog)
+  @shows_no_more_than(other, catalog)
+    and other.shows_no_more_than(self, catalog)
+    and @rulings.looks_like(other.rulings, catalog)
 }
 
 pub spec fn State.shows_no_more_than(self, other: State, catalog: Catalog) -> Bool {
@@ -336,8 +364,9 @@ spec fn State.has_look_alike(
 }
 
 // Each of its checklists is in `other` too, on the same outing, though maybe from another observer.
+// The rulings are the same.
 pub spec fn State.has_only_copies_from(self, other: State) -> Bool {
-  every key: Key {
+  identical(@rulings, other.rulings) and every key: Key {
     if @checklists.row(key) is some(saved) { other.has_on_outing(key.0.outing, saved) }
   }
 }

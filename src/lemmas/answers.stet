@@ -1,43 +1,42 @@
 // Why a question has only one right answer.
 part of answers
 
-pub proof fn same_reports_give_same_answer(
+spec fn have_same_totals(
   a: State,
   b: State,
   catalog: Catalog,
-  question: Question,
-) {
-  spec here = question.here()
-
-  require every reach: Reach {
-    method.are_same_reports(
-      a.all_reports(here, reach, :all, catalog),
-      b.all_reports(here, reach, :all, catalog),
-    )
-  }
-
-  claim if answer(a, catalog, question) returns in_a and answer(b, catalog, question) returns in_b {
-    identical(in_a, in_b)
-  }
-
-  prove every reach: Reach {
+  here: Visit,
+  sources: Sources,
+) -> Bool {
+  every reach: Reach {
     method.have_same_totals(
-      a.all_reports(here, reach, :all, catalog),
-      b.all_reports(here, reach, :all, catalog),
+      a.all_reports(here, reach, sources, catalog),
+      b.all_reports(here, reach, sources, catalog),
     )
-  } by {
-    method.same_reports_have_same_totals(
-      a.all_reports(here, reach, :all, catalog),
-      b.all_reports(here, reach, :all, catalog),
-    )
-  }
-
-  if answer(a, catalog, question) returns in_a and answer(b, catalog, question) returns in_b {
-    same_totals_give_same_answer(a, b, catalog, question, in_a, in_b)
   }
 }
 
-proof fn same_totals_give_same_answer(
+proof fn totals_agree(a: State, b: State, catalog: Catalog, here: Visit, sources: Sources) {
+  require a.counts_like(b, catalog)
+
+  claim have_same_totals(a, b, catalog, here, sources)
+
+  prove every reach: Reach {
+    method.have_same_totals(
+      a.all_reports(here, reach, sources, catalog),
+      b.all_reports(here, reach, sources, catalog),
+    )
+  } by {
+    state.has_no_more_reports(a, b, here, reach, sources, catalog)
+    state.has_no_more_reports(b, a, here, reach, sources, catalog)
+    method.same_reports_have_same_totals(
+      a.all_reports(here, reach, sources, catalog),
+      b.all_reports(here, reach, sources, catalog),
+    )
+  }
+}
+
+pub proof fn only_one_answer(
   a: State,
   b: State,
   catalog: Catalog,
@@ -45,25 +44,94 @@ proof fn same_totals_give_same_answer(
   in_a: Answer,
   in_b: Answer,
 ) {
-  require every reach: Reach {
-    method.have_same_totals(
-      a.all_reports(question.here(), reach, :all, catalog),
-      b.all_reports(question.here(), reach, :all, catalog),
-    )
-  }
-
+  require a.counts_like(b, catalog)
   require in_a.is_right(a, catalog, question), in_b.is_right(b, catalog, question)
 
   claim identical(in_a, in_b)
 
-  if question is :suggest(here, count, seen)
-      and in_a is :suggestions(basis_a, birds_a)
-      and in_b is :suggestions(basis_b, birds_b) {
-    prove basis_a == basis_b
-    reports = a.all_reports(here, basis_a.reach, :all, catalog)
-    prove suggestions.are_likeliest(birds_b, reports, seen, count)
-    only_one_list(birds_a, birds_b, reports, seen, count)
+  match question {
+    :suggest(here, count, seen) => {
+      totals_agree(a, b, catalog, here, :all)
+      if in_a is :suggestions(basis_a, birds_a) and in_b is :suggestions(basis_b, birds_b) {
+        prove basis_a == basis_b
+        reports = a.all_reports(here, basis_a.reach, :all, catalog)
+        prove suggestions.are_likeliest(birds_b, reports, seen, count)
+        only_one_list(birds_a, birds_b, reports, seen, count)
+      }
+    }
+    :judge(here, _) => totals_agree(a, b, catalog, here, :all)
+    :check_list(at, birds) => {
+      totals_agree(a, b, catalog, at.visit, earlier_than(at))
+      if in_a is :doubts(list_a) and in_b is :doubts(list_b) {
+        only_one_doubt_list(a, b, catalog, at, birds, birds, list_a, list_b)
+      }
+    }
+    :next_to_review(after) => only_one_to_review(a, b, catalog, after, in_a, in_b)
   }
+}
+
+proof fn only_one_to_review(
+  a: State,
+  b: State,
+  catalog: Catalog,
+  after: OutingVisit,
+  in_a: Answer,
+  in_b: Answer,
+) {
+  require a.counts_like(b, catalog)
+  require in_a.is_right(a, catalog, :next_to_review(after)),
+    in_b.is_right(b, catalog, :next_to_review(after))
+
+  claim identical(in_a, in_b)
+
+  next_a: OutingVisit? = if in_a is :to_review(at, _) { at } else { none }
+  next_b: OutingVisit? = if in_b is :to_review(at, _) { at } else { none }
+  state.only_one_is_next(a, b, after, next_a, next_b, catalog)
+  if in_a is :to_review(at, list_a) and in_b is :to_review(_, list_b) {
+    totals_agree(a, b, catalog, at.visit, earlier_than(at))
+    state.has_no_more_birds(a, b, at, catalog)
+    state.has_no_more_birds(b, a, at, catalog)
+    only_one_doubt_list(
+      a,
+      b,
+      catalog,
+      at,
+      a.all_birds_at(at, catalog),
+      b.all_birds_at(at, catalog),
+      list_a,
+      list_b,
+    )
+  }
+}
+
+proof fn only_one_doubt_list(
+  a: State,
+  b: State,
+  catalog: Catalog,
+  at: OutingVisit,
+  birds_a: [Species],
+  birds_b: [Species],
+  in_a: DoubtList,
+  in_b: DoubtList,
+) {
+  require have_same_totals(a, b, catalog, at.visit, earlier_than(at))
+  require a.rulings.accepts_the_same_as(b.rulings, catalog)
+  require every species in birds_a { birds_b.has(species) }
+  require every species in birds_b { birds_a.has(species) }
+  require in_a.is_right(a, catalog, at, birds_a), in_b.is_right(b, catalog, at, birds_b)
+
+  claim identical(in_a, in_b)
+
+  prove in_a.basis == in_b.basis
+
+  doubts.only_one_list(
+    in_a.birds,
+    in_b.birds,
+    a.all_reports(at.visit, in_a.basis.reach, earlier_than(at), catalog),
+    b.all_reports(at.visit, in_a.basis.reach, earlier_than(at), catalog),
+    open_to_doubt(birds_a, at.outing, a, catalog),
+    open_to_doubt(birds_b, at.outing, b, catalog),
+  )
 }
 
 proof fn only_one_list(
