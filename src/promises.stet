@@ -3,13 +3,39 @@ import ./answers { Answer, Question }
 import ./checklist { Checklist, ChecklistId }
 import ./method
 import ./protocol
+import ./rulings { Record, Ruling }
 import ./species { Catalog, Species }
 import ./state { State }
 import ./suggestions { Count }
-import ./visit { Visit }
+import ./visit { OutingVisit, Visit }
 import ./weights { Reach }
 
-// ## Rulings
+// ## Doubts and rulings
+
+// A mistake can't switch off its own flag, and nor can those who chase it that day or later.
+pub proof fn no_bird_vouches_for_itself(
+  a: State,
+  b: State,
+  catalog: Catalog,
+  at: OutingVisit,
+  birds: List<Species>,
+) {
+  spec question = Question.check_list(at, birds)
+
+  require a.has_nothing_new_before(at, b),
+    b.has_nothing_new_before(at, a),
+    identical(a.rulings, b.rulings)
+
+  claim if answers.answer(a, catalog, question) returns in_a
+      and answers.answer(b, catalog, question) returns in_b {
+    identical(in_a, in_b)
+  }
+
+  if answers.answer(a, catalog, question) returns :doubts(in_a)
+      and answers.answer(b, catalog, question) returns :doubts(in_b) {
+    answers.only_earlier_checklists_matter(a, b, catalog, at, birds, in_a, in_b)
+  }
+}
 
 // A rejected bird might as well have been left off, and a checklist with no other ordinary bird
 // might as well not have been sent. Nothing else about a ruling matters but that it accepts a bird,
@@ -82,6 +108,22 @@ pub fn hidden_records_change_no_submission(
     proof state.saving_keeps_look_alikes(before_b, before_a, b, a, id, sent_b, sent_a, catalog)
   }
 
+  proof_only(is_saved_in_a == is_saved_in_b and a.looks_like(b, catalog))
+}
+
+// So does a ruling on an ordinary species, and no other reaches the store.
+pub fn hidden_records_change_no_ruling(
+  edit a: State,
+  edit b: State,
+  catalog: Catalog,
+  record: Record,
+  ruling: Ruling,
+) -> ProofOnly<Bool> fails nothing {
+  proved require a.looks_like(b, catalog), catalog.may_show(record.1)
+  claim result
+
+  is_saved_in_a = a.rule(record, ruling)
+  is_saved_in_b = b.rule(record, ruling)
   proof_only(is_saved_in_a == is_saved_in_b and a.looks_like(b, catalog))
 }
 

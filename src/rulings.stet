@@ -26,18 +26,24 @@ pub spec fn Rulings.decision_on(self, outing: u64, species: Species) -> Decision
 
 // ## Changing
 
+pub spec fn Rulings.refuses(self, record: Record, ruling: Ruling) -> Bool {
+  @saved_for(record) is some(saved) and saved.revision >= ruling.revision and saved != ruling
+}
+
+// It's `before` with this ruling for this record, and no other change.
+pub spec fn Rulings.has_saved(self, record: Record, ruling: Ruling, before: Rulings) -> Bool {
+  @saved_for(record) == ruling and every other: Record {
+    other == record or @saved_for(other) == before.saved_for(other)
+  }
+}
+
 // Saves the ruling and returns true, unless another is saved with this revision or a later one.
 pub fn Rulings.rule(edit self, record: Record, ruling: Ruling) -> Bool {
-  claim result
-    == not ((old self).saved_for(record) is some(saved)
-      and saved.revision >= ruling.revision
-      and saved != ruling)
-  claim every other: Record {
-    if result and other == record {
-      @saved_for(other) == ruling
-    } else {
-      @saved_for(other) == (old self).saved_for(other)
-    }
+  claim result == not (old self).refuses(record, ruling)
+  claim if result {
+    @has_saved(record, ruling, before: old self)
+  } else {
+    identical(self, old self)
   }
 
   if @by_record.get(record) is some(saved)

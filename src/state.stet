@@ -148,6 +148,13 @@ fn State.key_for(self, id: ChecklistId, checklist: Checklist) -> Key {
 }
 
 pub fn State.rule(edit self, record: Record, ruling: Ruling) -> Bool {
+  claim result == not (old @rulings).refuses(record, ruling)
+  claim if result {
+    @rulings.has_saved(record, ruling, before: old @rulings)
+  } else {
+    identical(self, old self)
+  }
+
   claim identical(@checklists, old @checklists)
 
   @rulings.rule(record, ruling)
@@ -204,6 +211,13 @@ pub fn State.reports(
 ) -> List<Report> {
   claim every report in result {
     every species in report.species { catalog.may_show(species) }
+  }
+
+  // Whatever has been sent, and by whom, a rejected record isn't among them.
+  claim every report in result {
+    every species in report.species {
+      @rulings.decision_on(report.outing, species) is not :rejected
+    }
   }
 
   // The index adds nothing, and misses nothing.
@@ -375,6 +389,17 @@ pub spec fn State.adds_only_incomplete_to(self, fewer: State) -> Bool {
   fewer.has_only_copies_from(self) and every key: Key {
     if @checklists.row(key) is some(saved) and saved.is_marked_complete() {
       fewer.has_on_outing(key.0.outing, saved)
+    }
+  }
+}
+
+// Each of its checklists is in `other` too, unless it's of that outing, or of that date or later.
+pub spec fn State.has_nothing_new_before(self, at: OutingVisit, other: State) -> Bool {
+  every key: Key {
+    if @checklists.row(key) is some(saved)
+        and key.0.outing != at.outing
+        and saved.visit.date < at.visit.date {
+      other.checklists.row(key) == saved
     }
   }
 }

@@ -104,6 +104,39 @@ proof fn only_one_to_review(
   }
 }
 
+pub proof fn only_earlier_checklists_matter(
+  a: State,
+  b: State,
+  catalog: Catalog,
+  at: OutingVisit,
+  birds: [Species],
+  in_a: DoubtList,
+  in_b: DoubtList,
+) {
+  require a.has_nothing_new_before(at, b),
+    b.has_nothing_new_before(at, a),
+    identical(a.rulings, b.rulings)
+  require in_a.is_right(a, catalog, at, birds), in_b.is_right(b, catalog, at, birds)
+
+  claim identical(in_a, in_b)
+
+  prove every reach: Reach {
+    method.have_same_totals(
+      a.all_reports(at.visit, reach, earlier_than(at), catalog),
+      b.all_reports(at.visit, reach, earlier_than(at), catalog),
+    )
+  } by {
+    state.has_no_more_earlier_reports(a, b, at, reach, catalog)
+    state.has_no_more_earlier_reports(b, a, at, reach, catalog)
+    method.same_reports_have_same_totals(
+      a.all_reports(at.visit, reach, earlier_than(at), catalog),
+      b.all_reports(at.visit, reach, earlier_than(at), catalog),
+    )
+  }
+
+  only_one_doubt_list(a, b, catalog, at, birds, birds, in_a, in_b)
+}
+
 proof fn only_one_doubt_list(
   a: State,
   b: State,

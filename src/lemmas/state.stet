@@ -221,6 +221,28 @@ pub proof fn incomplete_checklists_add_incomplete_reports(
   }
 }
 
+pub proof fn has_no_more_earlier_reports(
+  a: State,
+  b: State,
+  at: OutingVisit,
+  reach: Reach,
+  catalog: Catalog,
+) {
+  spec earlier = Sources.earlier(other_than: at.outing, before: at.visit.date)
+
+  require a.has_nothing_new_before(at, b), identical(a.rulings, b.rulings)
+
+  claim every report in a.all_reports(at.visit, reach, earlier, catalog) {
+    b.all_reports(at.visit, reach, earlier, catalog).has(report)
+  }
+
+  prove every key: Key {
+    if a.report_at(key, at.visit, reach, earlier, catalog) is some(report) {
+      b.report_at(key, at.visit, reach, earlier, catalog) == report
+    }
+  }
+}
+
 proof fn days_are_in_order() {
   claim every a: OutingVisit, b: OutingVisit {
     if a.comes_before(b) { day_of(a) <= day_of(b) }
