@@ -77,6 +77,8 @@ pub proof fn hidden_records_change_no_answer(
   }
 
   state.look_alikes_count_alike(a, b, catalog)
+
+  // The same holds the other way.
   state.look_alikes_count_alike(b, a, catalog)
   only_birds_that_count_change_an_answer(a, b, catalog, question)
 }
@@ -171,8 +173,6 @@ pub proof fn copies_change_no_answer(a: State, b: State, catalog: Catalog, quest
     identical(in_a, in_b)
   }
 
-  state.copies_count_alike(a, b, catalog)
-  state.copies_count_alike(b, a, catalog)
   only_birds_that_count_change_an_answer(a, b, catalog, question)
 }
 

@@ -64,7 +64,6 @@ pub spec fn State.is_next(self, next: OutingVisit?, after: OutingVisit, catalog:
 pub fn State.next_to_review(self, after: OutingVisit, catalog: Catalog) -> OutingVisit? {
   claim @is_next(result, after, catalog)
 
-  proof days_are_in_order()
   var day = day_of(after)
   loop {
     invariant every key: Key {

@@ -1,7 +1,6 @@
 // The saved checklists and rulings, and indexes that find the checklists by place and by date.
 part review_order, lemmas/state
 
-import time
 import server/saved_state
 import server/store
 import ./checklist { Checklist, ChecklistId, Report }

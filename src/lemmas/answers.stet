@@ -61,6 +61,7 @@ pub proof fn only_one_answer(
     }
     :judge(here, _) => totals_agree(a, b, catalog, here, :all)
     :check_list(at, birds) => {
+      // A check rests on the totals of the earlier checklists.
       totals_agree(a, b, catalog, at.visit, earlier_than(at))
       if in_a is :doubts(list_a) and in_b is :doubts(list_b) {
         only_one_doubt_list(a, b, catalog, at, birds, birds, list_a, list_b)
@@ -90,6 +91,8 @@ proof fn only_one_to_review(
   if in_a is :to_review(at, list_a) and in_b is :to_review(_, list_b) {
     totals_agree(a, b, catalog, at.visit, earlier_than(at))
     state.has_no_more_birds(a, b, at, catalog)
+
+    // The same holds the other way.
     state.has_no_more_birds(b, a, at, catalog)
     only_one_doubt_list(
       a,

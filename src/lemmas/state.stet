@@ -1,38 +1,6 @@
 // How the reports of two states compare, and what a submission does to that.
 part of state
 
-proof fn twins_have_same_report(
-  a: State,
-  b: State,
-  key: Key,
-  twin: Key,
-  here: Visit,
-  reach: Reach,
-  sources: Sources,
-  catalog: Catalog,
-) {
-  require a.is_twin(key, b, twin, catalog)
-  require a.report_at(key, here, reach, sources, catalog) is not none
-
-  claim a.report_at(key, here, reach, sources, catalog)
-    == b.report_at(twin, here, reach, sources, catalog)
-
-  report_has_counted_birds(a, key, here, reach, sources, catalog)
-}
-
-proof fn report_has_counted_birds(
-  state: State,
-  key: Key,
-  here: Visit,
-  reach: Reach,
-  sources: Sources,
-  catalog: Catalog,
-) {
-  claim if state.report_at(key, here, reach, sources, catalog) is some(report) {
-    report.species == state.birds_of(key, catalog) and state.counted_at(key, catalog) is not none
-  }
-}
-
 pub proof fn has_no_more_reports(
   a: State,
   b: State,
@@ -52,14 +20,11 @@ pub proof fn has_no_more_reports(
       b.all_reports(here, reach, sources, catalog).has(report)
     }
   } by {
-    report_has_counted_birds(a, key, here, reach, sources, catalog)
     prove every twin: Key {
       if a.is_twin(key, b, twin, catalog) {
         a.report_at(key, here, reach, sources, catalog)
           == b.report_at(twin, here, reach, sources, catalog)
       }
-    } by {
-      twins_have_same_report(a, b, key, twin, here, reach, sources, catalog)
     }
   }
 }
@@ -68,16 +33,6 @@ pub proof fn has_no_more_birds(a: State, b: State, at: OutingVisit, catalog: Cat
   require a.counts_no_more_than(b, catalog)
 
   claim every species in a.all_birds_at(at, catalog) { b.all_birds_at(at, catalog).has(species) }
-
-  twins_are_at_one_place(a, b, catalog)
-}
-
-proof fn twins_are_at_one_place(a: State, b: State, catalog: Catalog) {
-  claim every key: Key, twin: Key {
-    if a.is_twin(key, b, twin, catalog) {
-      a.counted_at(key, catalog) == b.counted_at(twin, catalog)
-    }
-  }
 }
 
 pub proof fn only_one_is_next(
@@ -93,26 +48,6 @@ pub proof fn only_one_is_next(
     b.is_next(in_b, after, catalog)
 
   claim in_a == in_b
-
-  next_is_no_later(a, b, after, in_a, in_b, catalog)
-  next_is_no_later(b, a, after, in_b, in_a, catalog)
-}
-
-proof fn next_is_no_later(
-  a: State,
-  b: State,
-  after: OutingVisit,
-  in_a: OutingVisit?,
-  in_b: OutingVisit?,
-  catalog: Catalog,
-) {
-  require a.counts_no_more_than(b, catalog),
-    a.is_next(in_a, after, catalog),
-    b.is_next(in_b, after, catalog)
-
-  claim if in_a is some(at) { in_b is some(other) and not at.comes_before(other) }
-
-  twins_are_at_one_place(a, b, catalog)
 }
 
 pub proof fn look_alikes_count_alike(a: State, b: State, catalog: Catalog) {
@@ -136,19 +71,11 @@ proof fn look_alike_has_twin(a: State, b: State, key: Key, catalog: Catalog) {
   claim any twin: Key { a.is_twin(key, b, twin, catalog) }
 
   if a.checklists.row(key) is some(saved) {
-    prove not saved.is_only_hidden_records(catalog)
     filter_same(
       saved.ordinary_species(catalog),
       species => a.rulings.decision_on(key.0.outing, species) is not :rejected,
       species => b.rulings.decision_on(key.0.outing, species) is not :rejected,
     )
-    prove every twin: Key {
-      if twin.0 == key.0
-          and b.checklists.row(twin) is some(alike)
-          and alike.shows_the_same_as(saved, catalog) {
-        a.is_twin(key, b, twin, catalog)
-      }
-    }
   }
 }
 
@@ -181,20 +108,6 @@ pub proof fn saving_keeps_look_alikes(
   claim a.shows_no_more_than(b, catalog)
 }
 
-pub proof fn copies_count_alike(a: State, b: State, catalog: Catalog) {
-  require a.has_only_copies_from(b)
-
-  claim a.counts_no_more_than(b, catalog)
-
-  prove every key: Key, twin: Key {
-    if key.0.outing == twin.0.outing
-        and a.checklists.row(key) is some(saved)
-        and b.checklists.row(twin) == saved {
-      a.is_twin(key, b, twin, catalog)
-    }
-  }
-}
-
 pub proof fn incomplete_checklists_add_incomplete_reports(
   more: State,
   fewer: State,
@@ -210,7 +123,6 @@ pub proof fn incomplete_checklists_add_incomplete_reports(
     fewer.all_reports(here, reach, sources, catalog),
   )
 
-  copies_count_alike(fewer, more, catalog)
   has_no_more_reports(fewer, more, here, reach, sources, catalog)
   prove every key: Key {
     if more.checklists.row(key) is not none
@@ -240,13 +152,5 @@ pub proof fn has_no_more_earlier_reports(
     if a.report_at(key, at.visit, reach, earlier, catalog) is some(report) {
       b.report_at(key, at.visit, reach, earlier, catalog) == report
     }
-  }
-}
-
-proof fn days_are_in_order() {
-  claim every a: OutingVisit, b: OutingVisit {
-    if a.comes_before(b) { day_of(a) <= day_of(b) }
-  } by {
-    time.epoch_day_is_monotonic(a.visit.date, b.visit.date)
   }
 }
