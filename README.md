@@ -52,9 +52,9 @@ A mistake vouches for itself in a judgment, once it's saved. A check still doubt
 
 The species file is CSV, with the columns `id` (1 to 65,535) and `status` (`ordinary` or `sensitive`). The server ignores any others. To mark a species, edit the file and restart the server, which also hides the records that it already has. SIGTERM stops it.
 
-Data from before checklists had slots (src/state.stet) is upgraded at startup. An older build can't read it after that, so take a backup first.
+Data from before checklists had slots (src/state.stet) is upgraded at startup. An older build can't read it after that, so take a backup first. Nor can a build from before rulings read data that has one.
 
-Requests are signed but not encrypted, and replies are neither. Someone who can watch the network can read a checklist as it's sent, sensitive birds included. Someone who records a request can send it again, with no key, to get its answer, get its checklist saved or crowd out other questions. Someone who can alter the traffic can tell a phone that its checklist was saved. The remedy for all of these is a VPN, so use one on a network that you don't trust.
+Requests are signed but not encrypted, and replies are neither. Someone who can watch the network can read a checklist as it's sent, sensitive birds included. Someone who records a request can send it again, with no key, to get its answer, even a reviewer's, get its checklist or ruling saved or crowd out other questions. Someone who can alter the traffic can tell a phone that its checklist or ruling was saved. The remedy for all of these is a VPN, so use one on a network that you don't trust.
 
 ## How it estimates
 The search takes the first of these reaches that has enough evidence, which is 20 complete outings with a total weight of at least 2. If none has, it uses the last, and the reply says that there were too few.
@@ -72,31 +72,45 @@ The search takes the first of these reaches that has enough evidence, which is 2
 - **An outing** counts *for* each species that anyone on it reported, with the weight of its heaviest checklist. It counts *against* the others with the weight of its heaviest complete checklist, if it has one.
 - **A species' chance** is for / (for + against + 0.1). It's the chance that an outing finds the bird, and not that the bird is there.
 - **A sighting** is expected from 10%, uncommon from 2%, rare below that, and unrecorded with no records. The last two deserve a second look. With too few checklists, the server says that it can't tell.
+- **A doubtful bird** is one that would deserve a second look on only other outings' checklists with an earlier date, unless a reviewer has accepted it for its outing.
+- **A rejected bird** counts as left off every checklist of its outing. One that's left with no ordinary species counts for nothing, as a blank one does.
 
 A question's time grows with the checklists nearby. With 200,000 saved, in 130 MB of memory, one took about 10 ms in thinly covered country, and 70 to 300 ms at a spot that had half of them. A question needs memory of its own too: about 460 MB for 100,000 nearby checklists of 40 birds each. STET_MEMORY sets the server's limit, and a question that doesn't fit gets status 130.
 
+A check or a reviewer's `next` makes one search, as a judgment does: each took about 220 ms at a spot with 100,000 checklists. With a ruling on a quarter of those outings, all three took about 320 ms. `next` also steps over the checklists that count for nothing, wherever they are, and reads all that its outing has on that day. 50,000 of the first added 60 ms, and 50,000 of the second 25 ms.
+
 ## What's proved
-src/method.stet has the method above as formulas, and src/promises.stet has the proofs that compare two sets of saved checklists. A species is *hidden* if it's sensitive or unlisted.
+src/method.stet has the method above as formulas, and src/promises.stet has the proofs that compare two sets of saved checklists and rulings. A species is *hidden* if it's sensitive or unlisted.
 
 **Answers**
-- An answer is what the method gives from all of the saved checklists that aren't blank, given each one's weight. That covers where the search stops, the count of outings, each chance and each verdict. The index misses none that's within reach.
+- An answer is what the method gives from all of the saved checklists that aren't blank, less their rejected birds, given each one's weight. That covers where the search stops, the count of outings, each chance and each verdict. The index misses none that's within reach.
 - The suggestions are the likeliest recorded birds that the question didn't list as seen, likeliest first, and ties go by species number. The reply's bytes have just those birds and chances, in that order.
-- A hidden species is never suggested, and a sighting of one is never judged.
+- A hidden species is never suggested or doubted, and a sighting of one is never judged.
 - A sighting is flagged exactly when there's enough evidence and its chance is under 2%.
 - An outing counts once, for or against each species, and a companion's copy of a checklist changes no answer.
-- Only a complete checklist counts against a bird. Adding incomplete ones never lowers a bird's chance, gets a sighting flagged or changes how far the search goes.
-- A checklist has some weight exactly if it's within reach and isn't blank. Being closer or taking longer never makes it weigh less.
+- Only a complete checklist counts against a bird. Adding incomplete ones never lowers a bird's chance in a judgment, gets it flagged or changes how far that search goes.
+- Rulings aside, a checklist has some weight exactly if it's within reach and isn't blank. Being closer or taking longer never makes it weigh less.
 - With no birds seen yet, suggestions that rest on a complete outing always have a bird.
 
-**Sensitive birds.** Take two servers with one species file, whose checklists differ only in hidden records.
-- They give the same answer to every question, and it's encoded as the same bytes.
+**Doubts and rulings**
+- A doubt list has just the birds that are doubtful, least likely first, and ties go by species number. Cutting it to 30 and writing its bytes are only tested.
+- An outing's own checklists change nothing in a check for it, and nor do any with the check's date or a later one.
+- A reviewer gets the first checklist that counts after the one that was given, with the doubt list of all the birds that count at that outing, place and date. The server says that there are no more only if there aren't.
+- A rejected record counts in no answer. Two servers give the same answers if the same birds count on their checklists and the same ones are accepted, whatever else was sent or ruled. So lifting a ruling restores every answer.
+- A submission changes no ruling, and a ruling changes no checklist. Whether a checklist is superseded doesn't depend on any ruling.
+- A ruling that reaches the store is refused exactly when a different one is saved with its revision or a later one. Otherwise it replaces just its own record's, and is confirmed only after the store says that it's on disk. One on a hidden species never reaches the store.
+- No change to the store can drop a ruling, or alter one without a later revision. That's also checked on every write.
+
+**Sensitive birds.** Take two servers with one species file, whose checklists differ only in hidden records, and whose rulings differ only on hidden species.
+- They give the same answer to every question, a reviewer's too, and it's encoded as the same bytes.
 - If a checklist reaches the store, with the same hidden birds or with others, both accept it or both refuse it as superseded. They then still differ only in hidden records. One with an unlisted species is refused before that, and a sensitive species is never taken for an unlisted one.
+- If a ruling reaches the store, both accept it or both refuse it, and they still differ only in those ways.
 - A blank checklist at revision 0, complete or not, is itself a hidden record, so one server may have it and the other not. At a later revision it's the same as taking the checklist back (see NOTES.md), and its place, date, minutes and completeness are hidden too.
 
 **Submissions and requests**
 - A checklist that reaches the store is refused exactly when a saved one supersedes it, as PROTOCOL.md says. Otherwise it's added, and only its own earlier revisions are removed. It's confirmed only after the store says that it's on disk.
 - No change to the store can drop or alter a checklist unless its outing and observer have a later revision. That's also checked on every write.
-- A request is carried out only if its signature was verified, under the guides' key and over the whole request. The server sends only the result of carrying out a request, or a refusal, and sends it to that request's sender.
+- A request is carried out only if its signature was verified over the whole request, under the reviewers' key if it rules or lists a checklist, and otherwise under the guides'. The server sends only the result of carrying out a request, or a refusal, and sends it to that request's sender.
 - No datagram can make the parser panic.
 
 **Where the proofs stop**
@@ -105,9 +119,10 @@ src/method.stet has the method above as formulas, and src/promises.stet has the 
 - They start from the parsed request and the species file's rows.
 
 ## What's only tested
-- Distances, seasons, and the numbers that go into a checklist's weight. In generated worlds, suggestions and judgments are compared with a plain model of the method.
+- Distances, seasons, and the numbers that go into a checklist's weight. In generated worlds, suggestions, judgments, checks and reviews are compared with plain models.
 - Reading a request's fields, including the list of birds that were seen, and the rest of a reply's layout.
 - That a valid request gets as far as the store or the search, and that one with a future date doesn't.
+- That the server doesn't start if the reviewers' key is short, or is the guides' key.
 - That a question that's stopped for lack of memory gets status 130, and that a burst of slow questions holds up no submission, and other questions only for seconds.
-- That a confirmed checklist is kept through crashes, power cuts and a full disk, and that phones can submit at the same time.
-- That the whole server's replies, to generated submissions and power cuts, match a model that's never told of a sensitive bird, and that a submission gives none away when memory or the disk is full.
+- That a confirmed checklist or ruling is kept through crashes, power cuts and a full disk, and that phones can submit and rule at the same time.
+- That the whole server's replies, to generated submissions, rulings and power cuts, match a model that's never told of a sensitive bird, and that a submission gives none away when memory or the disk is full.
