@@ -75,7 +75,7 @@ pub fn Rulings.without_rejected(self, outing: u64, take birds: List<Species>) ->
   claim result == (old birds).filter(species => @decision_on(outing, species) is not :rejected)
 
   // Few outings have a ruling, so this saves a search from looking up every bird that it meets.
-  if @by_record.count_under(outing) == 0 { return birds }
+  if @by_record.size() == 0 or @by_record.count_under(outing) == 0 { return birds }
   birds.filter(species => @by_record.get((outing, species))?.decision != :rejected)
 }
 
