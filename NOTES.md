@@ -1,7 +1,7 @@
 # Notes
 
 ## Open questions
-- **Should an empty BIRDS_REVIEW_KEY stop the server?** It's under 16 bytes, but Stet treats an empty key as not set, and hides the variable from the program. So the server starts with a warning, and kinds 5 and 6 get status 131.
+- **Is it all right that a total leaves out sensitive birds?** It was asked for as the figure that the guide would give for their own list. But then a total that's higher than the ordinary birds explain would show a reviewer that a sensitive bird was found at that very place and date, which rule 1 forbids. So a total counts only ordinary species, and is lower than the guide's figure if the list has a sensitive or dropped one.
 
 ## Rules that must always hold
 1. Nobody, not even a reviewer, can find a sensitive bird through this server's replies. They're the same as if its records had never been made, and as if a checklist of nothing else, at revision 0, had never been sent.
@@ -12,6 +12,8 @@
 6. A checklist that the server confirmed is never lost.
 7. Only a signed request is carried out. It takes the reviewers' key to change a ruling or list a checklist, and the guides' key for anything else.
 8. A rejected record counts in no answer, however it's resent, until its ruling is changed.
+9. A species counts once in a total, however many companions report it.
+10. A total is never less than its checklist's number of doubtful birds.
 
 ## Other rules
 - Guides are trusted alike and have no quota, so one can fill the server, slow it with thousands of variants of one checklist, or correct a companion's.
@@ -21,6 +23,7 @@
 - A record is an outing's number and a species. So a ruling covers every checklist of that outing, at any place and date, and doesn't cover the same bird under another outing number.
 - An old checklist counts as much as a new one. Only the time of year matters, and not the year, except that a doubt list uses only checklists with an earlier date.
 - Rejecting a bird doesn't take it off the doubt list of a phone that checks it. Only accepting it does.
+- A reviewer's total is the number of different ordinary species on an outing's checklists at one place and date, as corrected, less the rejected ones. Accepted birds count, and it isn't cut at 30.
 - The server doesn't know what has been reviewed. A checklist that arrives late takes its place by its own date, so a reviewer who is past that date has to go back for it.
 - The judgment of a sensitive species is withheld in the same way everywhere. That shows that the species is sensitive, but not where it lives.
 - Up to 8 questions (kinds 2 to 5) and 32 submissions or rulings are carried out at once. A request that has waited 2 seconds for its turn gets status 130.
