@@ -26,7 +26,7 @@ demo/phone.py plays a phone. A visit is a latitude, a longitude, an elevation an
     $ demo/phone.py submit 9.53 -83.7 2200 2027-01-05 14 16 17 --minutes 90 --outing 5001
     saved as outing 5001
 
-A mistake vouches for itself in a judgment, once it's saved. A check still doubts it, and a reviewer can find it and reject it. `next` shows the checklist after the one that it's given, and its first line is what to give it to go on.
+A mistake vouches for itself in a judgment, once it's saved. A check still doubts it, and a reviewer can find it and reject it. `next` shows the checklist after the one that it's given, and its first line is what to give it to go on. Its second has the checklist's total, which leaves out sensitive and rejected birds.
 
     $ demo/phone.py submit 9.42 -83.7 300 2027-01-06 1 3 20 --minutes 60 --outing 5002
     saved as outing 5002
@@ -39,7 +39,7 @@ A mistake vouches for itself in a judgment, once it's saved. A check still doubt
     from 34 complete outings within 5 km
     $ demo/phone.py next 9.53 -83.7 2200 2027-01-05 --outing 5001
     9.420000 -83.700000 300 2027-01-06 --outing 5002
-    1 doubtful
+    1 doubtful, of 3 species
       0.0%  20 Volcano Junco
     from 34 complete outings within 5 km
     $ demo/phone.py rule 5002 20 rejected
@@ -73,6 +73,7 @@ The search takes the first of these reaches that has enough evidence, which is 2
 - **A species' chance** is for / (for + against + 0.1). It's the chance that an outing finds the bird, and not that the bird is there.
 - **A sighting** is expected from 10%, uncommon from 2%, rare below that, and unrecorded with no records. The last two deserve a second look. With too few checklists, the server says that it can't tell.
 - **A doubtful bird** is one that would deserve a second look on only other outings' checklists with an earlier date, unless a reviewer has accepted it for its outing.
+- **A checklist's total** is the number of different ordinary species on all of its outing's checklists at that place and date, less the rejected ones. It leaves out sensitive birds, or it would show a reviewer where and when one was found. So it can be lower than the guide's own figure.
 - **A rejected bird** counts as left off every checklist of its outing. One that's left with no ordinary species counts for nothing, as a blank one does.
 
 A question's time grows with the checklists nearby. With 200,000 saved, in 130 MB of memory, one took about 10 ms in thinly covered country, and 70 to 300 ms at a spot that had half of them. A question needs memory of its own too: about 460 MB for 100,000 nearby checklists of 40 birds each. STET_MEMORY sets the server's limit, and a question that doesn't fit gets status 130.

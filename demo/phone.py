@@ -106,11 +106,11 @@ class Phone:
         return read_doubt_list(reply)
 
     def next_to_review(self, here, outing):
-        """Returns the next checklist's visit, outing and doubt list, or None if there are no more."""
+        """Returns the next checklist's visit, outing, doubt list and total, or None if there are no more."""
         status, reply = self.request(b"\5" + here + struct.pack(">Q", outing))
         if status == NO_MORE:
             return None
-        return *struct.unpack(">14sQ", reply[:22]), read_doubt_list(reply[22:])
+        return *struct.unpack(">14sQ", reply[:22]), read_doubt_list(reply[22:-2]), *struct.unpack(">H", reply[-2:])
 
     def rule(self, outing, species, ruling, revision=0):
         """Returns False if the species is sensitive, so that nothing was saved."""
@@ -155,9 +155,9 @@ def print_chances(chances, birds):
         print(f"{chance / 100:5.1f}%  {species:2} {birds.get(species, {}).get('name', '')}")
 
 
-def print_doubt_list(doubt_list, birds):
+def print_doubt_list(doubt_list, birds, total=None):
     basis, count, first = doubt_list
-    print(f"{count} doubtful")
+    print(f"{count} doubtful" if total is None else f"{count} doubtful, of {total} species")
     print_chances(first, birds)
     print_basis(*basis)
 
@@ -224,9 +224,9 @@ def main():
     elif args.command == "next":
         if not (found := phone.next_to_review(here, args.outing)):
             return print("no more checklists")
-        there, outing, doubt_list = found
+        there, outing, doubt_list, total = found
         print("{:.6f} {:.6f} {} {} --outing {}".format(*read_visit(there), outing))
-        print_doubt_list(doubt_list, birds)
+        print_doubt_list(doubt_list, birds, total)
     elif answer := phone.judge(here, args.species):
         basis, (is_flagged, verdict, chance, outings) = answer
         advice = ". Take a second look!" if is_flagged else ""

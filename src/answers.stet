@@ -32,7 +32,7 @@ pub type Answer =
   | suggestions(Basis, List<Suggestion>)
   | judgment(Basis, Judgment)
   | doubts(DoubtList)
-  | to_review(OutingVisit, DoubtList)
+  | to_review(at: OutingVisit, list: DoubtList, total: Size)
   | no_more
   | withheld
   | unknown_species
@@ -104,7 +104,7 @@ pub spec fn Answer.is_right(self, state: State, catalog: Catalog, question: Ques
       self is :unknown_species
     :check_list(at, birds) => self is :doubts(list) and list.is_right(state, catalog, at, birds)
     :next_to_review(after) => match self {
-      :to_review(at, list) => state.is_next(at, after, catalog)
+      :to_review(at, list, _) => state.is_next(at, after, catalog)
         and list.is_right(state, catalog, at, state.all_birds_at(at, catalog))
       :no_more => state.is_next(none, after, catalog)
       else => false
@@ -124,12 +124,12 @@ pub fn answer(state: State, catalog: Catalog, question: Question) -> Answer {
   claim if result is :suggestions(_, birds) { birds.all(bird => catalog.may_show(bird.species)) }
 
   // Nor is one ever doubted.
-  claim if result is :doubts(list) | :to_review(_, list) {
+  claim if result is :doubts(list) | :to_review(_, list, _) {
     list.birds.all(bird => catalog.may_show(bird.species))
   }
 
   // Only the reviewer's question lists a checklist.
-  claim if result is :to_review(_, _) { question is :next_to_review(_) }
+  claim if result is :to_review(_, _, _) { question is :next_to_review(_) }
 
   // A question about a sensitive species gets the same answer everywhere.
   claim if question is :judge(_, species) {
@@ -168,7 +168,9 @@ fn next_to_review(state: State, catalog: Catalog, after: OutingVisit) -> Answer 
     open_to_doubt(birds, at.outing, state, catalog),
     open_to_doubt(state.all_birds_at(at, catalog), at.outing, state, catalog),
   )
-  :to_review(at, list)
+
+  // The total has no hidden bird, or it would give away the place and date of one.
+  :to_review(at, list, birds.size)
 }
 
 fn doubt_list(state: State, catalog: Catalog, at: OutingVisit, birds: [Species]) -> DoubtList {

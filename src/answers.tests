@@ -349,8 +349,10 @@ test "from any start, a reviewer gets just the model's checklists, in its order"
 
   for alike in left.chunks_by(draft => (draft.outing, draft.visit)) {
     at = OutingVisit { outing: alike[0].outing, visit: alike[0].visit }
+    birds = alike.flat_map(draft => copy draft.species)
+    total = [1, 2, 3, 4, 5].count(species => birds.has(species))
     expect answer(state, phone.catalog(), :next_to_review(after))
-      == :to_review(at, review.doubt_list(at, alike.flat_map(draft => copy draft.species)))
+      == :to_review(at, review.doubt_list(at, birds), total)
     after = at
   }
 

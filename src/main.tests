@@ -452,7 +452,11 @@ fn with_twenty_outings(scenario: fn()) {
   scenarios.run(
     main,
     settings: arguments.words().list() + [key_setting, review_key_setting],
-    files: [("species.csv", sixty_species([5])), ("14-sensitive.csv", sixty_species([5, 14]))],
+    files: [
+      ("species.csv", sixty_species([5])),
+      ("14-sensitive.csv", sixty_species([5, 14])),
+      ("only-16.csv", "id,status\n16,ordinary\n"),
+    ],
     () => {
       for draft in phone.repeated(20, on_day(15, 1, [16])) { expect submit(draft) == saved }
       scenario()
@@ -530,8 +534,19 @@ fn next_after(outing: u64, visit: Visit) -> List<u8> {
   send(phone.next_body(visit, outing), "reviewer", phone.reviewers_key)
 }
 
-fn to_review(outing: u64, visit: Visit, complete_outings: u8, birds: [(u16, u16)]) -> List<u8> {
-  concat([[6], phone.next_body(visit, outing)[1..], checked(complete_outings, birds)[1..]])
+fn to_review(
+  outing: u64,
+  visit: Visit,
+  complete_outings: u8,
+  birds: [(u16, u16)],
+  total: u8,
+) -> List<u8> {
+  concat([
+    [6],
+    phone.next_body(visit, outing)[1..],
+    checked(complete_outings, birds)[1..],
+    [0, total],
+  ])
 }
 
 fn unrecorded(complete_outings: u8) -> List<u8> {
@@ -552,8 +567,8 @@ fn submit_a_mistake_and_its_chaser() {
 test "a reviewer gets a shared checklist once, and never one of only sensitive birds" {
   with_twenty_outings(() => {
     submit_a_mistake_and_its_chaser()
-    expect next_after(20, in_march(15)) == to_review(21, in_march(16), 20, [(14, 0)])
-    expect next_after(21, in_march(16)) == to_review(22, in_march(17), 21, [])
+    expect next_after(20, in_march(15)) == to_review(21, in_march(16), 20, [(14, 0)], total: 2)
+    expect next_after(21, in_march(16)) == to_review(22, in_march(17), 21, [], total: 2)
     expect next_after(22, in_march(17)) == no_more
   })
 }
@@ -569,8 +584,8 @@ test "rejecting a first report puts the next in doubt, and neither comes back" {
   with_twenty_outings(() => {
     submit_a_mistake_and_its_chaser()
     expect rule(21, 14, 0, rejected) == saved
-    expect next_after(20, in_march(15)) == to_review(21, in_march(16), 20, [])
-    expect next_after(21, in_march(16)) == to_review(22, in_march(17), 21, [(14, 0)])
+    expect next_after(20, in_march(15)) == to_review(21, in_march(16), 20, [], total: 1)
+    expect next_after(21, in_march(16)) == to_review(22, in_march(17), 21, [(14, 0)], total: 2)
     expect rule(22, 14, 0, rejected) == saved
     expect_no_trace_of_the_mistake()
 
@@ -596,8 +611,8 @@ test "an outing's checklists are reviewed together, unless their places differ" 
       species: [18],
     }) == saved
 
-    expect next_after(20, in_march(15)) == to_review(21, lower, 20, [(18, 0)])
-    expect next_after(21, lower) == to_review(21, in_march(16), 20, [(14, 0), (17, 0)])
+    expect next_after(20, in_march(15)) == to_review(21, lower, 20, [(18, 0)], total: 1)
+    expect next_after(21, lower) == to_review(21, in_march(16), 20, [(14, 0), (17, 0)], total: 3)
     expect next_after(21, in_march(16)) == no_more
   })
 }
@@ -730,6 +745,100 @@ test "whatever fails, a confirmed ruling is kept" {
       expect rule(1, 1, 0, accepted, "later") == superseded
       expect send(phone.suggest_body(monteverde, 30, [2]), "later") == from_too_few(1, [])
     }
+  })
+}
+
+// ## Totals
+
+// A reply has this many bytes before its status.
+const header_size = 12
+
+fn next_after_the_twenty() -> List<u8> { next_after(20, in_march(15)) }
+
+fn outing_21(doubtful: [(u16, u16)], total: u8) -> List<u8> {
+  to_review(21, in_march(16), 20, doubtful, total)
+}
+
+test "a reviewer is told a checklist's total, and a phone that checks it isn't" {
+  with_twenty_outings(() => {
+    expect submit(on_day(16, 21, [14, 16])) == saved
+    review = next_after_the_twenty()
+    expect review == outing_21([(14, 0)], total: 2) and header_size + review.size == 49
+    doubts = check_on(16, 21, [14, 16])
+    expect doubts == checked(20, [(14, 0)]) and header_size + doubts.size == 25
+  })
+}
+
+test "a checklist with no doubtful birds has a total too" {
+  with_twenty_outings(() => {
+    expect submit(on_day(16, 21, [16])) == saved
+    review = next_after_the_twenty()
+    expect review == outing_21([], total: 1) and header_size + review.size == 45
+    expect next_after(21, in_march(16)) == no_more
+  })
+}
+
+test "an outing has a total for each of its dates" {
+  with_twenty_outings(() => {
+    expect submit(on_day(16, 21, [16])) == saved
+    expect submit(Draft { ..on_day(17, 21, [14, 17]), observer: 2 }) == saved
+    expect next_after_the_twenty() == outing_21([], total: 1)
+    expect next_after(21, in_march(16))
+      == to_review(21, in_march(17), 20, [(14, 0), (17, 0)], total: 2)
+  })
+}
+
+test "only a rejection takes a bird off the total, until it's lifted" {
+  with_twenty_outings(() => {
+    expect submit(on_day(16, 21, [14, 16, 17])) == saved
+    expect rule(21, 14, 0, accepted) == saved
+    expect next_after_the_twenty() == outing_21([(17, 0)], total: 3)
+    expect rule(21, 17, 0, rejected) == saved
+    expect next_after_the_twenty() == outing_21([], total: 2)
+    expect rule(21, 17, 1, lifted) == saved
+    expect next_after_the_twenty() == outing_21([(17, 0)], total: 3)
+    expect rule(21, 40, 0, rejected) == saved
+    expect next_after_the_twenty() == outing_21([(17, 0)], total: 3)
+  })
+}
+
+test "after a correction, the total is the corrected list's" {
+  with_twenty_outings(() => {
+    expect submit(on_day(16, 21, [14, 16, 17])) == saved
+    expect submit(Draft { ..on_day(16, 21, [16, 18]), revision: 1 }) == saved
+    expect next_after_the_twenty() == outing_21([(18, 0)], total: 2)
+    start([])
+    expect next_after_the_twenty() == outing_21([(18, 0)], total: 2)
+  })
+}
+
+test "a total isn't cut at 30" {
+  with_twenty_outings(() => {
+    expect submit(on_day(16, 21, [16] + List.filled_by(35, i => Species(21 + i)))) == saved
+    listed = doubt_list(20, 35, List.filled_by(30, i => (u16(21 + i), u16(0))))
+    review = next_after_the_twenty()
+    expect review == concat([[6], phone.next_body(in_march(16), 21)[1..], listed, [0, 36]])
+    expect header_size + review.size == 165
+  })
+}
+
+test "a total never gives away a sensitive bird, on the list or on a companion's" {
+  with_twenty_outings(() => {
+    expect submit(on_day(16, 21, [14, 16])) == saved
+    for draft in [on_day(16, 21, [5, 14, 16]), Draft { ..on_day(16, 21, [5]), observer: 2 }] {
+      expect submit(draft) == saved
+      expect next_after_the_twenty() == outing_21([(14, 0)], total: 2)
+    }
+  })
+}
+
+test "a bird is off the total while it's marked sensitive, or dropped from the species file" {
+  with_twenty_outings(() => {
+    expect submit(on_day(16, 21, [14, 16])) == saved
+    restart_with(each("14-sensitive.csv", "only-16.csv"))
+    expect next_after_the_twenty() == outing_21([], total: 1)
+    restart_with("species.csv")
+    expect next_after_the_twenty() == outing_21([(14, 0)], total: 2)
   })
 }
 

@@ -185,11 +185,12 @@ pub fn encode_reply(id: u64, reply: Reply) -> List<u8> {
       out.push(5)
       put_doubt_list(edit out, list)
     }
-    :answered(:to_review(at, list)) => {
+    :answered(:to_review(at, list, total)) => {
       out.push(6)
       put_visit(edit out, at.visit)
       out.put_be64(at.outing)
       put_doubt_list(edit out, list)
+      out.put_be16(u16(total))
     }
     :answered(:no_more) => out.push(7)
     :answered(:unknown_species) => out.push(Refusal.unknown_species.status)

@@ -76,7 +76,7 @@ test "the longest reply is under three times the size of its request" {
   list = DoubtList { basis, birds: List.filled(31, Doubt { species: 1, chance: 1 }) }
   expect encode_reply(
     7,
-    :answered(:to_review(OutingVisit { outing: 1, visit: monteverde }, list)),
+    :answered(:to_review(OutingVisit { outing: 1, visit: monteverde }, list, 31)),
   ).size < 3 * phone.datagram(7, phone.next_body(monteverde, 1)).size
 }
 
@@ -108,8 +108,8 @@ test "a checklist to review is laid out like the request for the one after it" (
 
   basis = Basis { reach: :slope, is_enough: true, complete_outings: 20 }
   list = DoubtList { basis, birds: [Doubt { species: 256, chance: 1 }] }
-  expect encode_reply(7, :answered(:to_review(at, list)))[12..]
-    == concat([[6], body[1..], [1, 1, 0, 0, 0, 20, 0, 1, 1, 0, 0, 1]])
+  expect encode_reply(7, :answered(:to_review(at, list, 0x0203)))[12..]
+    == concat([[6], body[1..], [1, 1, 0, 0, 0, 20, 0, 1, 1, 0, 0, 1], [2, 3]])
 }
 
 test "a ruling reads back as it was sent" (outing: u64, species: Species, revision: u16) {

@@ -152,11 +152,11 @@ def check_largest_review():
         for observer, first in enumerate(range(1, 65536, 8000)):
             phone.submit(here, 99, 60, range(first, min(first + 8000, 65536)), observer=observer)
         assert phone.check(here, 99, range(1, 8126)) == (basis, 8124, unrecorded_from(2))
-        assert reviewer.next_to_review(before, 19) == (here, 99, (basis, 65534, unrecorded_from(2)))
+        assert reviewer.next_to_review(before, 19) == (here, 99, (basis, 65534, unrecorded_from(2)), 65535)
         assert reviewer.rule(99, 2, "rejected") and reviewer.rule(99, 3, "accepted")
 
     with running_server("all.csv", "review"):
-        assert reviewer.next_to_review(before, 19) == (here, 99, (basis, 65532, unrecorded_from(4)))
+        assert reviewer.next_to_review(before, 19) == (here, 99, (basis, 65532, unrecorded_from(4)), 65534)
 
 
 def check_full_memory():
