@@ -84,6 +84,16 @@ spec fn DoubtList.is_right(
     )
 }
 
+spec fn each_once(birds: [Species]) -> [Species] {
+  claim result.all_distinct(species => species)
+  claim every species in birds { result.has(species) }
+  claim every species in result { birds.has(species) }
+
+  last = birds.last() else return []
+  earlier = each_once(birds[..birds.size - 1])
+  if earlier.has(last) { earlier } else { earlier + [last] }
+}
+
 // It's what the method gives, from all of the saved checklists.
 pub spec fn Answer.is_right(self, state: State, catalog: Catalog, question: Question) -> Bool {
   match question {
@@ -104,8 +114,9 @@ pub spec fn Answer.is_right(self, state: State, catalog: Catalog, question: Ques
       self is :unknown_species
     :check_list(at, birds) => self is :doubts(list) and list.is_right(state, catalog, at, birds)
     :next_to_review(after) => match self {
-      :to_review(at, list, _) => state.is_next(at, after, catalog)
+      :to_review(at, list, total) => state.is_next(at, after, catalog)
         and list.is_right(state, catalog, at, state.all_birds_at(at, catalog))
+        and total == each_once(state.all_birds_at(at, catalog)).size
       :no_more => state.is_next(none, after, catalog)
       else => false
     }
@@ -130,6 +141,12 @@ pub fn answer(state: State, catalog: Catalog, question: Question) -> Answer {
 
   // Only the reviewer's question lists a checklist.
   claim if result is :to_review(_, _, _) { question is :next_to_review(_) }
+
+  // A reviewer is never told of more doubtful birds than birds, or of a list with none, and the
+  // total fits in its two bytes.
+  claim if result is :to_review(_, list, total) {
+    list.birds.size <= total and 1 <= total <= 65_535
+  }
 
   // A question about a sensitive species gets the same answer everywhere.
   claim if question is :judge(_, species) {
@@ -158,6 +175,9 @@ pub fn answer(state: State, catalog: Catalog, question: Question) -> Answer {
 
 fn next_to_review(state: State, catalog: Catalog, after: OutingVisit) -> Answer {
   claim result.is_right(state, catalog, :next_to_review(after))
+  claim if result is :to_review(_, list, total) {
+    list.birds.size <= total and 1 <= total <= 65_535
+  }
 
   at = state.next_to_review(after, catalog) else return :no_more
   birds = state.birds_at(at, catalog)
@@ -168,6 +188,9 @@ fn next_to_review(state: State, catalog: Catalog, after: OutingVisit) -> Answer 
     open_to_doubt(birds, at.outing, state, catalog),
     open_to_doubt(state.all_birds_at(at, catalog), at.outing, state, catalog),
   )
+  proof same_number_of_species(birds, each_once(state.all_birds_at(at, catalog)))
+  proof pigeonhole(list.birds, doubt => doubt.species, birds)
+  proof pigeonhole_in_range(birds, species => species, 1, 65_536)
 
   // The total has no hidden bird, or it would give away the place and date of one.
   :to_review(at, list, birds.size)

@@ -157,6 +157,11 @@ pub fn encode_reply(id: u64, reply: Reply) -> List<u8> {
     }
   }
 
+  // A checklist to review ends with its total.
+  claim if reply is :answered(:to_review(_, _, total)) {
+    result.be16(result.size - 2) == u16(total)
+  }
+
   // Nothing else has the status that confirms a checklist or a ruling.
   claim result.size > 12 and (result[12] == 1) == (reply is :saved)
 

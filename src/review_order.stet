@@ -147,6 +147,7 @@ fn State.first_on(self, day: OutingDay, after: OutingVisit, catalog: Catalog) ->
 
 // Returns the birds that count, on all of the checklists at `at`, each once.
 pub fn State.birds_at(self, at: OutingVisit, catalog: Catalog) -> List<Species> {
+  claim result.all_distinct(species => species)
   claim every species in result { @all_birds_at(at, catalog).has(species) }
   claim every species in @all_birds_at(at, catalog) { result.has(species) }
 

@@ -94,6 +94,10 @@ proof fn only_one_to_review(
 
     // The same holds the other way.
     state.has_no_more_birds(b, a, at, catalog)
+    same_number_of_species(
+      each_once(a.all_birds_at(at, catalog)),
+      each_once(b.all_birds_at(at, catalog)),
+    )
     only_one_doubt_list(
       a,
       b,
@@ -105,6 +109,17 @@ proof fn only_one_to_review(
       list_b,
     )
   }
+}
+
+proof fn same_number_of_species(a: [Species], b: [Species]) {
+  require a.all_distinct(species => species), b.all_distinct(species => species)
+  require every species in a { b.has(species) }
+  require every species in b { a.has(species) }
+
+  claim a.size == b.size
+
+  pigeonhole(a, species => species, b)
+  pigeonhole(b, species => species, a)
 }
 
 pub proof fn only_earlier_checklists_matter(
