@@ -20,6 +20,7 @@ pub proof fn has_no_more_reports(
       b.all_reports(here, reach, sources, catalog).has(report)
     }
   } by {
+    // The checklist's twin gives the same report.
     prove every twin: Key {
       if a.is_twin(key, b, twin, catalog) {
         a.report_at(key, here, reach, sources, catalog)
