@@ -2,7 +2,7 @@
 A UDP server that estimates which birds are likely at a place, height and season, from past checklists. A guide's phone can submit a checklist, ask for the likeliest birds that the guests haven't seen yet, or ask whether a sighting, or any on a list, deserves a second look. A reviewer's phone can go through the checklists, and accept or reject their records. PROTOCOL.md has the datagrams, and NOTES.md has the rules.
 
 ## Try it
-Build the server and start it. The guides' phones share the key, which must be 16 bytes or more. It's used as it's written, so don't begin it with a prefix such as `hex:`, which the server would decode. The reviewers share a second key, of which the same is true, and it must differ from the first. Without it nobody can review or rule, but saved rulings still apply.
+Build the server and start it. The guides' phones share the key, which must be 16 bytes or more. It's used as it's written, so don't begin it with a prefix such as `hex:`, which the server would decode. The reviewers share a second key, of which the same is true, and it must differ from the first. Without it nobody can review or rule, but saved rulings still apply. An empty BIRDS_REVIEW_KEY counts as not set, and the server starts with a warning.
 
     stet build
     export BIRDS_KEY=$(openssl rand -hex 16)
@@ -97,6 +97,7 @@ src/method.stet has the method above as formulas, and src/promises.stet has the 
 - A doubt list has just the birds that are doubtful, least likely first, and ties go by species number. Cutting it to 30 and writing its bytes are only tested.
 - An outing's own checklists change nothing in a check for it, and nor do any with the check's date or a later one.
 - A reviewer gets the first checklist that counts after the one that was given, with the doubt list of all the birds that count at that outing, place and date. The server says that there are no more only if there aren't.
+- Its total is the number of different species among those birds, so each counts once however many companions report it, and no hidden or rejected one counts. It's at least 1, and never less than the number of doubtful birds. It always fits in two bytes, and the reply ends with them.
 - A rejected record counts in no answer. Two servers give the same answers if the same birds count on their checklists and the same ones are accepted, whatever else was sent or ruled. So lifting a ruling restores every answer.
 - A submission changes no ruling, and a ruling changes no checklist. Whether a checklist is superseded doesn't depend on any ruling.
 - A ruling that reaches the store is refused exactly when a different one is saved with its revision or a later one. Otherwise it replaces just its own record's, and is confirmed only after the store says that it's on disk. One on a hidden species never reaches the store.
