@@ -81,44 +81,49 @@ A question's time grows with the checklists nearby. With 200,000 saved, in 130 M
 A check or a reviewer's `next` makes one search, as a judgment does: each took about 220 ms at a spot with 100,000 checklists. With a ruling on a quarter of those outings, all three took about 320 ms. `next` also steps over the checklists that count for nothing, wherever they are, and reads all that its outing has on that day. 50,000 of the first added 60 ms, and 50,000 of the second 25 ms.
 
 ## What's proved
-src/method.stet has the method above as formulas, and src/promises.stet has the proofs that compare two sets of saved checklists and rulings. A species is *hidden* if it's sensitive or unlisted.
+src/method.stet has the method above as formulas, and src/promises.stet has the proofs that compare two sets of saved checklists and rulings.
+
+A *record* is an outing's report of one species. A species and its records are *hidden* if it's sensitive, or isn't in the species file. A bird on a checklist *counts* unless it's hidden or rejected, and a checklist counts if one of its birds does.
+
+The rules about answers and saving hold once a request gets as far as the search or the store, which keeps the saved data. That a valid request gets that far is only tested. Any request may instead get status 130, as when the store fails.
 
 **Answers**
-- An answer is what the method gives from all of the saved checklists that aren't blank, less their rejected birds, given each one's weight. That covers where the search stops, the count of outings, each chance and each verdict. The index misses none that's within reach.
+- An answer follows the method, and misses no checklist that the method would use. That covers where the search stops, the number of outings, each chance and each verdict. The size of a checklist's weight, and how far away it is, are only tested.
 - The suggestions are the likeliest recorded birds that the question didn't list as seen, likeliest first, and ties go by species number. The reply's bytes have just those birds and chances, in that order.
 - A hidden species is never suggested or doubted, and a sighting of one is never judged.
 - A sighting is flagged exactly when there's enough evidence and its chance is under 2%.
 - An outing counts once, for or against each species, and a companion's copy of a checklist changes no answer.
 - Only a complete checklist counts against a bird. Adding incomplete ones never lowers a bird's chance in a judgment, gets it flagged or changes how far that search goes.
 - Rulings aside, a checklist has some weight exactly if it's within reach and isn't blank. Being closer or taking longer never makes it weigh less.
-- With no birds seen yet, suggestions that rest on a complete outing always have a bird.
+- If no birds have been seen yet and the search finds a complete outing, at least one bird is suggested.
 
 **Doubts and rulings**
 - A doubt list has just the birds that are doubtful, least likely first, and ties go by species number. Cutting it to 30 and writing its bytes are only tested.
 - An outing's own checklists change nothing in a check for it, and nor do any with the check's date or a later one.
-- A reviewer gets the first checklist that counts after the one that was given, with the doubt list of all the birds that count at that outing, place and date. The server says that there are no more only if there aren't.
+- A reviewer gets the first checklist that counts after the one that was given. It comes with the doubt list of all the birds that count at that outing, place and date. The server says that there are no more only if there aren't.
 - Its total is the number of different species among those birds, so each counts once however many companions report it, and no hidden or rejected one counts. It's at least 1, and never less than the number of doubtful birds. It always fits in two bytes, and the reply ends with them.
 - A rejected record counts in no answer. Two servers give the same answers if the same birds count on their checklists and the same ones are accepted, whatever else was sent or ruled. So lifting a ruling restores every answer.
-- A submission changes no ruling, and a ruling changes no checklist. Whether a checklist is superseded doesn't depend on any ruling.
-- A ruling that reaches the store is refused exactly when a different one is saved with its revision or a later one. Otherwise it replaces just its own record's, and is confirmed only after the store says that it's on disk. One on a hidden species never reaches the store.
+- A submission changes no ruling, and a ruling changes no checklist. No ruling affects whether a checklist gets status 129.
+- A ruling gets status 129 exactly when its record has a different one, with the same revision or a later one. Otherwise it replaces just that record's ruling, and is confirmed only after the store says that it's on disk. One on a hidden species never reaches the store.
 - No change to the store can drop a ruling, or alter one without a later revision. That's also checked on every write.
 
-**Sensitive birds.** Take two servers with one species file, whose checklists differ only in hidden records, and whose rulings differ only on hidden species.
+**Sensitive birds.** Take two servers with one species file, whose checklists differ only in hidden records, and whose rulings differ only on hidden species. Both have had the same corrections.
 - They give the same answer to every question, a reviewer's too, and it's encoded as the same bytes.
-- If a checklist reaches the store, with the same hidden birds or with others, both accept it or both refuse it as superseded. They then still differ only in hidden records. One with an unlisted species is refused before that, and a sensitive species is never taken for an unlisted one.
-- If a ruling reaches the store, both accept it or both refuse it, and they still differ only in those ways.
-- A blank checklist at revision 0, complete or not, is itself a hidden record, so one server may have it and the other not. At a later revision it's the same as taking the checklist back (see NOTES.md), and its place, date, minutes and completeness are hidden too.
+- Send each the same checklist, even with different sensitive birds, and both save it or both give status 129. They then still differ only in hidden records. Status 132 is given only for an unlisted species, and never for a sensitive one.
+- Send each the same ruling on an ordinary species, and both save it or both give status 129. They still differ only in those ways.
+- All this holds even if only one of them has a blank checklist at revision 0, complete or not. A blank one at a later revision looks like any other that takes a checklist back (see NOTES.md), whatever its place, date, minutes and completeness.
 
 **Submissions and requests**
-- A checklist that reaches the store is refused exactly when a saved one supersedes it, as PROTOCOL.md says. Otherwise it's added, and only its own earlier revisions are removed. It's confirmed only after the store says that it's on disk.
+- A checklist gets status 129 exactly when PROTOCOL.md says that it should. Otherwise it's added, and only its own earlier revisions are removed. It's confirmed only after the store says that it's on disk.
 - No change to the store can drop or alter a checklist unless its outing and observer have a later revision. That's also checked on every write.
 - A request is carried out only if its signature was verified over the whole request, under the reviewers' key if it rules or lists a checklist, and otherwise under the guides'. The server sends only the result of carrying out a request, or a refusal, and sends it to that request's sender.
 - No datagram can make the parser panic.
 
 **Where the proofs stop**
 - They trust the libraries, such as the store and the HMAC. Apart from the parser's, they say nothing about a request that panics or is stopped at its time limit.
+- They don't hide a correction that only adds or removes a sensitive bird. A guide who knows the rest of that checklist can resend it, and learn that it was corrected with no change that shows. That suggests a sensitive bird at its place and date, though not which.
 - They say nothing of how long a reply takes, or of refusals for lack of memory or disk. Hidden records take some time to skip, and some room.
-- They start from the parsed request and the species file's rows.
+- They don't cover reading a request's fields, the keys or the species file, or upgrading old data at startup.
 
 ## What's only tested
 - Distances, seasons, and the numbers that go into a checklist's weight. In generated worlds, suggestions, judgments, checks and reviews are compared with plain models.
