@@ -30,6 +30,8 @@ A species is a number from 1 to 65,535. A **species list** is in rising order, a
 | 1 | 1 if the checklist is complete (it has every bird that was identified), or else 0 |
 | | the species list |
 
+An outing number is for one stop, on one date. A party that moves on takes a new one.
+
 Sensitive species never get a checklist refused. One that differs from the saved one only in those, at the same revision, is confirmed, and both are kept. So it takes a higher revision to remove a sensitive bird, as it does any other.
 
 A checklist with no ordinary species counts for nothing in any answer, whether it's complete or not, and whether it has only sensitive species or none at all. Unless a saved checklist gets it status 129, it's still confirmed and kept, and counts in full if one of its species is later listed as ordinary. At revision 0 it stands in the way of no other checklist. At a later revision it takes back the earlier ones, and late copies of those get status 129. No status depends on its place, date, minutes or completeness, once those are valid.
