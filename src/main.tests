@@ -998,3 +998,30 @@ test "the server doesn't start with a bad species file" {
     expect ended.exit_code == 2 and ended.stderr.contains("--species")
   })
 }
+
+test "the server doesn't start if ditto marks join two rows of the species file, and says where" {
+  (lines, first) = each<(List<Text>, Int)>(
+    (["id,family,status", "4,Parrots,ordinary", `5,",sensitive`, `6,",ordinary`], 3),
+    (["id,status,family", `4,ordinary,"`, `5,sensitive,"`], 2),
+  )
+  ending = each("\n", "\r\n")
+  file = lines.join(ending) + ending
+  scenarios.run(main, autostart: false, files: [("species.csv", file)], () => {
+    ended = scenarios.run_command("BIRDS_KEY=0123456789abcdef {arguments}")
+    expect ended.exit_code == 2 and ended.stderr.contains("line {first} ")
+  })
+}
+
+test "a species' name may have quoted commas and doubled quotes" {
+  file = """
+    id,name,status
+    4,"The ""snowcap\""",ordinary
+    5,"Macaw, Great Green",sensitive
+    """
+  scenarios.run(
+    main,
+    settings: arguments.words().list() + [key_setting],
+    files: [("species.csv", file)],
+    () => { expect judge(4)[0] == 3 and judge(5) == withheld },
+  )
+}
