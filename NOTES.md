@@ -14,6 +14,7 @@ None.
 8. A rejected record counts in no answer, however it's resent, until its ruling is changed.
 9. A species counts once in a total, however many companions report it.
 10. A total is never less than its checklist's number of doubtful birds.
+11. A species is ordinary only if its own line of the species file says so.
 
 ## Other rules
 - Guides are trusted alike and have no quota, so one can fill the server, slow it with thousands of variants of one checklist, or correct a companion's.

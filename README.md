@@ -50,7 +50,7 @@ A mistake vouches for itself in a judgment, once it's saved. A check still doubt
     $ demo/phone.py next 9.42 -83.7 300 2027-01-06 --outing 5002
     no more checklists
 
-The species file is CSV, with the columns `id` (1 to 65,535) and `status` (`ordinary` or `sensitive`). The server ignores any others. To mark a species, edit the file and restart the server, which also hides the records that it already has. SIGTERM stops it.
+The species file is CSV, with the columns `id` (1 to 65,535) and `status` (`ordinary` or `sensitive`). The server ignores any others. No cell may have a line break, since two ditto marks (") would then join their rows. If one does, the server exits with code 2, and names the line where the first such row begins. To mark a species, edit the file and restart the server, which also hides the records that it already has. SIGTERM stops it.
 
 Data from before checklists had slots (src/state.stet) is upgraded at startup. An older build can't read it after that, so take a backup first. Nor can a build from before rulings read data that has one.
 
@@ -129,6 +129,7 @@ The rules about answers and saving hold once a request gets as far as the search
 - Distances, seasons, and the numbers that go into a checklist's weight. In generated worlds, suggestions, judgments, checks and reviews are compared with plain models.
 - Reading a request's fields, including the list of birds that were seen, and the rest of a reply's layout.
 - That a valid request gets as far as the store or the search, and that one with a future date doesn't.
+- That each species has the status on its own line of the species file, and that the server doesn't start if a cell has a line break.
 - That the server doesn't start if the reviewers' key is short, or is the guides' key.
 - That a question that's stopped for lack of memory gets status 130, and that a burst of slow questions holds up no submission, and other questions only for seconds.
 - That a confirmed checklist or ruling is kept through crashes, power cuts and a full disk, and that phones can submit and rule at the same time.

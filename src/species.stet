@@ -19,7 +19,25 @@ pub ListedTwice is Shown {
   fn text(self) -> LogLine { "species {@species} is listed twice" }
 }
 
-pub fn Catalog.parse(text: Str) -> Catalog { Catalog.of(csv.decode<Listing>(text, ',')) }
+pub data BrokenRow { line: Int }
+
+pub BrokenRow is Shown {
+  fn text(self) -> LogLine {
+    "line {@line} has a cell with a line break, or an unclosed quote"
+  }
+}
+
+pub fn Catalog.parse(text: Str) -> Catalog {
+  // CSV would read two ditto marks as one cell, and give the first row the second's status.
+  if text.lines().find_where(has_broken_cell) is some(at) { fail BrokenRow { line: at + 1 } }
+  Catalog.of(csv.decode<Listing>(text, ','))
+}
+
+// Whether a quoted cell runs past the end of this line, or has a lone CR.
+fn has_broken_cell(line: Str) -> Bool {
+  rows = csv.rows(line, ',') catch e { return e.kind is :unclosed_quote }
+  rows.any(cells => cells.any(cell => cell.has('\r')))
+}
 
 fn Catalog.of(listings: [Listing]) -> Catalog fails ListedTwice {
   // A species may be shown exactly if it's listed as ordinary, and never if it's also sensitive.
