@@ -534,6 +534,11 @@ fn next_after(outing: u64, visit: Visit) -> List<u8> {
   send(phone.next_body(visit, outing), "reviewer", phone.reviewers_key)
 }
 
+// How the reply that lists this checklist begins.
+fn listing(outing: u64, visit: Visit) -> List<u8> {
+  concat([[6], phone.next_body(visit, outing)[1..]])
+}
+
 fn to_review(
   outing: u64,
   visit: Visit,
@@ -541,12 +546,7 @@ fn to_review(
   birds: [(u16, u16)],
   total: u8,
 ) -> List<u8> {
-  concat([
-    [6],
-    phone.next_body(visit, outing)[1..],
-    checked(complete_outings, birds)[1..],
-    [0, total],
-  ])
+  concat([listing(outing, visit), checked(complete_outings, birds)[1..], [0, total]])
 }
 
 fn unrecorded(complete_outings: u8) -> List<u8> {
@@ -745,6 +745,64 @@ test "whatever fails, a confirmed ruling is kept" {
       expect rule(1, 1, 0, accepted, "later") == superseded
       expect send(phone.suggest_body(monteverde, 30, [2]), "later") == from_too_few(1, [])
     }
+  })
+}
+
+// ## Catching up
+
+// The time is in UTC.
+fn set_clock(day: Int, time_of_day: Duration) {
+  target = in_march(day).date.start_of_day() + time_of_day
+  scenarios.move_clock(target - Moment.from_ms(checkpoint().at))
+}
+
+test "a reviewer gets a checklist only once its date has ended everywhere, and so misses none" {
+  with_twenty_outings(() => {
+    set_clock(16, 23h)
+    expect submit(on_day(16, 900, [16])) == saved
+    expect next_after(19, in_march(15)).starts_with(listing(20, in_march(15)))
+    expect next_after_the_twenty() == no_more
+    expect submit(on_day(16, 500, [14, 16])) == saved
+
+    set_clock(17, 12h - 1s)
+    expect next_after_the_twenty() == no_more
+    set_clock(17, 12h)
+    expect next_after_the_twenty() == to_review(500, in_march(16), 20, [(14, 0)], total: 2)
+    expect next_after(500, in_march(16)) == to_review(900, in_march(16), 20, [], total: 1)
+    expect next_after(900, in_march(16)) == no_more
+  })
+}
+
+test "a checklist whose date hasn't ended counts in the other answers, and can be ruled on" {
+  with_twenty_outings(() => {
+    set_clock(16, 23h)
+    for draft in [on_day(16, 900, [16]), on_day(16, 500, [14, 16])] {
+      expect submit(draft) == saved
+    }
+
+    expect judge_on(16, 16).starts_with([3, 0, 1, 0, 0, 0, 22])
+    expect check_on(16, 500, [14, 16]) == checked(20, [(14, 0)])
+    expect rule(500, 14, 0, rejected) == saved
+    expect judge_on(16, 14) == unrecorded(22)
+  })
+}
+
+test "a checklist that comes in just in time isn't skipped while it's being saved" {
+  with_twenty_outings(() => {
+    expect submit(on_day(16, 900, [16])) == saved
+    set_disk_fault(:slow(1s))
+    set_clock(17, 12h - 200ms)
+    (status, meanwhile) = tasks.all(
+      () => submit(on_day(16, 500, [16])),
+      () => {
+        scenarios.wait(400ms)
+        next_after_the_twenty()
+      },
+    )
+
+    first = to_review(500, in_march(16), 20, [], total: 1)
+    expect status == saved and (meanwhile == no_more or meanwhile == first)
+    expect next_after_the_twenty() == first
   })
 }
 
