@@ -806,6 +806,51 @@ test "a checklist that comes in just in time isn't skipped while it's being save
   })
 }
 
+// A guide's date is the one in their time zone, which is from 12 hours behind UTC to 14 ahead.
+table Zone   | hours_ahead: Int {
+  last       | -12
+  costa_rica | -6
+  first      | 14
+}
+
+type Hours = Int where 0 <= it <= 24
+
+// After some hours, a guide sends today's checklist, and then the reviewer may catch up.
+data Happening { after: Hours, outing: u8, zone: Zone, catches_up: Bool }
+
+type Happenings = List<Happening> where it.size <= 8
+
+// Goes on from the last reply in `seen`, which has each one's place, date and outing.
+fn catch_up(edit seen: List<List<u8>>) {
+  loop {
+    after = seen.last() else phone.next_body(in_march(1), 0)[1..]
+    reply = send(concat([[5], after]), "reviewer", phone.reviewers_key)
+    if reply == no_more { return }
+    seen.push(copy reply[1..23])
+  }
+}
+
+test "whenever a reviewer catches up, they get each checklist that's sent on its own date, once" (
+  happenings: Happenings,
+) {
+  with_server(() => {
+    var hour = 0, sent = Set<List<u8>>(), seen = List<List<u8>>()
+    for observer, it in happenings {
+      hour += it.after
+      set_clock(15, 1h * hour)
+      visit = in_march(15 + (hour + it.zone.hours_ahead).floor_div(24))
+      outing = u64(it.outing)
+      expect submit(Draft { outing, observer: u32(observer), visit, species: [1] }) == saved
+      sent.add(copy phone.next_body(visit, outing)[1..])
+      if it.catches_up { catch_up(edit seen) }
+    }
+
+    set_clock(31, 0h)
+    catch_up(edit seen)
+    expect seen.sorted() == sent.keys().sorted()
+  })
+}
+
 // ## Totals
 
 // A reply has this many bytes before its status.
