@@ -15,6 +15,7 @@ None.
 9. A species counts once in a total, however many companions report it.
 10. A total is never less than its checklist's number of doubtful birds.
 11. A species is ordinary only if its own line of the species file says so.
+12. Catching up never makes a reviewer skip a checklist that comes in before its date ends.
 
 ## Other rules
 - Guides are trusted alike and have no quota, so one can fill the server, slow it with thousands of variants of one checklist, or correct a companion's.
@@ -27,7 +28,8 @@ None.
 - Rejecting a bird doesn't take it off the doubt list of a phone that checks it. Only accepting it does.
 - A reviewer's total is the number of different ordinary species on an outing's checklists at one place and date, as corrected, less the rejected ones. Accepted birds count, and it isn't cut at 30.
 - A total leaves out sensitive and dropped birds, so it can be lower than the guide's own figure.
-- The server doesn't know what has been reviewed. A checklist that arrives late takes its place by its own date, so a reviewer who is past that date has to go back for it.
+- The server doesn't know what has been reviewed. A checklist that arrives after its date has ended takes its place by its own date, so a reviewer who is past that date has to go back for it.
+- While a checklist that came in before 12:00 UTC is still being saved, the date that ended then isn't listed yet. That's usually for a few milliseconds.
 - The judgment of a sensitive species is withheld in the same way everywhere. That shows that the species is sensitive, but not where it lives.
 - Up to 8 questions (kinds 2 to 5) and 32 submissions or rulings are carried out at once. A request that has waited 2 seconds for its turn gets status 130.
 - Once the saved data takes 70% of the memory limit, or the server can't see 16 MiB free on its disk, it saves nothing more. Submissions and rulings get status 130, even a resend or a correction. Questions are still answered, if they fit in the memory that's left.

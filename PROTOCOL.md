@@ -64,6 +64,8 @@ The reply says which of those birds are doubtful. An ordinary bird is **doubtful
 
 The checklists that count are ordered by date, outing, latitude, longitude and elevation, and those that are equal in all five are taken as one. The reply has the first that comes after the request's five values, even if none of its birds is doubtful. To go on, send back that reply's place, date and outing.
 
+A checklist is listed only once its date has ended everywhere on Earth, at 12:00 UTC on the next day by the server's clock, and the checklists that came in before then are on disk. If only later ones are left, the status is 7. Meanwhile they count in every other answer, and can be ruled on.
+
 The reply ends with the checklist's **total**, which is the number of different species that count on it, doubtful or not, and isn't cut at 30. It covers all the checklists that are taken as one, as they stand after any corrections. An accepted bird counts. A rejected one doesn't, and nor does a sensitive or unlisted one.
 
 ### Kind 6: rule on a record
@@ -93,7 +95,7 @@ A reply is `BRA1`, the request's id, and a status byte.
 | 4 | The species is sensitive, so the judgment is withheld, or the ruling isn't saved. |
 | 5 | A doubt list. |
 | 6 | A checklist to review: its place and date (14 bytes, as in a request), its outing (8), the doubt list of its birds that count, and its total (2). |
-| 7 | There are no more checklists to review. |
+| 7 | There are no more checklists to review yet. |
 | 128 | The request is malformed, or a field is out of range. |
 | 129 | A different checklist is saved for this outing and observer, with this revision or a later one. Sensitive species aren't compared, and two checklists with no ordinary species differ only by revision. For kind 6, a different ruling is saved with this revision or a later one. |
 | 130 | The server is busy, full or failing. A checklist or a ruling may or may not have been saved, so send it again later. |

@@ -50,6 +50,8 @@ A mistake vouches for itself in a judgment, once it's saved. A check still doubt
     $ demo/phone.py next 9.42 -83.7 300 2027-01-06 --outing 5002
     no more checklists
 
+`next` lists a checklist only once its date has ended everywhere on Earth, at 12:00 UTC on the next day. So a reviewer who has caught up misses none that's sent by then. A reviewer must still go back for one that's sent or corrected after that time, by giving `next` an earlier date.
+
 The species file is CSV, with the columns `id` (1 to 65,535) and `status` (`ordinary` or `sensitive`). The server ignores any others. No cell may have a line break, since two ditto marks (") would then join their rows. If one does, the server exits with code 2, and names the line where the first such row begins. To mark a species, edit the file and restart the server, which also hides the records that it already has. SIGTERM stops it.
 
 Data from before checklists had slots (src/state.stet) is upgraded at startup. An older build can't read it after that, so take a backup first. Nor can a build from before rulings read data that has one.
@@ -128,6 +130,7 @@ The rules about answers and saving hold once a request gets as far as the search
 ## What's only tested
 - Distances, seasons, and the numbers that go into a checklist's weight. In generated worlds, suggestions, judgments, checks and reviews are compared with plain models.
 - Reading a request's fields, including the list of birds that were seen, and the rest of a reply's layout.
+- That a reviewer who keeps catching up gets every checklist that comes in before its date ends, even one that's still being saved when it does.
 - That a valid request gets as far as the store or the search, and that one with a future date doesn't.
 - That each species has the status on its own line of the species file, and that the server doesn't start if a cell has a line break.
 - That the server doesn't start if the reviewers' key is short, or is the guides' key.

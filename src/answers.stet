@@ -95,7 +95,13 @@ spec fn each_once(birds: [Species]) -> [Species] {
 }
 
 // It's what the method gives, from all of the saved checklists.
-pub spec fn Answer.is_right(self, state: State, catalog: Catalog, question: Question) -> Bool {
+pub spec fn Answer.is_right(
+  self,
+  state: State,
+  catalog: Catalog,
+  now: Moment,
+  question: Question,
+) -> Bool {
   match question {
     :suggest(here, count, seen) => self is :suggestions(basis, birds)
       and basis.is_right(state, catalog, here, :all)
@@ -115,9 +121,10 @@ pub spec fn Answer.is_right(self, state: State, catalog: Catalog, question: Ques
     :check_list(at, birds) => self is :doubts(list) and list.is_right(state, catalog, at, birds)
     :next_to_review(after) => match self {
       :to_review(at, list, total) => state.is_next(at, after, catalog)
+        and visit.has_ended(at.visit.date, now)
         and list.is_right(state, catalog, at, state.all_birds_at(at, catalog))
         and total == each_once(state.all_birds_at(at, catalog)).size
-      :no_more => state.is_next(none, after, catalog)
+      :no_more => state.has_none_ready(after, now, catalog)
       else => false
     }
   }
@@ -125,8 +132,9 @@ pub spec fn Answer.is_right(self, state: State, catalog: Catalog, question: Ques
 
 // ## Answering
 
-pub fn answer(state: State, catalog: Catalog, question: Question) -> Answer {
-  claim result.is_right(state, catalog, question)
+// `now` decides only which dates have ended, for a reviewer.
+pub fn answer(state: State, catalog: Catalog, now: Moment, question: Question) -> Answer {
+  claim result.is_right(state, catalog, now, question)
   claim if question is :suggest(_, _, seen) {
     result is :suggestions(_, birds) and birds.all(bird => not seen.has(bird.species))
   }
@@ -169,17 +177,21 @@ pub fn answer(state: State, catalog: Catalog, question: Question) -> Answer {
       if not birds.all(species => catalog.has(species)) { return :unknown_species }
       :doubts(doubt_list(state, catalog, at, birds))
     }
-    :next_to_review(after) => next_to_review(state, catalog, after)
+    :next_to_review(after) => next_to_review(state, catalog, now, after)
   }
 }
 
-fn next_to_review(state: State, catalog: Catalog, after: OutingVisit) -> Answer {
-  claim result.is_right(state, catalog, :next_to_review(after))
+fn next_to_review(state: State, catalog: Catalog, now: Moment, after: OutingVisit) -> Answer {
+  claim result.is_right(state, catalog, now, :next_to_review(after))
   claim if result is :to_review(_, list, total) {
     list.birds.size <= total and 1 <= total <= 65_535
   }
 
   at = state.next_to_review(after, catalog) else return :no_more
+
+  // More may come in for that date, and be ordered before this one. The rest are no earlier.
+  if not visit.has_ended(at.visit.date, now) { return :no_more }
+
   birds = state.birds_at(at, catalog)
   list = doubt_list(state, catalog, at, birds)
   proof doubts.order_of_birds_is_ignored(

@@ -69,12 +69,22 @@ fn drafts_of(world: [Series]) -> List<Draft> {
 
 fn state_of(world: [Series]) -> State { phone.state_with(drafts_of(world)) }
 
+// Answers long after the date of every checklist here.
+fn answer_later(state: State, question: Question) -> Answer {
+  answer(
+    state,
+    phone.catalog(),
+    time.Date { year: 2027, month: 1, day: 1 }.start_of_day(),
+    question,
+  )
+}
+
 // Returns the suggestions, and then the answer about each species from 1 to 8.
 fn all_answers(world: [Series]) -> List<Answer> {
   state = state_of(world)
   questions = [Question.suggest(monteverde, 30, [])]
     + List.filled_by(8, i => Question.judge(monteverde, 1 + i))
-  questions.map(question => answer(state, phone.catalog(), question))
+  questions.map(question => answer_later(state, question))
 }
 
 // ## The model
@@ -200,7 +210,7 @@ test "suggestions agree with the model" (
     .sorted_by(bird => -bird.chance)
 
   question = Question.suggest(monteverde, count, seen.map(species => Species(species)))
-  expect answer(state_of(world), phone.catalog(), question)
+  expect answer_later(state_of(world), question)
     == :suggestions(model_basis(world, level), copy birds.first_items(count))
 }
 
@@ -298,8 +308,8 @@ fn Review.doubt_list(self, at: OutingVisit, birds: [Species]) -> DoubtList {
   )
   var found = List<Doubt>(), basis: Basis? = none
   for species in 1..=5 {
-    :judgment(rests_on, judgment) = answer(earlier, phone.catalog(), :judge(at.visit, species))
-      else panic("it's an ordinary species")
+    :judgment(rests_on, judgment) =
+      answer_later(earlier, :judge(at.visit, species)) else panic("it's an ordinary species")
     basis = rests_on
     if birds.has(species)
         and @decision(at.outing, species) != :accepted
@@ -319,15 +329,15 @@ test "with rulings, suggestions and judgments are as if the rejected birds had b
   species: FewSpecies,
 ) {
   question = each(Question.suggest(monteverde, 30, []), Question.judge(monteverde, species))
-  expect answer(review.state(), phone.catalog(), question)
-    == answer(phone.state_with(review.counted()), phone.catalog(), question)
+  expect answer_later(review.state(), question)
+    == answer_later(phone.state_with(review.counted()), question)
 }
 
 test "a check agrees with the model" (review: Review, list: SmallDraft) {
   at = OutingVisit { outing: u64(list.outing), visit: list.visit() }
   birds =
     each(list.species.map(species => Species(species)), List.filled_by(7, i => Species(1 + i)))
-  expect answer(review.state(), phone.catalog(), :check_list(at, birds))
+  expect answer_later(review.state(), :check_list(at, birds))
     == :doubts(review.doubt_list(at, birds))
 }
 
@@ -335,28 +345,43 @@ fn model_order(outing: u64, visit: Visit) -> (Text, u64, Int, Int, Int) {
   ("{visit.date}", outing, visit.latitude, visit.longitude, visit.elevation)
 }
 
+// Each is noon UTC on a day in 2020, or the moment before, with the last date that has then ended.
+table Noon      | month: Int | day: Int | early_by: Duration | last_ended: Str {
+  before_first  | 3          | 16       | 1us                | "2020-03-14"
+  after_first   | 3          | 16       | 0us                | "2020-03-15"
+  before_second | 4          | 2        | 1us                | "2020-03-31"
+  after_second  | 4          | 2        | 0us                | "2020-04-01"
+}
+
+fn Noon.moment(self) -> Moment {
+  date = time.Date.of(2020, @month, @day) else panic("that's a date")
+  date.start_of_day() + 12h - @early_by
+}
+
 test "from any start, a reviewer gets just the model's checklists, in its order" (
   review: Review,
   start: SmallDraft,
 ) {
+  noon = each(Noon.all)
   state = review.state()
   var after = OutingVisit { outing: u64(start.outing), visit: start.visit() }
   left = review.counted()
     .filter(
       draft => model_order(draft.outing, draft.visit) > model_order(after.outing, after.visit)
     )
+    .filter(draft => "{draft.visit.date}" <= noon.last_ended)
     .sorted_by(draft => model_order(draft.outing, draft.visit))
 
   for alike in left.chunks_by(draft => (draft.outing, draft.visit)) {
     at = OutingVisit { outing: alike[0].outing, visit: alike[0].visit }
     birds = alike.flat_map(draft => copy draft.species)
     total = [1, 2, 3, 4, 5].count(species => birds.has(species))
-    expect answer(state, phone.catalog(), :next_to_review(after))
+    expect answer(state, phone.catalog(), noon.moment(), :next_to_review(after))
       == :to_review(at, review.doubt_list(at, birds), total)
     after = at
   }
 
-  expect answer(state, phone.catalog(), :next_to_review(after)) == :no_more
+  expect answer(state, phone.catalog(), noon.moment(), :next_to_review(after)) == :no_more
 }
 
 // ## The rules

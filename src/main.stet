@@ -11,6 +11,7 @@ import system
 import tasks
 import server/config
 import server/saved_state
+import ./arrivals { Arrivals, Unsaved }
 import ./promises
 import ./protocol
 import ./requests { Setup }
@@ -76,7 +77,9 @@ fn serve_until_stopped(address: net.Address, setup: Setup) {
   _serving = serving.begin()
   socket = net.listen_udp(address.host, address.port)
   Console.line("listening on {address}")
-  with Questions = Semaphore.new(max_questions), Submissions = Semaphore.new(max_submissions) {
+  with Questions = Semaphore.new(max_questions),
+      Submissions = Semaphore.new(max_submissions),
+      Arrivals = Unsaved.new() {
     was_told_to_stop =
       tasks.cancel_when(() => serve(socket, setup), () => { _ = Signal.wait_for_term() })
     if not was_told_to_stop { fail config.exit_error(1, "the socket failed") }

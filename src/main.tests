@@ -1066,7 +1066,8 @@ test "however little disk is left, sensitive birds change no submission's status
 }
 
 fn reply_from(state: State, question: Question) -> List<u8> {
-  copy protocol.encode_reply(7, :answered(answers.answer(state, phone.catalog(), question)))[12..]
+  answer = answers.answer(state, phone.catalog(), Moment.from_ms(checkpoint().at), question)
+  copy protocol.encode_reply(7, :answered(answer))[12..]
 }
 
 // ## Starting and stopping

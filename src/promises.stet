@@ -17,6 +17,7 @@ pub proof fn no_bird_vouches_for_itself(
   a: State,
   b: State,
   catalog: Catalog,
+  now: Moment,
   at: OutingVisit,
   birds: List<Species>,
 ) {
@@ -26,13 +27,13 @@ pub proof fn no_bird_vouches_for_itself(
     b.has_nothing_new_before(at, a),
     identical(a.rulings, b.rulings)
 
-  claim if answers.answer(a, catalog, question) returns in_a
-      and answers.answer(b, catalog, question) returns in_b {
+  claim if answers.answer(a, catalog, now, question) returns in_a
+      and answers.answer(b, catalog, now, question) returns in_b {
     identical(in_a, in_b)
   }
 
-  if answers.answer(a, catalog, question) returns :doubts(in_a)
-      and answers.answer(b, catalog, question) returns :doubts(in_b) {
+  if answers.answer(a, catalog, now, question) returns :doubts(in_a)
+      and answers.answer(b, catalog, now, question) returns :doubts(in_b) {
     answers.only_earlier_checklists_matter(a, b, catalog, at, birds, in_a, in_b)
   }
 }
@@ -44,18 +45,19 @@ pub proof fn only_birds_that_count_change_an_answer(
   a: State,
   b: State,
   catalog: Catalog,
+  now: Moment,
   question: Question,
 ) {
   require a.counts_like(b, catalog)
 
-  claim if answers.answer(a, catalog, question) returns in_a
-      and answers.answer(b, catalog, question) returns in_b {
+  claim if answers.answer(a, catalog, now, question) returns in_a
+      and answers.answer(b, catalog, now, question) returns in_b {
     identical(in_a, in_b)
   }
 
-  if answers.answer(a, catalog, question) returns in_a
-      and answers.answer(b, catalog, question) returns in_b {
-    answers.only_one_answer(a, b, catalog, question, in_a, in_b)
+  if answers.answer(a, catalog, now, question) returns in_a
+      and answers.answer(b, catalog, now, question) returns in_b {
+    answers.only_one_answer(a, b, catalog, now, question, in_a, in_b)
   }
 }
 
@@ -65,13 +67,14 @@ pub proof fn hidden_records_change_no_answer(
   a: State,
   b: State,
   catalog: Catalog,
+  now: Moment,
   question: Question,
   id: u64,
 ) {
   require a.looks_like(b, catalog)
 
-  claim if answers.answer(a, catalog, question) returns in_a
-      and answers.answer(b, catalog, question) returns in_b {
+  claim if answers.answer(a, catalog, now, question) returns in_a
+      and answers.answer(b, catalog, now, question) returns in_b {
     identical(in_a, in_b)
       and protocol.encode_reply(id, :answered(in_a)) == protocol.encode_reply(id, :answered(in_b))
   }
@@ -80,7 +83,7 @@ pub proof fn hidden_records_change_no_answer(
 
   // The same holds the other way.
   state.look_alikes_count_alike(b, a, catalog)
-  only_birds_that_count_change_an_answer(a, b, catalog, question)
+  only_birds_that_count_change_an_answer(a, b, catalog, now, question)
 }
 
 // The same checklist, give or take its hidden records, gets the same reply in two states that look
@@ -146,14 +149,20 @@ pub fn hidden_checklist_leaves_no_trace(
 
 // A guide who has seen nothing yet is never told of outings that found no bird, since it would be
 // easy to guess that they found a sensitive one.
-pub proof fn outings_always_show_a_bird(state: State, catalog: Catalog, here: Visit, count: Count) {
+pub proof fn outings_always_show_a_bird(
+  state: State,
+  catalog: Catalog,
+  now: Moment,
+  here: Visit,
+  count: Count,
+) {
   spec question = Question.suggest(here, count, [])
 
-  claim if answers.answer(state, catalog, question) returns :suggestions(basis, birds) {
+  claim if answers.answer(state, catalog, now, question) returns :suggestions(basis, birds) {
     basis.complete_outings == 0 or not birds.is_empty()
   }
 
-  if answers.answer(state, catalog, question) returns :suggestions(basis, _) {
+  if answers.answer(state, catalog, now, question) returns :suggestions(basis, _) {
     reports = state.all_reports(here, basis.reach, :all, catalog)
 
     // An outing has a report, and every report has a bird that could be suggested.
@@ -165,15 +174,21 @@ pub proof fn outings_always_show_a_bird(state: State, catalog: Catalog, here: Vi
 
 // However many companions send a checklist that's already saved for their outing, it changes
 // nothing.
-pub proof fn copies_change_no_answer(a: State, b: State, catalog: Catalog, question: Question) {
+pub proof fn copies_change_no_answer(
+  a: State,
+  b: State,
+  catalog: Catalog,
+  now: Moment,
+  question: Question,
+) {
   require a.has_only_copies_from(b), b.has_only_copies_from(a)
 
-  claim if answers.answer(a, catalog, question) returns in_a
-      and answers.answer(b, catalog, question) returns in_b {
+  claim if answers.answer(a, catalog, now, question) returns in_a
+      and answers.answer(b, catalog, now, question) returns in_b {
     identical(in_a, in_b)
   }
 
-  only_birds_that_count_change_an_answer(a, b, catalog, question)
+  only_birds_that_count_change_an_answer(a, b, catalog, now, question)
 }
 
 // Incomplete checklists never make a bird less likely, or a sighting of it suspect, and they don't
@@ -182,13 +197,15 @@ pub proof fn incomplete_checklists_count_against_nothing(
   fewer: State,
   more: State,
   catalog: Catalog,
+  now: Moment,
   here: Visit,
   species: Species,
 ) {
   require more.adds_only_incomplete_to(fewer)
 
-  claim if answers.answer(fewer, catalog, :judge(here, species)) returns :judgment(basis, judgment)
-      and answers.answer(more, catalog, :judge(here, species)) returns answer {
+  claim if answers.answer(fewer, catalog, now, :judge(here, species)) returns :judgment(
+    basis, judgment,
+  ) and answers.answer(more, catalog, now, :judge(here, species)) returns answer {
     answer is :judgment(new_basis, new_judgment)
       and new_basis == basis
       and new_judgment.chance >= judgment.chance

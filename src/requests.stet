@@ -6,6 +6,7 @@ import time
 import server/rules
 import server/saved_state
 import ./answers { Question }
+import ./arrivals { Arrivals }
 import ./checklist { Checklist, ChecklistId }
 import ./protocol { Envelope, Refusal, Reply, Request }
 import ./room
@@ -115,7 +116,10 @@ fn carry_out(setup: Setup, request: Signed) -> Reply fails Refusal {
   claim never uses Rulings.rule except [rule]
 
   match protocol.parse_request(request.body) {
-    :submit(id, checklist) => in_turn(Submissions, () => submit(setup, id, checklist))
+    :submit(id, checklist) => {
+      _arrival = Arrivals.add(Clock.now())
+      in_turn(Submissions, () => submit(setup, id, checklist))
+    }
     :ask(question) => in_turn(Questions, () => ask(setup.catalog, question))
     :rule(record, ruling) => in_turn(Submissions, () => rule(setup, record, ruling))
   }
@@ -124,11 +128,13 @@ fn carry_out(setup: Setup, request: Signed) -> Reply fails Refusal {
 // A much-visited place takes a while, so this lets other requests run meanwhile.
 fn ask(catalog: Catalog, question: Question) -> Reply fails nothing {
   claim result is :answered(answer) and any saved_state.Database<State>.state(_) returned saved {
-    answer.is_right(saved, catalog, question)
+    any arrivals.settled_until() returned now { answer.is_right(saved, catalog, now, question) }
   }
 
+  // This comes first, so that the state has every checklist that came in before it.
+  now = arrivals.settled_until()
   saved = database.state()
-  :answered(serving.yielding_cancelable(() => answers.answer(saved, catalog, question)))
+  :answered(serving.yielding_cancelable(() => answers.answer(saved, catalog, now, question)))
 }
 
 // Replies only once the checklist is on disk.

@@ -59,6 +59,15 @@ pub spec fn State.is_next(self, next: OutingVisit?, after: OutingVisit, catalog:
     }
 }
 
+// None that counts after `after` has a date that has ended everywhere.
+pub spec fn State.has_none_ready(self, after: OutingVisit, now: Moment, catalog: Catalog) -> Bool {
+  every key: Key {
+    if @counted_at(key, catalog) is some(other) and after.comes_before(other) {
+      not visit.has_ended(other.visit.date, now)
+    }
+  }
+}
+
 // ## Finding them
 
 pub fn State.next_to_review(self, after: OutingVisit, catalog: Catalog) -> OutingVisit? {

@@ -24,6 +24,9 @@ pub fn OutingVisit.rank(self) -> (time.Date, u64, Int, Int, Int) {
   (@visit.date, @outing, @visit.latitude, @visit.longitude, @visit.elevation)
 }
 
+// A date is local, and the last time zone is 12 hours behind UTC.
+pub fn has_ended(date: time.Date, now: Moment) -> Bool { date.start_of_day() + 36h <= now }
+
 // ## Distances
 
 const earth_radius = 6_371_000

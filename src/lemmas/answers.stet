@@ -40,12 +40,13 @@ pub proof fn only_one_answer(
   a: State,
   b: State,
   catalog: Catalog,
+  now: Moment,
   question: Question,
   in_a: Answer,
   in_b: Answer,
 ) {
   require a.counts_like(b, catalog)
-  require in_a.is_right(a, catalog, question), in_b.is_right(b, catalog, question)
+  require in_a.is_right(a, catalog, now, question), in_b.is_right(b, catalog, now, question)
 
   claim identical(in_a, in_b)
 
@@ -67,7 +68,7 @@ pub proof fn only_one_answer(
         only_one_doubt_list(a, b, catalog, at, birds, birds, list_a, list_b)
       }
     }
-    :next_to_review(after) => only_one_to_review(a, b, catalog, after, in_a, in_b)
+    :next_to_review(after) => only_one_to_review(a, b, catalog, now, after, in_a, in_b)
   }
 }
 
@@ -75,13 +76,14 @@ proof fn only_one_to_review(
   a: State,
   b: State,
   catalog: Catalog,
+  now: Moment,
   after: OutingVisit,
   in_a: Answer,
   in_b: Answer,
 ) {
   require a.counts_like(b, catalog)
-  require in_a.is_right(a, catalog, :next_to_review(after)),
-    in_b.is_right(b, catalog, :next_to_review(after))
+  require in_a.is_right(a, catalog, now, :next_to_review(after)),
+    in_b.is_right(b, catalog, now, :next_to_review(after))
 
   claim identical(in_a, in_b)
 
