@@ -16,6 +16,7 @@ None.
 10. A total is never less than its checklist's number of doubtful birds.
 11. A species is ordinary only if its own line of the species file says so.
 12. Catching up never makes a reviewer skip a checklist that comes in before its date ends.
+13. A walk that I send again, as the phone tells me to, counts once.
 
 ## Other rules
 - Guides are trusted alike and have no quota, so one can fill the server, slow it with thousands of variants of one checklist, or correct a companion's.

@@ -26,6 +26,8 @@ demo/phone.py plays a phone. A visit is a latitude, a longitude, an elevation an
     $ demo/phone.py submit 9.53 -83.7 2200 2027-01-05 14 16 17 --minutes 90 --outing 5001
     saved as outing 5001
 
+With no `--outing`, `submit` chooses a new number. If it ends by no reply, status 130 or Ctrl-C, the checklist may have been saved, so it exits with code 1 and says which `--outing` to send it again with. A `--revision` above 0 is refused without one.
+
 A mistake vouches for itself in a judgment, once it's saved. A check still doubts it, and a reviewer can find it and reject it. `next` shows the checklist after the one that it's given, and its first line is what to give it to go on. Its second has the checklist's total, which leaves out sensitive and rejected birds.
 
     $ demo/phone.py submit 9.42 -83.7 300 2027-01-06 1 3 20 --minutes 60 --outing 5002
@@ -135,5 +137,6 @@ The rules about answers and saving hold once a request gets as far as the search
 - That each species has the status on its own line of the species file, and that the server doesn't start if a cell has a line break.
 - That the server doesn't start if the reviewers' key is short, or is the guides' key.
 - That a question that's stopped for lack of memory gets status 130, and that a burst of slow questions holds up no submission, and other questions only for seconds.
+- That a walk counts once if it's sent again as the demo phone says.
 - That a confirmed checklist or ruling is kept through crashes, power cuts and a full disk, and that phones can submit and rule at the same time.
 - That the whole server's replies, to generated submissions, rulings and power cuts, match a model that's never told of a sensitive bird, and that a submission gives none away when memory or the disk is full.

@@ -31,6 +31,10 @@ class Refused(Exception):
     pass
 
 
+class Unavailable(Refused):
+    """After this, a checklist or a ruling may or may not have been saved."""
+
+
 def visit(latitude, longitude, elevation, date):
     place = round(latitude * 1e6), round(longitude * 1e6), elevation
     return struct.pack(">iihHBB", *place, date.year, date.month, date.day)
@@ -79,6 +83,8 @@ class Phone:
                     pass  # It's a late reply to an earlier request.
             except socket.timeout:
                 continue
+            if reply[12] == 130:
+                raise Unavailable(REFUSALS[130])
             if reply[12] in REFUSALS:
                 raise Refused(REFUSALS[reply[12]])
             return reply[12], reply[13:]
@@ -146,6 +152,17 @@ def fill(phone, birds):
     print("saved 3000 made-up checklists")
 
 
+def submit_walk(phone, here, args):
+    """If the checklist may have been saved, this names its outing, since another would count it twice."""
+    outing = secrets.randbits(64) if args.outing is None else args.outing
+    try:
+        phone.submit(here, outing, args.minutes, args.species, not args.incomplete, args.observer, args.revision)
+        print(f"saved as outing {outing}")
+    except (Unavailable, OSError, KeyboardInterrupt) as error:
+        reason = str(error) or "interrupted"
+        sys.exit(f"phone: {reason}. The checklist may have been saved, so send it again with --outing {outing}")
+
+
 def print_basis(reach, is_enough, outings):
     print(f"from {outings} complete outings within {REACHES[reach]}{'' if is_enough else ' (too few)'}")
 
@@ -183,7 +200,7 @@ def parse_arguments():
     submit.add_argument("species", type=int, nargs="*")
     submit.add_argument("--minutes", type=int, required=True)
     submit.add_argument("--incomplete", action="store_true")
-    submit.add_argument("--outing", type=int, default=secrets.randbits(64))
+    submit.add_argument("--outing", type=int, help="a new one is chosen if this is left out")
     submit.add_argument("--observer", type=int, default=1)
     submit.add_argument("--revision", type=int, default=0)
     check = commands.add_parser("check", parents=[place], help="say which birds on a list are doubtful")
@@ -196,7 +213,10 @@ def parse_arguments():
     rule.add_argument("species", type=int)
     rule.add_argument("ruling", choices=RULINGS)
     rule.add_argument("--revision", type=int, default=0)
-    return parser.parse_args()
+    args = parser.parse_args()
+    if args.command == "submit" and args.revision > 0 and args.outing is None:
+        submit.error("a --revision above 0 needs the --outing that it corrects")
+    return args
 
 
 def main():
@@ -212,9 +232,7 @@ def main():
 
     here = visit(args.latitude, args.longitude, args.elevation, args.date)
     if args.command == "submit":
-        complete = not args.incomplete
-        phone.submit(here, args.outing, args.minutes, args.species, complete, args.observer, args.revision)
-        print(f"saved as outing {args.outing}")
+        submit_walk(phone, here, args)
     elif args.command == "suggest":
         basis, suggestions = phone.suggest(here, args.count, args.seen)
         print_chances(suggestions, birds)
