@@ -6,10 +6,12 @@ The test runner sets PROGRAM and PORT, and starts this in an empty folder.
 import concurrent.futures
 import contextlib
 import datetime
+import itertools
 import os
 import pathlib
 import random
 import re
+import struct
 import subprocess
 import sys
 
@@ -74,6 +76,21 @@ def patiently(request, *args):
         except demo.Refused as refusal:
             assert str(refusal) == demo.REFUSALS[130], refusal
     return request(*args)
+
+
+def submit_all(here, checklists):
+    """Each is an outing, an observer and a species list, in bytes. They're sent 32 at a time."""
+    phone, checklists = new_phone(), iter(checklists)
+    phone.socket.settimeout(30)
+    while batch := list(itertools.islice(checklists, 32)):
+        for outing, observer, birds in batch:
+            phone.socket.send(phone.datagram(b"\1" + here + struct.pack(">QIHH?", outing, observer, 0, 60, True) + birds))
+        assert all(phone.socket.recv(2048)[12] == demo.SAVED for _ in batch)
+
+
+def at_once(questions):
+    with concurrent.futures.ThreadPoolExecutor(len(questions)) as pool:
+        return list(pool.map(lambda ask: ask(), questions))
 
 
 def check_readme_examples():
@@ -179,6 +196,27 @@ def check_full_memory():
         assert is_unavailable(new_phone(REVIEW_KEY).rule, 1, QUETZAL, "rejected")
 
 
+def check_crowded_spot():
+    """In 512 MB, several phones are answered at once among 50,000 checklists, and a reviewer among 100,000."""
+    write_species_file("all.csv")
+    here, next_day = (demo.visit(9.5, -83.7, 1500, MARCH + datetime.timedelta(days)) for days in (0, 1))
+    forty, certain = demo.species_list(range(1, 41)), [(1, 10000), (2, 10000), (3, 10000)]
+
+    def suggest():
+        return new_phone().suggest(here, 3, [])
+
+    with running_server("all.csv", "spot", STET_MEMORY="512M"):
+        submit_all(here, ((outing, 1, forty) for outing in range(1, 50_001)))
+        for phones in 2, 4:
+            assert at_once([suggest] * phones) == [((0, True, 50_000), certain)] * phones
+
+        submit_all(here, ((outing, 1, forty) for outing in range(50_001, 100_001)))
+        new_phone().submit(next_day, 200_000, 60, [1, 50])
+        doubt_list = (0, True, 100_000), 1, [(50, 0)]
+        assert new_phone(REVIEW_KEY).next_to_review(here, 100_000) == (next_day, 200_000, doubt_list, 2)
+        assert suggest() == ((0, True, 100_001), certain)
+
+
 def check_question_too_large():
     """A question that doesn't fit in memory is refused, and doesn't just go unanswered."""
     write_species_file("all.csv")
@@ -219,5 +257,6 @@ check_bad_review_keys()
 check_largest_requests()
 check_largest_review()
 check_full_memory()
+check_crowded_spot()
 check_question_too_large()
 check_overload()
