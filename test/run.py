@@ -6,6 +6,7 @@ The test runner sets PROGRAM and PORT, and starts this in an empty folder.
 import concurrent.futures
 import contextlib
 import datetime
+import functools
 import itertools
 import os
 import pathlib
@@ -217,6 +218,39 @@ def check_crowded_spot():
         assert suggest() == ((0, True, 100_001), certain)
 
 
+def check_memory_of_questions():
+    """Whatever the checklists are like, 8 questions of any kind fit in what README.md says that they need."""
+    write_species_file("all.csv")
+    here, next_day = on_slope(1500), on_slope(1500, MARCH + datetime.timedelta(1))
+    questions = [
+        (KEY, b"\2" + here + b"\x1e"),
+        (KEY, b"\3" + here + b"\0\1"),
+        (KEY, b"\4" + next_day + bytes(8) + b"\1"),
+        (REVIEW_KEY, b"\5" + here + b"\xff" * 8),
+    ]
+
+    def ask_once(key, body):
+        phone = new_phone(key)
+        phone.socket.settimeout(60)
+        phone.socket.send(phone.datagram(body))
+        return phone.socket.recv(2048)[12:]
+
+    for seed, most_birds in enumerate([3, 30, 100, 1000, 8000]):
+        dice = random.Random(seed)
+        birds, party = dice.randint(most_birds // 3, most_birds), dice.choice([1, 1, 2, 7])
+        lists = [demo.species_list(dice.sample(range(1, birds + 60), birds)) for _ in range(20)]
+        outings = [dice.getrandbits(63) for _ in range((8 << 20) // (200 + 4 * birds) // party)]
+
+        # Half of this is for the questions, at 8 MB each.
+        with running_server("all.csv", f"shape-{seed}", STET_MEMORY="128M"):
+            submit_all(here, ((outing, observer, dice.choice(lists)) for outing in outings for observer in range(party)))
+            new_phone().submit(next_day, 0, 60, [1])
+            alone = [ask_once(*question) for question in questions]
+            assert [reply[0] for reply in alone] == [2, 3, 5, 6], (birds, party, alone)
+            together = at_once([functools.partial(ask_once, *question) for question in questions * 2])
+            assert together == alone * 2, (birds, party, [reply[0] for reply in together])
+
+
 def check_question_too_large():
     """A question that doesn't fit in memory is refused, and doesn't just go unanswered."""
     write_species_file("all.csv")
@@ -258,5 +292,6 @@ check_largest_requests()
 check_largest_review()
 check_full_memory()
 check_crowded_spot()
+check_memory_of_questions()
 check_question_too_large()
 check_overload()
