@@ -80,9 +80,24 @@ The search takes the first of these reaches that has enough evidence, which is 2
 - **A checklist's total** is the number of different ordinary species on all of its outing's checklists at that place and date, less the rejected ones. It leaves out sensitive birds, or it would show a reviewer where and when one was found. So it can be lower than the guide's own figure.
 - **A rejected bird** counts as left off every checklist of its outing. One that's left with no ordinary species counts for nothing, as a blank one does.
 
-A question's time grows with the checklists nearby. With 200,000 saved, in 130 MB of memory, one took about 10 ms in thinly covered country, and 70 to 300 ms at a spot that had half of them. A question needs memory of its own too: about 460 MB for 100,000 nearby checklists of 40 birds each. STET_MEMORY sets the server's limit, and a question that doesn't fit gets status 130.
+A question's time grows with the checklists nearby. One took about 1 ms with 200,000 spread thinly over a country, and 30 to 320 ms at a spot that had 100,000.
 
-A check or a reviewer's `next` makes one search, as a judgment does: each took about 220 ms at a spot with 100,000 checklists. With a ruling on a quarter of those outings, all three took about 320 ms. `next` also steps over the checklists that count for nothing, wherever they are, and reads all that its outing has on that day. 50,000 of the first added 60 ms, and 50,000 of the second 25 ms.
+A check or a reviewer's `next` makes one search, as a judgment does: each took about 120 ms at a spot with 100,000 outings of 40 birds. With a ruling on a quarter of those, all three took about 210 ms. `next` also steps over the checklists that count for nothing, wherever they are, and reads all that its outing has on that day. 50,000 of the first added 60 ms, and 50,000 of the second 25 ms.
+
+## Memory
+STET_MEMORY sets the server's limit. The saved data and the questions share about four fifths of it, and a question that doesn't fit gets status 130.
+
+A question needs up to about 200 bytes for each checklist within its reach, and 4 for each bird on those. For 100,000 checklists of 40 birds it took 16 MB, and keeping them took 15 MB. Up to 8 questions run at once, and each needs its own memory, so allow 8 times as much. A phone's resend of a slow question counts as one more. With STET_MEMORY=512M, and checklists of 40 birds that were all at one spot, these were the limits:
+
+| Questions at once | Answered with | Some refused with |
+|-|-|-|
+| 1 | 1,300,000 checklists | 1,400,000 |
+| 2 | 900,000 | 1,000,000 |
+| 4 or 8 | 500,000 | 600,000 |
+
+The server goes on taking checklists past those sizes, until they fill 70% of its memory.
+
+If `next` keeps getting status 130, restart the server with a higher STET_MEMORY, and ask again. Until then, a reviewer can skip that checklist. The reply doesn't say which it is, so give `next` a higher outing or a later date, until it answers. Note where you were, and go back for what you skipped.
 
 ## What's proved
 src/method.stet has the method above as formulas, and src/promises.stet has the proofs that compare two sets of saved checklists and rulings.
@@ -136,6 +151,7 @@ The rules about answers and saving hold once a request gets as far as the search
 - That a valid request gets as far as the store or the search, and that one with a future date doesn't.
 - That each species has the status on its own line of the species file, and that the server doesn't start if a cell has a line break.
 - That the server doesn't start if the reviewers' key is short, or is the guides' key.
+- That 8 questions at once fit in the memory given above.
 - That a question that's stopped for lack of memory gets status 130, and that a burst of slow questions holds up no submission, and other questions only for seconds.
 - That a walk counts once if it's sent again as the demo phone says.
 - That a confirmed checklist or ruling is kept through crashes, power cuts and a full disk, and that phones can submit and rule at the same time.

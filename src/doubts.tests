@@ -1,14 +1,9 @@
-import ./outings { Outing }
-import ./weights { ideal_hour }
+import ./phone
 
 // The first outing has species 1 and 2, and the others have only 1.
 fn doubted(complete_outings: Size, birds: [Species]) -> List<(Species, Chance)> {
-  outings = List.filled_by(complete_outings, i => {
-    species: List<Species> = if i == 0 { [1, 2] } else { [1] }
-    Outing { species: Set.of(species), presence: ideal_hour, absence: ideal_hour }
-  })
-
-  flagged(Evidence.of(outings), birds).map(doubt => (doubt.species, doubt.chance))
+  outings = List.filled_by(complete_outings, i => phone.complete(if i == 0 { [1, 2] } else { [1] }))
+  flagged(phone.evidence_of(outings), birds).map(doubt => (doubt.species, doubt.chance))
 }
 
 test "the least likely come first, ties go by number, and none comes twice" {

@@ -3,7 +3,7 @@ part lemmas/evidence
 
 import ./checklist { Report }
 import ./method
-import ./outings { Outing }
+import ./outings { Outing, Outings }
 import ./species { Species }
 import ./weights { ideal_hour }
 
@@ -29,11 +29,11 @@ pub type Evidence {
 // ## The terms of the claims
 
 pub spec fn weight_for(species: Species, outings: [Outing]) -> Int {
-  outings.sum(outing => if outing.species.has(species) { outing.presence } else { 0 })
+  outings.sum(outing => if outing.has(species) { outing.presence } else { 0 })
 }
 
 pub spec fn weight_against(species: Species, outings: [Outing]) -> Int {
-  outings.sum(outing => if outing.species.has(species) { 0 } else { outing.absence })
+  outings.sum(outing => if outing.has(species) { 0 } else { outing.absence })
 }
 
 pub spec fn Evidence.has_record_of(self, species: Species) -> Bool { @sightings.has(species) }
@@ -57,15 +57,16 @@ pub spec fn Evidence.sums_up(self, reports: [Report]) -> Bool {
 
 // ## Adding up
 
-pub fn Evidence.of_reports(reports: [Report]) -> Evidence {
-  claim result.sums_up(reports)
+pub fn Evidence.of(merged: Outings) -> Evidence {
+  claim result.sums_up(merged.reports)
 
-  merged = outings.merge(reports)
-  proof merged_totals(merged, reports)
-  Evidence.of(merged.values())
+  proof merged_totals(merged.by_id, merged.reports)
+  totals_of(merged.by_id)
 }
 
-pub fn Evidence.of(outings: [Outing]) -> Evidence {
+fn totals_of(by_id: Map<u64, Outing>) -> Evidence {
+  spec outings = by_id.values()
+
   claim result.complete_outings == outings.count(outing => outing.absence > 0)
   claim result.effort == outings.sum(outing => outing.absence)
 
@@ -73,24 +74,23 @@ pub fn Evidence.of(outings: [Outing]) -> Evidence {
   claim every species: Species {
     result.presence(species) == weight_for(species, outings)
       and result.absence(species) == weight_against(species, outings)
-      and result.outings_with(species) == outings.count(outing => outing.species.has(species))
+      and result.outings_with(species) == outings.count(outing => outing.has(species))
   }
 
   claim every species: Species {
-    result.has_record_of(species) == any outing in outings { outing.species.has(species) }
+    result.has_record_of(species) == any outing in outings { outing.has(species) }
   }
 
   var evidence = Evidence { complete_outings: 0, effort: 0, sightings: Map() }
-  for done, outing in outings {
+  for done in 0..by_id.size {
     // The totals are those of the outings so far.
     invariant every species: Species {
       evidence.presence(species) == weight_for(species, outings[..done])
         and evidence.absence(species) == weight_against(species, outings[..done])
-        and evidence.outings_with(species)
-          == outings[..done].count(earlier => earlier.species.has(species))
+        and evidence.outings_with(species) == outings[..done].count(earlier => earlier.has(species))
     }
 
-    evidence.add(outing)
+    evidence.add(by_id.value_at(done))
   }
 
   evidence
@@ -100,7 +100,7 @@ fn Evidence.add(edit self, outing: Outing) {
   claim @complete_outings == old @complete_outings + if outing.absence > 0 { 1 } else { 0 }
   claim @effort == old @effort + outing.absence
   claim every species: Species {
-    if outing.species.has(species) {
+    if outing.has(species) {
       @sightings_of(species).is_one_more(than: (old self).sightings_of(species), outing: outing)
     } else {
       @sightings_of(species) == (old self).sightings_of(species)
@@ -108,12 +108,12 @@ fn Evidence.add(edit self, outing: Outing) {
   }
 
   claim every species: Species {
-    @has_record_of(species) == ((old self).has_record_of(species) or outing.species.has(species))
+    @has_record_of(species) == ((old self).has_record_of(species) or outing.has(species))
   }
 
   if outing.absence > 0 { @complete_outings += 1 }
   @effort += outing.absence
-  for species in outing.species {
+  for species in outing.species() {
     edit sightings = @sightings.get_or_insert(species, Sightings {})
     sightings.outings += 1
     sightings.presence += outing.presence

@@ -26,7 +26,7 @@ claim before Udp.reply(_, _, bytes) inside handle_datagram {
 }
 
 claim never uses Udp.send
-claim never uses State.reports except [requests.respond]
+claim never uses State.outings except [requests.respond]
 claim never uses State.next_to_review except [requests.respond]
 claim never uses State.submit except [requests.respond]
 claim never uses Rulings.rule except [requests.respond]

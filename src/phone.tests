@@ -2,11 +2,13 @@
 import leb128
 import sha256
 import time
-import ./checklist { Checklist, ChecklistId }
+import ./checklist { Checklist, ChecklistId, Report }
+import ./evidence { Evidence }
+import ./outings { Outings }
 import ./species { Catalog, Species }
 import ./state { State }
 import ./visit { Visit }
-import ./weights { Minutes }
+import ./weights { Minutes, Weight, ideal_hour }
 
 pub const guides_key = "the guides' key, which is for tests alone"
 pub const reviewers_key = "the reviewers' key, which is for tests alone"
@@ -119,6 +121,21 @@ pub fn state_with(drafts: [Draft]) -> State {
   var state = State.new()
   for draft in drafts { _ = state.submit(draft.id(), draft.checklist(), listed) }
   state
+}
+
+pub fn merge(reports: [Report]) -> Outings {
+  var merged = Outings.new()
+  for report in reports { merged.add(report) }
+  merged
+}
+
+pub fn complete(take species: List<Species>, weight: Weight = ideal_hour) -> Report {
+  Report { outing: 0, weight, is_complete: true, species }
+}
+
+// Takes each report as an outing of its own.
+pub fn evidence_of(reports: [Report]) -> Evidence {
+  Evidence.of(merge(List.filled_by(reports.size, i => Report { ..reports[i], outing: u64(i) })))
 }
 
 // Returns `count` copies of the draft, each as an outing of its own, numbered from its `outing`.

@@ -54,10 +54,10 @@ fn evidence_within(
   claim has_nothing_hidden(result, catalog)
   claim result.sums_up(state.all_reports(here, reach, sources, catalog))
 
-  reports = state.reports(here, reach, sources, catalog)
+  nearby = state.outings(here, reach, sources, catalog)
   proof method.same_reports_have_same_totals(
-    reports,
+    nearby.reports,
     state.all_reports(here, reach, sources, catalog),
   )
-  Evidence.of_reports(reports)
+  Evidence.of(nearby)
 }

@@ -5,6 +5,7 @@ import server/saved_state
 import server/store
 import ./checklist { Checklist, ChecklistId, Report }
 import ./method
+import ./outings { Outings }
 import ./rulings { Record, Ruling, Rulings }
 import ./sources { Sources }
 import ./species { Catalog, Species }
@@ -200,28 +201,28 @@ spec fn State.is_in_cells(self, key: Key, lowest: Int, highest: Int) -> Bool {
     and lowest <= cell_number(cell_of(point.x), cell_of(point.y), cell_of(point.z)) <= highest
 }
 
-// Returns the reports of all the checklists in `sources` that are within reach of `here`.
-pub fn State.reports(
+// Merges the reports of all the checklists in `sources` that are within reach of `here`.
+pub fn State.outings(
   self,
   here: Visit,
   reach: Reach,
   sources: Sources,
   catalog: Catalog,
-) -> List<Report> {
-  claim every report in result {
+) -> Outings {
+  claim every report in result.reports {
     every species in report.species { catalog.may_show(species) }
   }
 
   // Whatever has been sent, and by whom, a rejected record isn't among them.
-  claim every report in result {
+  claim every report in result.reports {
     every species in report.species {
       @rulings.decision_on(report.outing, species) is not :rejected
     }
   }
 
   // The index adds nothing, and misses nothing.
-  claim every report in result { @all_reports(here, reach, sources, catalog).has(report) }
-  claim every report in @all_reports(here, reach, sources, catalog) { result.has(report) }
+  claim every report in result.reports { @all_reports(here, reach, sources, catalog).has(report) }
+  claim every report in @all_reports(here, reach, sources, catalog) { result.reports.has(report) }
 
   center = here.point()
   radius = reach.distance
@@ -234,12 +235,12 @@ pub fn State.reports(
     }
   }
 
-  var reports = List<Report>()
+  var found = Outings.new()
   for x in cell_of(center.x - radius)..cell_of(center.x + radius) + 1 {
     invariant every key: Key {
       if @report_at(key, here, reach, sources, catalog) is some(report)
           and @point_at(key) is some(point) {
-        cell_of(point.x) >= x or reports.has(report)
+        cell_of(point.x) >= x or found.reports.has(report)
       }
     }
 
@@ -249,37 +250,38 @@ pub fn State.reports(
             and @point_at(key) is some(point) {
           cell_of(point.x) > x
             or (cell_of(point.x) == x and cell_of(point.y) >= y)
-            or reports.has(report)
+            or found.reports.has(report)
         }
       }
 
       lowest = cell_number(x, y, cell_of(center.z - radius))
       highest = cell_number(x, y, cell_of(center.z + radius))
-      reports.append(@reports_in_cells(lowest, highest, here, reach, sources, catalog))
+      @add_from_cells(edit found, lowest, highest, here, reach, sources, catalog)
     }
   }
 
-  reports
+  found
 }
 
-fn State.reports_in_cells(
+fn State.add_from_cells(
   self,
+  edit found: Outings,
   lowest: Int,
   highest: Int,
   here: Visit,
   reach: Reach,
   sources: Sources,
   catalog: Catalog,
-) -> List<Report> {
-  claim every report in result {
-    every species in report.species { catalog.may_show(species) }
+) {
+  claim every report in old found.reports { found.reports.has(report) }
+  claim every report in found.reports {
+    (old found.reports).has(report) or @all_reports(here, reach, sources, catalog).has(report)
   }
 
-  claim every report in result { @all_reports(here, reach, sources, catalog).has(report) }
   claim every key: Key {
     if @is_in_cells(key, lowest, highest)
         and @report_at(key, here, reach, sources, catalog) is some(report) {
-      result.has(report)
+      found.reports.has(report)
     }
   }
 
@@ -302,23 +304,24 @@ fn State.reports_in_cells(
     if @is_in_cells(key, lowest, highest) { rows.rows_left().has(key) }
   }
 
-  var reports = List<Report>()
   for row in take rows {
-    invariant every report in reports { @all_reports(here, reach, sources, catalog).has(report) }
+    invariant every report in old found.reports { found.reports.has(report) }
+    invariant every report in found.reports {
+      (old found.reports).has(report) or @all_reports(here, reach, sources, catalog).has(report)
+    }
+
     invariant every key: Key {
       if @is_in_cells(key, lowest, highest)
           and @report_at(key, here, reach, sources, catalog) is some(report) {
-        _rest.rows_left().has(key) or reports.has(report)
+        _rest.rows_left().has(key) or found.reports.has(report)
       }
     }
 
     (outing, saved) = (row.key().0.outing, row.value())
     if not sources.has(outing, saved.visit.date) { continue }
     report = saved.report(outing, here, reach, catalog) else continue
-    reports.push(@rulings.apply_to(report) else continue)
+    found.add(@rulings.apply_to(report) else continue)
   }
-
-  reports
 }
 
 // ## Comparing two states, for promises.stet

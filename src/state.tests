@@ -1,3 +1,4 @@
+import ./outings { Outing }
 import ./phone { Draft, monteverde }
 import ./visit { Latitude, Longitude }
 
@@ -22,16 +23,20 @@ test "the index finds just what a look at every checklist finds" (here: Visit, r
   drafts = grid_around(here, reach)
   expected =
     drafts.filter_map(draft => draft.checklist().report(draft.outing, here, reach, catalog))
-  found = phone.state_with(drafts).reports(here, reach, :all, catalog)
-  expect found.sorted_by(report => report.outing) == expected
+  found = phone.state_with(drafts).outings(here, reach, :all, catalog)
+  expect found.by_id == phone.merge(expected).by_id
+}
+
+fn on_trail(state: State, here: Visit) -> Map<u64, Outing> {
+  state.outings(here, :trail, :all, phone.catalog()).by_id
 }
 
 test "a checklist whose place is corrected is found only at the new one" {
   elsewhere = Visit { ..monteverde, latitude: 9_550_000 }
   original = Draft { species: [1] }
   state = phone.state_with([original, Draft { ..original, revision: 1, visit: elsewhere }])
-  expect state.reports(monteverde, :trail, :all, phone.catalog()).is_empty()
-  expect state.reports(elsewhere, :trail, :all, phone.catalog()).size == 1
+  expect on_trail(state, monteverde).is_empty()
+  expect on_trail(state, elsewhere).size == 1
 }
 
 fn breaks_a_rule(change: fn(edit State)) -> Bool {
@@ -62,10 +67,9 @@ test "resending takes no more room, and a correction frees every slot" {
 test "a rejected bird is left off every checklist of its outing, until that's lifted" {
   drafts = [Draft { species: [1, 2] }, Draft { observer: 2, species: [1, 6] }]
   var state = phone.state_with(drafts)
-  before = state.reports(monteverde, :trail, :all, phone.catalog())
+  before = on_trail(state, monteverde)
   expect state.rule((1, 1), Ruling { revision: 0, decision: :rejected })
-  expect state.reports(monteverde, :trail, :all, phone.catalog()).map(report => report.species)
-    == [[2]]
+  expect on_trail(state, monteverde).values().map(outing => outing.reported) == [[2]]
   expect state.rule((1, 1), Ruling { revision: 1, decision: each(:undecided, :accepted) })
-  expect state.reports(monteverde, :trail, :all, phone.catalog()) == before
+  expect on_trail(state, monteverde) == before
 }

@@ -1,11 +1,9 @@
-import ./outings { Outing }
-import ./weights { ideal_hour }
+import ./phone
 
 fn suggested(seen: [Species], count: Count) -> List<Species> {
   lists: List<List<Species>> = [[5, 4, 3, 1], [3, 4, 5], [4]]
-  outings =
-    lists.map(list => Outing { species: Set.of(list), presence: ideal_hour, absence: ideal_hour })
-  likeliest(Evidence.of(outings), seen, count).map(suggestion => suggestion.species)
+  evidence = phone.evidence_of(lists.map(list => phone.complete(list)))
+  likeliest(evidence, seen, count).map(suggestion => suggestion.species)
 }
 
 test "the likeliest come first, and ties go by number" { expect suggested([], 30) == [4, 3, 5, 1] }

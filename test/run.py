@@ -257,10 +257,17 @@ def check_question_too_large():
     phone, crowded = new_phone(), on_slope(3000)
 
     with running_server("all.csv", "crowded", STET_MEMORY="64M"):
-        for outing in range(400):
-            phone.submit(crowded, outing, 60, range(1, 8000))
+        birds = demo.species_list(range(1, 101))
+        submit_all(crowded, ((outing, 1, birds) for outing in range(140_000)))
         assert is_unavailable(phone.suggest, crowded, 30, [])
         assert phone.suggest(on_slope(300), 30, []) == ((4, False, 0), [])
+
+        # A reviewer gets past the crowded spot as README.md says.
+        phone.submit(on_slope(300, JULY), 200_000, 60, [QUETZAL])
+        phone.submit(on_slope(3000, MARCH + datetime.timedelta(1)), 200_001, 60, [QUETZAL])
+        reviewer = new_phone(REVIEW_KEY)
+        assert is_unavailable(reviewer.next_to_review, crowded, 140_000)
+        assert reviewer.next_to_review(on_slope(3000, MARCH + datetime.timedelta(2)), 0)[0] == on_slope(300, JULY)
 
 
 def check_overload():

@@ -15,13 +15,11 @@ proof fn merged_totals(merged: Map<u64, Outing>, reports: [Report]) {
   }
 
   claim every species: Species {
-    merged.values().count(outing => outing.species.has(species))
-      == method.outings_with(species, reports)
+    merged.values().count(outing => outing.has(species)) == method.outings_with(species, reports)
   }
 
   claim every species: Species {
-    (any outing in merged.values() { outing.species.has(species) })
-      == method.is_recorded(species, reports)
+    (any outing in merged.values() { outing.has(species) }) == method.is_recorded(species, reports)
   }
 
   sum_by_id(
@@ -37,7 +35,7 @@ proof fn merged_totals(merged: Map<u64, Outing>, reports: [Report]) {
     sum_by_id(
       merged,
       reports,
-      outing => if outing.species.has(species) { outing.presence } else { 0 },
+      outing => if outing.has(species) { outing.presence } else { 0 },
       id => if method.has_found(id, species, reports) { method.heaviest(id, reports) } else { 0 },
     )
   }
@@ -48,7 +46,7 @@ proof fn merged_totals(merged: Map<u64, Outing>, reports: [Report]) {
     sum_by_id(
       merged,
       reports,
-      outing => if outing.species.has(species) { 0 } else { outing.absence },
+      outing => if outing.has(species) { 0 } else { outing.absence },
       id => if method.has_found(id, species, reports) {
         0
       } else {
@@ -58,13 +56,12 @@ proof fn merged_totals(merged: Map<u64, Outing>, reports: [Report]) {
   }
 
   prove every species: Species {
-    merged.values().count(outing => outing.species.has(species))
-      == method.outings_with(species, reports)
+    merged.values().count(outing => outing.has(species)) == method.outings_with(species, reports)
   } by {
     sum_by_id(
       merged,
       reports,
-      outing => if outing.species.has(species) { 1 } else { 0 },
+      outing => if outing.has(species) { 1 } else { 0 },
       id => if method.has_found(id, species, reports) { 1 } else { 0 },
     )
   }
