@@ -119,7 +119,8 @@ The rules about answers and saving hold once a request gets as far as the search
 **Doubts and rulings**
 - A doubt list has just the birds that are doubtful, least likely first, and ties go by species number. Cutting it to 30 and writing its bytes are only tested.
 - An outing's own checklists change nothing in a check for it, and nor do any with the check's date or a later one.
-- A reviewer gets the first checklist that counts after the one that was given. It comes with the doubt list of all the birds that count at that outing, place and date. The server says that there are no more only if there aren't.
+- A reviewer gets the first checklist that counts after the one that was given, and only once its date has ended everywhere. It comes with the doubt list of all the birds that count at that outing, place and date. The server says that there are no more only if none is left whose date has ended. It may go by an earlier time than its clock's, to wait for a checklist that's being saved, and which time that is is only tested.
+- A checklist that a reviewer is given comes before every one whose date hasn't ended. So going on from it skips none that's sent later and on time, unless the server's clock is set back.
 - Its total is the number of different species among those birds, so each counts once however many companions report it, and no hidden or rejected one counts. It's at least 1, and never less than the number of doubtful birds. It always fits in two bytes, and the reply ends with them.
 - A rejected record counts in no answer. Two servers give the same answers if the same birds count on their checklists and the same ones are accepted, whatever else was sent or ruled. So lifting a ruling restores every answer.
 - A submission changes no ruling, and a ruling changes no checklist. No ruling affects whether a checklist gets status 129.

@@ -120,11 +120,10 @@ pub spec fn Answer.is_right(
       self is :unknown_species
     :check_list(at, birds) => self is :doubts(list) and list.is_right(state, catalog, at, birds)
     :next_to_review(after) => match self {
-      :to_review(at, list, total) => state.is_next(at, after, catalog)
-        and visit.has_ended(at.visit.date, now)
+      :to_review(at, list, total) => state.is_next_ready(at, after, now, catalog)
         and list.is_right(state, catalog, at, state.all_birds_at(at, catalog))
         and total == each_once(state.all_birds_at(at, catalog)).size
-      :no_more => state.has_none_ready(after, now, catalog)
+      :no_more => state.is_next_ready(none, after, now, catalog)
       else => false
     }
   }

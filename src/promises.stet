@@ -61,6 +61,25 @@ pub proof fn only_birds_that_count_change_an_answer(
   }
 }
 
+// Catching up never takes a reviewer past a checklist that can still come in on time, whatever its
+// outing and place.
+pub proof fn catching_up_skips_nothing(
+  state: State,
+  catalog: Catalog,
+  now: Moment,
+  after: OutingVisit,
+  sent: OutingVisit,
+  sent_at: Moment,
+) {
+  require now <= sent_at, not visit.has_ended(sent.visit.date, sent_at)
+
+  claim if answers.answer(state, catalog, now, :next_to_review(after)) returns :to_review(
+    at, _, _,
+  ) {
+    at.comes_before(sent)
+  }
+}
+
 // ## Sensitive birds
 
 pub proof fn hidden_records_change_no_answer(

@@ -59,11 +59,20 @@ pub spec fn State.is_next(self, next: OutingVisit?, after: OutingVisit, catalog:
     }
 }
 
-// None that counts after `after` has a date that has ended everywhere.
-pub spec fn State.has_none_ready(self, after: OutingVisit, now: Moment, catalog: Catalog) -> Bool {
-  every key: Key {
-    if @counted_at(key, catalog) is some(other) and after.comes_before(other) {
-      not visit.has_ended(other.visit.date, now)
+// The same, of those whose dates have ended everywhere.
+pub spec fn State.is_next_ready(
+  self,
+  next: OutingVisit?,
+  after: OutingVisit,
+  now: Moment,
+  catalog: Catalog,
+) -> Bool {
+  match next {
+    some(at) => @is_next(at, after, catalog) and visit.has_ended(at.visit.date, now)
+    none => every key: Key {
+      if @counted_at(key, catalog) is some(other) and after.comes_before(other) {
+        not visit.has_ended(other.visit.date, now)
+      }
     }
   }
 }

@@ -25,7 +25,12 @@ pub fn OutingVisit.rank(self) -> (time.Date, u64, Int, Int, Int) {
 }
 
 // A date is local, and the last time zone is 12 hours behind UTC.
-pub fn has_ended(date: time.Date, now: Moment) -> Bool { date.start_of_day() + 36h <= now }
+pub fn has_ended(date: time.Date, now: Moment) -> Bool {
+  // That's at 12:00 UTC on the next day.
+  claim result == (now.micros() >= ((date.day_number() + 1) * 24 + 12) * 3_600_000_000)
+
+  date.start_of_day() + 36h <= now
+}
 
 // ## Distances
 

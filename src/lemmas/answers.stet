@@ -89,7 +89,7 @@ proof fn only_one_to_review(
 
   next_a: OutingVisit? = if in_a is :to_review(at, _, _) { at } else { none }
   next_b: OutingVisit? = if in_b is :to_review(at, _, _) { at } else { none }
-  state.only_one_is_next(a, b, after, next_a, next_b, catalog)
+  state.only_one_is_next(a, b, after, now, next_a, next_b, catalog)
   if in_a is :to_review(at, list_a, _) and in_b is :to_review(_, list_b, _) {
     totals_agree(a, b, catalog, at.visit, earlier_than(at))
     state.has_no_more_birds(a, b, at, catalog)

@@ -40,13 +40,14 @@ pub proof fn only_one_is_next(
   a: State,
   b: State,
   after: OutingVisit,
+  now: Moment,
   in_a: OutingVisit?,
   in_b: OutingVisit?,
   catalog: Catalog,
 ) {
   require a.counts_like(b, catalog),
-    a.is_next(in_a, after, catalog),
-    b.is_next(in_b, after, catalog)
+    a.is_next_ready(in_a, after, now, catalog),
+    b.is_next_ready(in_b, after, now, catalog)
 
   claim in_a == in_b
 }
