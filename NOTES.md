@@ -30,7 +30,7 @@ None.
 - A reviewer's total is the number of different ordinary species on an outing's checklists at one place and date, as corrected, less the rejected ones. Accepted birds count, and it isn't cut at 30.
 - A total leaves out sensitive and dropped birds, so it can be lower than the guide's own figure.
 - The server doesn't know what has been reviewed. A checklist that arrives after its date has ended takes its place by its own date, so a reviewer who is past that date has to go back for it.
-- While a checklist that came in before 12:00 UTC is still being saved, the date that ended then isn't listed yet. That's usually for a few milliseconds.
+- While a checklist that came in before 12:00 UTC, and has an ordinary species, is still being saved, the date that ended then isn't listed yet. That's usually for a few milliseconds.
 - The judgment of a sensitive species is withheld in the same way everywhere. That shows that the species is sensitive, but not where it lives.
 - Up to 8 questions (kinds 2 to 5) and 32 submissions or rulings are carried out at once. A request that has waited 2 seconds for its turn gets status 130.
 - Once the saved data takes 70% of the memory limit, or the server can't see 16 MiB free on its disk, it saves nothing more. Submissions and rulings get status 130, even a resend or a correction. Questions are still answered, if they fit in the memory that's left.

@@ -787,22 +787,34 @@ test "a checklist whose date hasn't ended counts in the other answers, and can b
   })
 }
 
+// Outing 900 is saved. Returns what a reviewer gets just after the 16th has ended, while a slow
+// disk is still saving outing 500, which came in just before.
+fn review_while_saving(species: [Species]) -> List<u8> {
+  expect submit(on_day(16, 900, [16])) == saved
+  set_disk_fault(:slow(1s))
+  set_clock(17, 12h - 200ms)
+  (status, review) = tasks.all(
+    () => submit(on_day(16, 500, species)),
+    () => {
+      scenarios.wait(400ms)
+      next_after_the_twenty()
+    },
+  )
+
+  expect status == saved
+  review
+}
+
 test "a checklist that comes in just in time isn't skipped while it's being saved" {
   with_twenty_outings(() => {
-    expect submit(on_day(16, 900, [16])) == saved
-    set_disk_fault(:slow(1s))
-    set_clock(17, 12h - 200ms)
-    (status, meanwhile) = tasks.all(
-      () => submit(on_day(16, 500, [16])),
-      () => {
-        scenarios.wait(400ms)
-        next_after_the_twenty()
-      },
-    )
+    expect review_while_saving([16]) == no_more
+    expect next_after_the_twenty() == to_review(500, in_march(16), 20, [], total: 1)
+  })
+}
 
-    first = to_review(500, in_march(16), 20, [], total: 1)
-    expect status == saved and (meanwhile == no_more or meanwhile == first)
-    expect next_after_the_twenty() == first
+test "one of only sensitive birds doesn't hold a reviewer back, since that would show it" {
+  with_twenty_outings(() => {
+    expect review_while_saving([5]) == to_review(900, in_march(16), 20, [], total: 1)
   })
 }
 

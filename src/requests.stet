@@ -117,7 +117,9 @@ fn carry_out(setup: Setup, request: Signed) -> Reply fails Refusal {
 
   match protocol.parse_request(request.body) {
     :submit(id, checklist) => {
-      _arrival = Arrivals.add(Clock.now())
+      // A blank checklist is never listed, and holding a reviewer back would show that it was sent.
+      is_blank = checklist.shown_species(setup.catalog).is_empty()
+      _arrival = if is_blank { none } else { Arrivals.add(Clock.now()) }
       in_turn(Submissions, () => submit(setup, id, checklist))
     }
     :ask(question) => in_turn(Questions, () => ask(setup.catalog, question))
@@ -131,7 +133,9 @@ fn ask(catalog: Catalog, question: Question) -> Reply fails nothing {
     any arrivals.settled_until() returned now { answer.is_right(saved, catalog, now, question) }
   }
 
-  // This comes first, so that the state has every checklist that came in before it.
+  // So the state has every checklist that came in before `now`.
+  claim before saved_state.Database<State>.state(_) { arrivals.settled_until() returned _ }
+
   now = arrivals.settled_until()
   saved = database.state()
   :answered(serving.yielding_cancelable(() => answers.answer(saved, catalog, now, question)))
