@@ -79,5 +79,7 @@ proof fn sum_by_id(
   claim merged.values().sum(of_outing) == method.outing_ids(reports).sum(of_id)
 
   method.sum_over_more_ids(merged.keys(), method.outing_ids(reports), of_id)
+
+  // Each outing adds what its id does.
   prove merged.values().sum(of_outing) == merged.keys().sum(of_id)
 }
