@@ -319,6 +319,10 @@ fn State.add_from_cells(
 
     (outing, saved) = (row.key().0.outing, row.value())
     if not sources.has(outing, saved.visit.date) { continue }
+
+    // On a mountain most are too high or too low, which is quicker to tell than their distance.
+    if (here.elevation - saved.visit.elevation).abs() >= reach.height { continue }
+
     report = saved.report(outing, here, reach, catalog) else continue
     found.add(@rulings.apply_to(report) else continue)
   }

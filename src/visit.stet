@@ -89,6 +89,8 @@ pub fn gaps_between(a: Visit, b: Visit) -> Gaps {
     and (a.point().y - b.point().y).abs() <= result.distance
     and (a.point().z - b.point().z).abs() <= result.distance
 
+  claim result.height == (a.elevation - b.elevation).abs()
+
   Gaps {
     distance: meters_between(a.point(), b.point()),
     height: (a.elevation - b.elevation).abs(),
