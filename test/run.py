@@ -7,7 +7,6 @@ import concurrent.futures
 import contextlib
 import datetime
 import functools
-import itertools
 import os
 import pathlib
 import random
@@ -80,13 +79,16 @@ def patiently(request, *args):
 
 
 def submit_all(here, checklists):
-    """Each is an outing, an observer and a species list, in bytes. They're sent 32 at a time."""
-    phone, checklists = new_phone(), iter(checklists)
+    """Each is an outing, an observer and a species list, in bytes. Several are kept under way at once."""
+    phone, under_way = new_phone(), 0
     phone.socket.settimeout(30)
-    while batch := list(itertools.islice(checklists, 32)):
-        for outing, observer, birds in batch:
-            phone.socket.send(phone.datagram(b"\1" + here + struct.pack(">QIHH?", outing, observer, 0, 60, True) + birds))
-        assert all(phone.socket.recv(2048)[12] == demo.SAVED for _ in batch)
+    for outing, observer, birds in checklists:
+        phone.socket.send(phone.datagram(b"\1" + here + struct.pack(">QIHH?", outing, observer, 0, 60, True) + birds))
+        under_way += 1
+        if under_way == (64 if len(birds) < 500 else 8):  # More could overflow the socket's buffer.
+            assert phone.socket.recv(2048)[12] == demo.SAVED
+            under_way -= 1
+    assert all(phone.socket.recv(2048)[12] == demo.SAVED for _ in range(under_way))
 
 
 def at_once(questions):
@@ -239,10 +241,10 @@ def check_memory_of_questions():
         dice = random.Random(seed)
         birds, party = dice.randint(most_birds // 3, most_birds), dice.choice([1, 1, 2, 7])
         lists = [demo.species_list(dice.sample(range(1, birds + 60), birds)) for _ in range(20)]
-        outings = [dice.getrandbits(63) for _ in range((8 << 20) // (200 + 4 * birds) // party)]
+        outings = [dice.getrandbits(63) for _ in range((4 << 20) // (200 + 4 * birds) // party)]
 
-        # Half of this is for the questions, at 8 MB each.
-        with running_server("all.csv", f"shape-{seed}", STET_MEMORY="128M"):
+        # Half of this is for the questions, at 4 MB each.
+        with running_server("all.csv", f"shape-{seed}", STET_MEMORY="64M"):
             submit_all(here, ((outing, observer, dice.choice(lists)) for outing in outings for observer in range(party)))
             new_phone().submit(next_day, 0, 60, [1])
             alone = [ask_once(*question) for question in questions]
@@ -256,9 +258,9 @@ def check_question_too_large():
     write_species_file("all.csv")
     phone, crowded = new_phone(), on_slope(3000)
 
-    with running_server("all.csv", "crowded", STET_MEMORY="64M"):
+    with running_server("all.csv", "crowded", STET_MEMORY="32M"):
         birds = demo.species_list(range(1, 101))
-        submit_all(crowded, ((outing, 1, birds) for outing in range(140_000)))
+        submit_all(crowded, ((outing, 1, birds) for outing in range(50_000)))
         assert is_unavailable(phone.suggest, crowded, 30, [])
         assert phone.suggest(on_slope(300), 30, []) == ((4, False, 0), [])
 
@@ -266,7 +268,7 @@ def check_question_too_large():
         phone.submit(on_slope(300, JULY), 200_000, 60, [QUETZAL])
         phone.submit(on_slope(3000, MARCH + datetime.timedelta(1)), 200_001, 60, [QUETZAL])
         reviewer = new_phone(REVIEW_KEY)
-        assert is_unavailable(reviewer.next_to_review, crowded, 140_000)
+        assert is_unavailable(reviewer.next_to_review, crowded, 50_000)
         assert reviewer.next_to_review(on_slope(3000, MARCH + datetime.timedelta(2)), 0)[0] == on_slope(300, JULY)
 
 
