@@ -95,7 +95,7 @@ A question needs up to about 200 bytes for each checklist within its reach, and 
 | 2 | 900,000 | 1,000,000 |
 | 4 or 8 | 500,000 | 600,000 |
 
-The server goes on taking checklists past those sizes, until they fill 70% of its memory.
+The demo phone resends after a second, so it alone was refused with 1,000,000. The server goes on taking checklists past those sizes, until they fill 70% of its memory.
 
 If `next` keeps getting status 130, restart the server with a higher STET_MEMORY, and ask again. Until then, a reviewer can skip that checklist. The reply doesn't say which it is, so give `next` a higher outing or a later date, until it answers. Note where you were, and go back for what you skipped.
 
@@ -122,13 +122,13 @@ The rules about answers and saving hold once a request gets as far as the search
 - A reviewer gets the first checklist that counts after the one that was given, and only once its date has ended everywhere. It comes with the doubt list of all the birds that count at that outing, place and date. The server says that there are no more only if none is left whose date has ended. It may go by an earlier time than its clock's, to wait for a checklist that's being saved, and choosing that time is only tested.
 - A checklist that a reviewer is given comes before every one whose date hasn't ended. So going on from it skips none that's sent later and on time, unless the server's clock is set back.
 - Its total is the number of different species among those birds, so each counts once however many companions report it, and no hidden or rejected one counts. It's at least 1, and never less than the number of doubtful birds. It always fits in two bytes, and the reply ends with them.
-- A rejected record counts in no answer. At the same time, two servers give the same answers if the same birds count on their checklists and the same ones are accepted, whatever else was sent or ruled. So lifting a ruling restores every answer.
+- A rejected record counts in no answer. Asked at the same moment, two servers give the same answers if the same birds count on their checklists and the same ones are accepted, whatever else was sent or ruled. So lifting a ruling restores every answer.
 - A submission changes no ruling, and a ruling changes no checklist. No ruling affects whether a checklist gets status 129.
 - A ruling gets status 129 exactly when its record has a different one, with the same revision or a later one. Otherwise it replaces just that record's ruling, and is confirmed only after the store says that it's on disk. One on a hidden species never reaches the store.
 - No change to the store can drop a ruling, or alter one without a later revision. That's also checked on every write.
 
 **Sensitive birds.** Take two servers with one species file, whose checklists differ only in hidden records, and whose rulings differ only on hidden species. Both have had the same corrections.
-- At the same time, they give the same answer to every question, a reviewer's too, and it's encoded as the same bytes.
+- Asked at the same moment, they give the same answer to every question, a reviewer's too, and it's encoded as the same bytes.
 - Send each the same checklist, even with different sensitive birds, and both save it or both give status 129. They then still differ only in hidden records. Status 132 is given only for an unlisted species, and never for a sensitive one.
 - Send each the same ruling on an ordinary species, and both save it or both give status 129. They still differ only in those ways.
 - All this holds even if only one of them has a blank checklist at revision 0, complete or not. A blank one at a later revision looks like any other that takes a checklist back (see NOTES.md), whatever its place, date, minutes and completeness.
