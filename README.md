@@ -54,14 +54,14 @@ A mistake vouches for itself in a judgment, once it's saved. A check still doubt
 
 `next` lists a checklist only once its date has ended everywhere on Earth, at 12:00 UTC on the next day. So a reviewer who has caught up misses none that's sent by then. A reviewer must still go back for one that's sent or corrected after that time, by giving `next` an earlier date.
 
-The species file is CSV, with the columns `id` (1 to 65,535) and `status` (`ordinary` or `sensitive`). The server ignores any others. No cell may have a line break, since two ditto marks (") would then join their rows. If one does, the server exits with code 2, and names the line where the first such row begins. To mark a species, edit the file and restart the server, which also hides the records that it already has. SIGTERM stops it.
+The species file is CSV, with the columns `id` (1 to 65,535) and `status` (`ordinary` or `sensitive`). The server ignores any others. No cell may have a line break, since two ditto marks (") would then join their rows. If one does, the server exits with code 2, and names the line where the first such row begins. The only way to mark or unmark a species is to edit the file and restart the server, and that applies to the records that it already has. A species that's dropped from the file is hidden like a sensitive one. Its records are kept, and count again once it's listed as ordinary. SIGTERM stops the server.
 
 Data from before checklists had slots (src/state.stet) is upgraded at startup. An older build can't read it after that, so take a backup first. Nor can a build from before rulings read data that has one.
 
 Requests are signed but not encrypted, and replies are neither. Someone who can watch the network can read a checklist as it's sent, sensitive birds included. Someone who records a request can send it again, with no key, to get its answer, even a reviewer's, get its checklist or ruling saved or crowd out other questions. Someone who can alter the traffic can tell a phone that its checklist or ruling was saved. The remedy for all of these is a VPN, so use one on a network that you don't trust.
 
 ## How it estimates
-The search takes the first of these reaches that has enough evidence, which is 20 complete outings with a total weight of at least 2. If none has, it uses the last, and the reply says that there were too few.
+The search takes the first of these reaches that has enough evidence, which is 20 complete outings with a total weight of at least 2. If none has, it uses the last, and the reply says that there were too few. Once it has widened to take in a busy place, that can outweigh a few nearer checklists.
 
 | Reach | Distance under | Height under | Time of year under |
 |-|-|-|-|
@@ -95,7 +95,7 @@ A question needs up to about 200 bytes for each checklist within its reach, and 
 | 2 | 900,000 | 1,000,000 |
 | 4 or 8 | 500,000 | 600,000 |
 
-The demo phone resends after a second, so it alone was refused with 1,000,000. The server goes on taking checklists past those sizes, until they fill 70% of its memory.
+The demo phone resends after a second, so it alone was refused with 1,000,000. The server goes on taking checklists past those sizes, until they fill 70% of its memory, or it can't see 16 MiB free on its disk. Submissions and rulings then get status 130, and questions are still answered if they fit.
 
 If `next` keeps getting status 130, restart the server with a higher STET_MEMORY, and ask again. Until then, a reviewer can skip that checklist. The reply doesn't say which it is, so give `next` a higher outing or a later date, until it answers. Note where you were, and go back for what you skipped.
 
