@@ -22,6 +22,10 @@ table Offset    | microdegrees_north: Int | meters_up: Int | days_later: Int {
 }
 
 type FewSpecies = Int where 1 <= it <= 7
+
+// The other two, 5 and 6, are sensitive.
+const ordinary: List<FewSpecies> = [1, 2, 3, 4, 7]
+
 type FewOutings = Int where 0 <= it <= 30
 
 // One observer's checklists, which are all alike, for outings `first` to `last`. Several observers'
@@ -79,11 +83,11 @@ fn answer_later(state: State, question: Question) -> Answer {
   )
 }
 
-// Returns the suggestions, and then the answer about each species from 1 to 8.
+// Returns the suggestions, and then the answer about each species from 1 to 7, and an unknown one.
 fn all_answers(world: [Series]) -> List<Answer> {
   state = state_of(world)
   questions = [Question.suggest(monteverde, 30, [])]
-    + List.filled_by(8, i => Question.judge(monteverde, 1 + i))
+    + [1, 2, 3, 4, 5, 6, 7, 61].map(species => Question.judge(monteverde, Species(species)))
   questions.map(question => answer_later(state, question))
 }
 
@@ -97,7 +101,7 @@ const model_reaches: List<(Int, Int, Int)> = [
   (100_000, 500, 184),
 ]
 
-fn is_ordinary(species: Int) -> Bool { species <= 5 }
+fn is_ordinary(species: Int) -> Bool { ordinary.any(it => it == species) }
 
 fn model_weight(series: Series, level: Int) -> Int {
   if not series.species.any(is_ordinary) { return 0 }
@@ -204,8 +208,8 @@ test "suggestions agree with the model" (
   count: Count,
 ) {
   level = model_level(world)
-  birds = List
-    .filled_by(5, i => Suggestion { species: 1 + i, chance: model_chance(world, level, 1 + i) })
+  birds = ordinary
+    .map(species => Suggestion { species, chance: model_chance(world, level, species) })
     .filter(bird => bird.chance > 0 and not seen.any(species => species == bird.species))
     .sorted_by(bird => -bird.chance)
 
@@ -307,7 +311,7 @@ fn Review.doubt_list(self, at: OutingVisit, birds: [Species]) -> DoubtList {
       .filter(draft => draft.outing != at.outing and draft.visit.date.is_before(at.visit.date))
   )
   var found = List<Doubt>(), basis: Basis? = none
-  for species in 1..=5 {
+  for species in ordinary {
     :judgment(rests_on, judgment) =
       answer_later(earlier, :judge(at.visit, species)) else panic("it's an ordinary species")
     basis = rests_on
@@ -375,7 +379,7 @@ test "from any start, a reviewer gets just the model's checklists, in its order"
   for alike in left.chunks_by(draft => (draft.outing, draft.visit)) {
     at = OutingVisit { outing: alike[0].outing, visit: alike[0].visit }
     birds = alike.flat_map(draft => copy draft.species)
-    total = [1, 2, 3, 4, 5].count(species => birds.has(species))
+    total = ordinary.count(species => birds.has(species))
     expect answer(state, phone.catalog(), noon.moment(), :next_to_review(after))
       == :to_review(at, review.doubt_list(at, birds), total)
     after = at
@@ -402,7 +406,7 @@ test "every answer is the same if each checklist has a companion's copy" (world:
 test "an incomplete checklist never lowers a chance" (world: List<Series>, extra: Series) {
   before = all_answers(world)
   after = all_answers(world + [Series { ..extra, is_complete: false }])
-  for species in 1..=5 {
+  for species in ordinary {
     :judgment(old_basis, old_judgment) = before[species] else panic("it's an ordinary species")
     :judgment(new_basis, new_judgment) = after[species] else panic("it's an ordinary species")
     expect new_basis == old_basis and new_judgment.chance >= old_judgment.chance

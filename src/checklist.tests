@@ -6,12 +6,12 @@ fn report_of(draft: Draft) -> Report? {
 }
 
 test "a report leaves out sensitive and unlisted species" {
-  expect report_of(Draft { species: [1, 6, 8] })
+  expect report_of(Draft { species: [1, 5, 61] })
     == Report { outing: 1, weight: ideal_hour, is_complete: true, species: [1] }
 }
 
 test "a checklist with no ordinary species has no report, whether it's complete or not" {
-  species = each<List<Species>>([], [6], [7, 8])
+  species = each<List<Species>>([], [5], [6, 61])
   expect report_of(Draft { species, is_complete: each(true, false) }) is none
 }
 
@@ -21,7 +21,7 @@ test "a checklist that's out of reach has no report" {
 
 // Any checklist, with its species swapped for some that are sensitive or unlisted, or for none.
 fn blank(draft: Draft, revision: u16) -> Checklist {
-  Draft { ..draft, revision, species: each<List<Species>>([], [6], [7, 8]) }.checklist()
+  Draft { ..draft, revision, species: each<List<Species>>([], [5], [6, 61]) }.checklist()
 }
 
 test "only the revision of a blank checklist decides what's refused" (

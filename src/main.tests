@@ -30,7 +30,7 @@ fn with_server(scenario: fn()) {
   scenarios.run(
     main,
     settings: arguments.words().list() + [key_setting, review_key_setting],
-    files: [("species.csv", phone.species_file)],
+    files: [("species.csv", phone.species_file())],
     scenario,
   )
 }
@@ -76,16 +76,16 @@ test "a sighting is flagged if it's rare or unrecorded, once there's enough to g
 
 test "a sighting of a sensitive species is never judged, whether it's been found here or not" {
   with_server(() => {
-    expect submit(Draft { species: [6] }) == saved
-    expect judge(6) == withheld and judge(7) == withheld
-    expect judge(8) == unknown_species
+    expect submit(Draft { species: [5] }) == saved
+    expect judge(5) == withheld and judge(6) == withheld
+    expect judge(61) == unknown_species
   })
 }
 
 test "suggestions leave out the birds that were seen and the sensitive ones" {
   with_server(() => {
     expect suggest([]) == [2, 4, 0, 0, 0, 0, 0]
-    for draft in phone.repeated(20, Draft { species: [1, 2, 6] }) { expect submit(draft) == saved }
+    for draft in phone.repeated(20, Draft { species: [1, 2, 5] }) { expect submit(draft) == saved }
 
     // The chance is 20 / 20.1, which is 9,951 or 0x26df.
     expect suggest([1]) == [2, 0, 1, 0, 0, 0, 20, 0, 2, 0x26, 0xdf]
@@ -111,7 +111,7 @@ test "marking a species sensitive hides the records that were already saved" {
   scenarios.run(
     main,
     settings: arguments.words().list() + [key_setting],
-    files: [("species.csv", phone.species_file), ("marked.csv", marked)],
+    files: [("species.csv", phone.species_file()), ("marked.csv", marked)],
     () => {
       with_no_records = suggest([])
       expect submit(Draft { is_complete: false, species: [1] }) == saved
@@ -135,7 +135,7 @@ test "a checklist can be resent and corrected, and a late copy doesn't undo the 
 }
 
 test "resending a checklist with a guess at its sensitive birds doesn't say if the guess is right" {
-  (found, guess) = (each<List<Species>>([1], [1, 6]), each<List<Species>>([1], [1, 6], [1, 7]))
+  (found, guess) = (each<List<Species>>([1], [1, 5]), each<List<Species>>([1], [1, 5], [1, 6]))
   with_server(() => {
     expect submit(Draft { species: found }) == saved
     expect submit(Draft { species: guess }) == saved
@@ -144,7 +144,7 @@ test "resending a checklist with a guess at its sensitive birds doesn't say if t
 }
 
 test "nor does it on a full or failing disk, where a resend that saved nothing would stand out" {
-  (found, guess) = (each<List<Species>>([1], [1, 6]), each<List<Species>>([1], [1, 6]))
+  (found, guess) = (each<List<Species>>([1], [1, 5]), each<List<Species>>([1], [1, 5]))
   with_server(() => {
     expect submit(Draft { species: found }) == saved
     set_disk_fault(each(:full, :error))
@@ -158,9 +158,9 @@ fn set_free_disk(bytes: Size) {
 }
 
 test "nor does a correction on a full disk, where one that frees a slot would stand out" {
-  guess = each<List<Species>>([1, 6], [1, 7])
+  guess = each<List<Species>>([1, 5], [1, 6])
   with_server(() => {
-    expect submit(Draft { species: [1, 6] }) == saved
+    expect submit(Draft { species: [1, 5] }) == saved
     expect submit(Draft { species: guess }) == saved
     set_free_disk(0)
     expect submit(Draft { revision: 1, species: [1] }) == unavailable
@@ -176,7 +176,7 @@ test "a checklist of only sensitive birds can't be found by reusing its id" {
   }
 
   with_server(() => {
-    expect submit(Draft { is_complete: each(true, false), species: [6] }) == saved
+    expect submit(Draft { is_complete: each(true, false), species: [5] }) == saved
     expect submit(guess) == saved
   })
 }
@@ -184,26 +184,26 @@ test "a checklist of only sensitive birds can't be found by reusing its id" {
 test "a correction of only sensitive birds doesn't say if a guess at its place is right" {
   guess = Visit { ..monteverde, latitude: each(monteverde.latitude, 9_550_000) }
   with_server(() => {
-    expect submit(Draft { revision: 1, is_complete: false, species: [6] }) == saved
+    expect submit(Draft { revision: 1, is_complete: false, species: [5] }) == saved
     expect submit(Draft { revision: 1, is_complete: false, visit: guess }) == saved
   })
 }
 
 test "confirmed checklists that differ only in sensitive birds are all kept, until a correction" {
-  unmarked = phone.species_file.replace("sensitive", "ordinary")
+  unmarked = phone.species_file(sensitive: [])
   scenarios.run(
     main,
     settings: arguments.words().list() + [key_setting],
-    files: [("species.csv", phone.species_file), ("unmarked.csv", unmarked)],
+    files: [("species.csv", phone.species_file()), ("unmarked.csv", unmarked)],
     () => {
-      expect submit(Draft { is_complete: false, species: [7] }) == saved
+      expect submit(Draft { is_complete: false, species: [6] }) == saved
       expect submit(Draft { species: [1] }) == saved
-      expect submit(Draft { species: [1, 6] }) == saved
+      expect submit(Draft { species: [1, 5] }) == saved
       expect submit(Draft { species: [1] }) == saved
 
       // They're one outing, so each chance is 1 / 1.1, which is 0x2383.
       restart_with("unmarked.csv")
-      expect suggest([1]) == [2, 4, 0, 0, 0, 0, 1, 0, 6, 0x23, 0x83, 0, 7, 0x23, 0x83]
+      expect suggest([1]) == [2, 4, 0, 0, 0, 0, 1, 0, 5, 0x23, 0x83, 0, 6, 0x23, 0x83]
       expect submit(Draft { revision: 1, species: [1] }) == saved
       expect suggest([1]) == [2, 4, 0, 0, 0, 0, 1]
     },
@@ -219,12 +219,12 @@ test "a checklist that was taken back isn't restored by a late copy" {
 
 test "a checklist with an unknown species or a future date isn't saved" {
   with_server(() => {
-    expect submit(Draft { species: [1, 8] }) == unknown_species
+    expect submit(Draft { species: [1, 61] }) == unknown_species
     far_future = Visit { ..monteverde, date: time.Date { year: 9999, month: 12, day: 31 } }
     expect submit(Draft { visit: far_future, species: [1] }) == future_date
 
     // Either of those would supersede this one, had it been saved.
-    expect submit(Draft { species: [2, 6] }) == saved
+    expect submit(Draft { species: [2, 5] }) == saved
   })
 }
 
@@ -431,30 +431,20 @@ test "a saved checklist stops counting once the species file leaves it no ordina
 
 // ## Doubtful birds
 
-// Lists species 1 to 60.
-fn sixty_species(sensitive: [Species]) -> Text {
-  var file = "id,status\n"
-  for id in 1..=60 {
-    file.add("{id},{if sensitive.has(Species(id)) { "sensitive" } else { "ordinary" }}\n")
-  }
-
-  file
-}
-
 fn in_march(day: Int) -> Visit { Visit { ..nest, date: nest.date.with_day(day) } }
 
 fn on_day(day: Int, outing: u64, take species: List<Species>) -> Draft {
   Draft { outing, visit: in_march(day), species }
 }
 
-// Only species 5 is sensitive, and outings 1 to 20 are saved on the 15th, each with species 16.
+// Outings 1 to 20 are saved on the 15th, each with species 16.
 fn with_twenty_outings(scenario: fn()) {
   scenarios.run(
     main,
     settings: arguments.words().list() + [key_setting, review_key_setting],
     files: [
-      ("species.csv", sixty_species([5])),
-      ("14-sensitive.csv", sixty_species([5, 14])),
+      ("species.csv", phone.species_file()),
+      ("14-sensitive.csv", phone.species_file(sensitive: [5, 6, 14])),
       ("only-16.csv", "id,status\n16,ordinary\n"),
     ],
     () => {
@@ -692,7 +682,7 @@ test "with no reviewers' key, nobody can review or rule" {
   scenarios.run(
     main,
     settings: arguments.words().list() + [key_setting],
-    files: [("species.csv", phone.species_file)],
+    files: [("species.csv", phone.species_file())],
     () => {
       expect send(body, key: each(phone.guides_key, phone.reviewers_key, "")) == bad_signature
     },
@@ -966,13 +956,13 @@ table Birds    | ordinary: List<Species> | sensitive: List<Species> {
   no_birds     | []                      | []
   common       | [1]                     | []
   other_common | [2]                     | []
-  secret       | []                      | [6]
-  both         | [1]                     | [7]
+  secret       | []                      | [5]
+  both         | [1]                     | [6]
 }
 
 table RuledOn | id: Species {
   common      | 1
-  secret      | 7
+  secret      | 6
 }
 
 type Step =
@@ -1094,7 +1084,7 @@ test "SIGTERM stops the server promptly" {
 }
 
 test "the server doesn't start without a key that's long enough" {
-  scenarios.run(main, autostart: false, files: [("species.csv", phone.species_file)], () => {
+  scenarios.run(main, autostart: false, files: [("species.csv", phone.species_file())], () => {
     expect scenarios.run_command("{each("", "BIRDS_KEY=short")} {arguments}").exit_code == 2
   })
 }
@@ -1102,7 +1092,7 @@ test "the server doesn't start without a key that's long enough" {
 // A scene can't begin with a short one, so test/run.py tries that.
 test "the server doesn't start if the reviewers' key is the guides' key, however it's written" {
   key = each("0123456789abcdef", "hex:30313233343536373839616263646566")
-  scenarios.run(main, autostart: false, files: [("species.csv", phone.species_file)], () => {
+  scenarios.run(main, autostart: false, files: [("species.csv", phone.species_file())], () => {
     ended = scenarios.run_command("BIRDS_KEY=0123456789abcdef BIRDS_REVIEW_KEY={key} {arguments}")
     expect ended.exit_code == 2 and ended.stderr.contains("BIRDS_REVIEW_KEY")
   })

@@ -13,19 +13,18 @@ import ./weights { Minutes, Weight, ideal_hour }
 pub const guides_key = "the guides' key, which is for tests alone"
 pub const reviewers_key = "the reviewers' key, which is for tests alone"
 
-// Species 1 to 5 are ordinary, 6 and 7 are sensitive, and 8 is unknown.
-pub const species_file = """
-  id,status
-  1,ordinary
-  2,ordinary
-  3,ordinary
-  4,ordinary
-  5,ordinary
-  6,sensitive
-  7,sensitive
-  """
+// Lists species 1 to 60, so 61 is unknown. Unless a test says otherwise, 5 and 6 are sensitive.
+pub fn species_file(sensitive: [Species] = [5, 6], dropped: [Species] = []) -> Text {
+  var file = "id,status\n"
+  for id in 1..=60 {
+    if dropped.has(id) { continue }
+    file.add("{id},{if sensitive.has(id) { "sensitive" } else { "ordinary" }}\n")
+  }
 
-pub fn catalog() -> Catalog { Catalog.parse(species_file) }
+  file
+}
+
+pub fn catalog() -> Catalog { Catalog.parse(species_file()) }
 
 pub const monteverde = Visit {
   latitude: 10_302_000,

@@ -43,7 +43,7 @@ test "a search of earlier checklists leaves out the outing's own, and those of i
     Draft { outing: 2, visit: on(2019, 3, 16), species: [2] },
     Draft { outing: 3, visit: on(2020, 3, 15), species: [3] },
     Draft { outing: 4, visit: on(2021, 3, 14), species: [4] },
-    Draft { outing: 5, visit: on(2020, 3, 14), species: [5] },
+    Draft { outing: 5, visit: on(2020, 3, 14), species: [7] },
   ]
   found = search_among(drafts, :earlier(other_than: 5, before: monteverde.date))
   expect found.evidence.recorded_species().sorted() == [1, 2]

@@ -41,7 +41,7 @@ test "a checklist whose place is corrected is found only at the new one" {
 
 fn breaks_a_rule(change: fn(edit State)) -> Bool {
   before =
-    phone.state_with([Draft { revision: 1, species: [1] }, Draft { revision: 1, species: [1, 6] }])
+    phone.state_with([Draft { revision: 1, species: [1] }, Draft { revision: 1, species: [1, 5] }])
   var after = copy before, tx = saved_state.fake_tx("", Moment.epoch())
   change(edit after)
   saved_state.run_rules(before, after, edit tx)
@@ -59,13 +59,13 @@ test "the store refuses to lose a checklist, unless a later revision takes its p
 }
 
 test "resending takes no more room, and a correction frees every slot" {
-  twins: List<Draft> = [Draft { species: [1] }, Draft { species: [1, 6] }]
+  twins: List<Draft> = [Draft { species: [1] }, Draft { species: [1, 5] }]
   expect phone.state_with(twins + twins).checklists.size() == 2
   expect phone.state_with(twins + [Draft { revision: 1 }]).checklists.size() == 1
 }
 
 test "a rejected bird is left off every checklist of its outing, until that's lifted" {
-  drafts = [Draft { species: [1, 2] }, Draft { observer: 2, species: [1, 6] }]
+  drafts = [Draft { species: [1, 2] }, Draft { observer: 2, species: [1, 5] }]
   var state = phone.state_with(drafts)
   before = on_trail(state, monteverde)
   expect state.rule((1, 1), Ruling { revision: 0, decision: :rejected })
