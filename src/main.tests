@@ -61,48 +61,11 @@ fn suggest(seen: [Species]) -> List<u8> { send(phone.suggest_body(monteverde, 30
 
 fn judge(species: Species) -> List<u8> { send(phone.judge_body(monteverde, species)) }
 
-test "a sighting is flagged if it's rare or unrecorded, once there's enough to go on" {
-  with_server(() => {
-    expect judge(3) == [3, 4, 0, 0, 0, 0, 0, 0, 4, 0, 0, 0, 0, 0, 0]
-    for draft in phone.repeated(20, Draft { species: [1] }) { expect submit(draft) == saved }
-    expect submit(Draft { outing: 99, is_complete: false, species: [2] }) == saved
-
-    // The chances are 20 / 20.1, and 0.25 / 20.35, which is 123.
-    expect judge(1) == [3, 0, 1, 0, 0, 0, 20, 0, 0, 0x26, 0xdf, 0, 0, 0, 20]
-    expect judge(2) == [3, 0, 1, 0, 0, 0, 20, 1, 2, 0, 123, 0, 0, 0, 1]
-    expect judge(3) == [3, 0, 1, 0, 0, 0, 20, 1, 3, 0, 0, 0, 0, 0, 0]
-  })
-}
-
 test "a sighting of a sensitive species is never judged, whether it's been found here or not" {
   with_server(() => {
     expect submit(Draft { species: [5] }) == saved
     expect judge(5) == withheld and judge(6) == withheld
     expect judge(61) == unknown_species
-  })
-}
-
-test "suggestions leave out the birds that were seen and the sensitive ones" {
-  with_server(() => {
-    expect suggest([]) == [2, 4, 0, 0, 0, 0, 0]
-    for draft in phone.repeated(20, Draft { species: [1, 2, 5] }) { expect submit(draft) == saved }
-
-    // The chance is 20 / 20.1, which is 9,951 or 0x26df.
-    expect suggest([1]) == [2, 0, 1, 0, 0, 0, 20, 0, 2, 0x26, 0xdf]
-  })
-}
-
-test "a party whose phones all submit at once, and then resend, counts as one outing" {
-  with_server(() => {
-    simulate(only: [], () => {
-      _ = tasks.map_index(3, i => {
-        draft = Draft { observer: u32(i), species: [1, 1 + i] }
-        for _ in 0..2 { expect submit(draft, "phone-{i}") == saved }
-      })
-    })
-
-    // Each chance is 1 / 1.1, which is 9,091 or 0x2383.
-    expect suggest([3]) == [2, 4, 0, 0, 0, 0, 1, 0, 1, 0x23, 0x83, 0, 2, 0x23, 0x83]
   })
 }
 

@@ -1,0 +1,86 @@
+// What the scenes share. A scene runs the real main on a simulated network, disk and clock.
+//
+// Species 1 to 60 are listed, and 5 and 6 are sensitive. Unless a scene says otherwise, everything
+// is at one spot, on March 15.
+import time
+import server/scenarios
+import ../main
+import ../phone { Draft }
+import ../species { Species }
+import ../visit { Visit }
+import ./replies { saved }
+
+// ## The server
+
+pub const arguments = "--listen 127.0.0.1:8090 --species species.csv --data data"
+
+const guides_setting: Text = "BIRDS_KEY={phone.guides_key}"
+const reviewers_setting: Text = "BIRDS_REVIEW_KEY={phone.reviewers_key}"
+
+pub fn with_server(
+  species_file: Str = phone.species_file(),
+  keys: [Str] = [guides_setting, reviewers_setting],
+  scene: fn(),
+) {
+  scenarios.run(
+    main.main,
+    settings: arguments.words().list() + keys,
+    files: [("species.csv", species_file)],
+    scene,
+  )
+}
+
+// ## Checklists
+
+pub fn in_march(day: Int) -> Visit {
+  Visit {
+    latitude: 9_500_000,
+    longitude: -83_700_000,
+    elevation: 1_500,
+    date: time.Date.of(2026, 3, day) else panic("that's a day in March"),
+  }
+}
+
+// A checklist that took an hour.
+pub fn walk(
+  take species: List<Species>,
+  outing: u64 = 1,
+  observer: u32 = 1,
+  revision: u16 = 0,
+  at: Visit = in_march(15),
+  is_complete: Bool = true,
+) -> Draft {
+  Draft { outing, observer, revision, visit: at, is_complete, species }
+}
+
+// ## Requests
+
+// Returns the datagram that comes back, which is empty if none does.
+pub fn exchange(datagram: [u8], client: Str = "phone") -> List<u8> {
+  scenarios.udp_connect_to(client, 8090)
+  scenarios.write_bytes(client, datagram, 10s).bytes()
+}
+
+// Returns the reply from its status on, as all of those below do. It's empty if there's no reply.
+pub fn send(body: [u8], client: Str = "phone", key: Str = phone.guides_key) -> List<u8> {
+  reply = exchange(phone.datagram(7, body, key), client)
+  if reply.is_empty() { return [] }
+  expect reply.starts_with("BRA1\0\0\0\0\0\0\0\u{7}")
+  copy reply[replies.header_size..]
+}
+
+pub fn submit(draft: Draft, client: Str = "phone") -> List<u8> {
+  send(phone.submit_body(draft), client)
+}
+
+pub fn save_all(drafts: [Draft]) {
+  for draft in drafts { expect submit(draft) == saved }
+}
+
+pub fn suggest(seen: [Species] = [], at: Visit = in_march(15), client: Str = "phone") -> List<u8> {
+  send(phone.suggest_body(at, 30, seen), client)
+}
+
+pub fn judge(species: Species, at: Visit = in_march(15)) -> List<u8> {
+  send(phone.judge_body(at, species))
+}

@@ -1,0 +1,62 @@
+// The replies that the scenes expect, from their status on. These are written from PROTOCOL.md, and
+// share nothing with the code that encodes a reply.
+
+// A reply has this many bytes before its status.
+pub const header_size = 12
+
+pub const saved: List<u8> = [1]
+pub const withheld: List<u8> = [4]
+pub const no_more: List<u8> = [7]
+pub const malformed: List<u8> = [128]
+pub const superseded: List<u8> = [129]
+pub const unavailable: List<u8> = [130]
+pub const bad_signature: List<u8> = [131]
+pub const unknown_species: List<u8> = [132]
+pub const future_date: List<u8> = [133]
+
+pub data Basis { reach: u8, is_enough: Bool, complete_outings: u32 }
+
+// The narrowest search found this many complete outings, which was enough.
+pub fn enough(complete_outings: u32) -> Basis {
+  Basis { reach: 0, is_enough: true, complete_outings }
+}
+
+// Even the widest search found only this many.
+pub fn too_few(complete_outings: u32) -> Basis {
+  Basis { reach: 4, is_enough: false, complete_outings }
+}
+
+fn Basis.bytes(self) -> List<u8> {
+  concat([[@reach, if @is_enough { 1 } else { 0 }], @complete_outings.be_bytes()])
+}
+
+// A species, and its chance in hundredths of a percent. A bird that's on the only outing has
+// 1 / 1.1, which is 9,091.
+pub type Bird = (u16, u16)
+
+fn bytes_of(birds: [Bird]) -> List<u8> {
+  birds.flat_map(((species, chance)) => concat([species.be_bytes(), chance.be_bytes()]))
+}
+
+pub fn suggestions(basis: Basis, birds: [Bird]) -> List<u8> {
+  concat([[2], basis.bytes(), bytes_of(birds)])
+}
+
+pub table Verdict | second_look: u8 | code: u8 {
+  expected        | 0               | 0
+  uncommon        | 0               | 1
+  rare            | 1               | 2
+  unrecorded      | 1               | 3
+  cannot_tell     | 0               | 4
+}
+
+// `outings` is the number that reported the species.
+pub fn judgment(basis: Basis, verdict: Verdict, chance: u16 = 0, outings: u32 = 0) -> List<u8> {
+  concat([
+    [3],
+    basis.bytes(),
+    [verdict.second_look, verdict.code],
+    chance.be_bytes(),
+    outings.be_bytes(),
+  ])
+}
