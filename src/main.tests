@@ -86,17 +86,6 @@ test "marking a species sensitive hides the records that were already saved" {
   )
 }
 
-test "a checklist can be resent and corrected, and a late copy doesn't undo the correction" {
-  with_server(() => {
-    original = Draft { species: [1, 2] }
-    expect submit(original) == saved
-    expect submit(original) == saved
-    expect submit(Draft { species: [1] }) == superseded
-    expect submit(Draft { revision: 1, species: [1] }) == saved
-    expect submit(original) == superseded
-  })
-}
-
 test "resending a checklist with a guess at its sensitive birds doesn't say if the guess is right" {
   (found, guess) = (each<List<Species>>([1], [1, 5]), each<List<Species>>([1], [1, 5], [1, 6]))
   with_server(() => {
@@ -171,77 +160,6 @@ test "confirmed checklists that differ only in sensitive birds are all kept, unt
       expect suggest([1]) == [2, 4, 0, 0, 0, 0, 1]
     },
   )
-}
-
-test "a checklist that was taken back isn't restored by a late copy" {
-  with_server(() => {
-    expect submit(Draft { revision: 1, is_complete: false }) == saved
-    expect submit(Draft { species: [1] }) == superseded
-  })
-}
-
-test "a checklist with an unknown species or a future date isn't saved" {
-  with_server(() => {
-    expect submit(Draft { species: [1, 61] }) == unknown_species
-    far_future = Visit { ..monteverde, date: time.Date { year: 9999, month: 12, day: 31 } }
-    expect submit(Draft { visit: far_future, species: [1] }) == future_date
-
-    // Either of those would supersede this one, had it been saved.
-    expect submit(Draft { species: [2, 5] }) == saved
-  })
-}
-
-test "a bad request is refused, and a datagram that isn't a request gets no reply" {
-  with_server(() => {
-    expect send([1, 2, 3]) == malformed
-    expect exchange("BRQ1").is_empty()
-    expect exchange(protocol.encode_reply(7, :refused(:malformed))).is_empty()
-  })
-}
-
-test "a request of over 8,192 bytes gets no reply" {
-  with_server(() => {
-    // Each species in the list takes one byte, and the rest of the datagram takes 60.
-    expect not suggest(List.filled_by(8_132, i => Species(1 + i))).is_empty()
-    expect suggest(List.filled_by(8_133, i => Species(1 + i))).is_empty()
-  })
-}
-
-test "a request that's signed with another key, or changed on the way, does nothing" {
-  with_server(() => {
-    body = phone.submit_body(Draft { revision: 9 })
-    expect exchange(phone.datagram(7, body, "a stranger's guess at the key"))[12..] == bad_signature
-
-    genuine = phone.datagram(7, body)
-    for at in 4..genuine.size {
-      var changed = copy genuine
-      changed[at] ^= 1
-      expect exchange(changed)[12..] == bad_signature
-    }
-
-    expect submit(Draft { revision: 0 }) == saved
-  })
-}
-
-test "a stranger's question isn't answered" {
-  with_server(() => {
-    body = each(
-      phone.suggest_body(monteverde, 30, []),
-      phone.judge_body(monteverde, 1),
-      phone.check_body(monteverde, 1, [1]),
-    )
-    expect exchange(phone.datagram(7, body, "a stranger's guess at the key"))[12..] == bad_signature
-  })
-}
-
-test "of the phones that send different checklists under one id at once, only one succeeds" {
-  with_server(() => {
-    replies = simulate(only: [], () => {
-      tasks.map_index(3, i => submit(Draft { species: [1 + i] }, "phone-{i}"))
-    })
-
-    expect replies.sorted() == [saved, superseded, superseded]
-  })
 }
 
 test "a checklist that can't be saved isn't confirmed" {
@@ -621,35 +539,6 @@ test "a ruling outlasts a time when its species is sensitive" {
     restart_with("species.csv")
     expect judge_on(16, 14) == unrecorded(21)
   })
-}
-
-test "each kind of request takes its own key" {
-  with_twenty_outings(() => {
-    expect send(phone.next_body(nest, 0)) == bad_signature
-    expect send(phone.rule_body(1, 16, 0, rejected)) == bad_signature
-    for body in [
-      phone.submit_body(on_day(16, 21, [14])),
-      phone.suggest_body(nest, 30, []),
-      phone.judge_body(nest, 14),
-      phone.check_body(nest, 21, [14]),
-    ] {
-      expect send(body, key: phone.reviewers_key) == bad_signature
-    }
-
-    expect judge_on(16, 14) == unrecorded(20)
-  })
-}
-
-test "with no reviewers' key, nobody can review or rule" {
-  body = each(phone.next_body(monteverde, 0), phone.rule_body(1, 1, 0, rejected))
-  scenarios.run(
-    main,
-    settings: arguments.words().list() + [key_setting],
-    files: [("species.csv", phone.species_file())],
-    () => {
-      expect send(body, key: each(phone.guides_key, phone.reviewers_key, "")) == bad_signature
-    },
-  )
 }
 
 // Outing 1 has species 1 and 2.

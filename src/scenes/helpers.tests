@@ -14,7 +14,7 @@ import ./replies { saved }
 
 pub const arguments = "--listen 127.0.0.1:8090 --species species.csv --data data"
 
-const guides_setting: Text = "BIRDS_KEY={phone.guides_key}"
+pub const guides_setting: Text = "BIRDS_KEY={phone.guides_key}"
 const reviewers_setting: Text = "BIRDS_REVIEW_KEY={phone.reviewers_key}"
 
 pub fn with_server(
@@ -28,6 +28,14 @@ pub fn with_server(
     files: [("species.csv", species_file)],
     scene,
   )
+}
+
+// Outings 1 to 20 are saved, each with species 16, so there's just enough evidence.
+pub fn with_twenty_outings(scene: fn()) {
+  with_server(() => {
+    save_all(phone.repeated(20, walk([16])))
+    scene()
+  })
 }
 
 // ## Checklists
@@ -84,3 +92,7 @@ pub fn suggest(seen: [Species] = [], at: Visit = in_march(15), client: Str = "ph
 pub fn judge(species: Species, at: Visit = in_march(15)) -> List<u8> {
   send(phone.judge_body(at, species))
 }
+
+pub const lifted: u8 = 0
+pub const accepted: u8 = 1
+pub const rejected: u8 = 2

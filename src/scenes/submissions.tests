@@ -1,0 +1,48 @@
+// Sending a checklist, sending it again, correcting it and taking it back.
+import tasks
+import time
+import server/scenarios
+import ../visit { Visit }
+import ./helpers { in_march, submit, walk, with_server }
+import ./replies { future_date, saved, superseded, unknown_species }
+
+with scenarios
+
+test "a checklist can be resent and corrected, and a late copy doesn't undo the correction" {
+  with_server(() => {
+    original = walk([1, 2])
+    expect submit(original) == saved
+    expect submit(original) == saved
+    expect submit(walk([1])) == superseded
+    expect submit(walk([1], revision: 1)) == saved
+    expect submit(original) == superseded
+  })
+}
+
+test "a checklist that was taken back isn't restored by a late copy" {
+  with_server(() => {
+    expect submit(walk([], revision: 1, is_complete: false)) == saved
+    expect submit(walk([1])) == superseded
+  })
+}
+
+test "of the phones that send different checklists under one id at once, only one succeeds" {
+  with_server(() => {
+    statuses = simulate(only: [], () => tasks.map_index(3, i => submit(walk([1 + i]), "phone-{i}")))
+    expect statuses.sorted() == [saved, superseded, superseded]
+  })
+}
+
+fn in_9999(month: Int, day: Int) -> Visit {
+  Visit { ..in_march(15), date: time.Date.of(9999, month, day) else panic("that's a date") }
+}
+
+test "a checklist with an unknown species or a future date isn't saved" {
+  with_server(() => {
+    expect submit(walk([1, 61])) == unknown_species
+    expect submit(walk([1], at: in_9999(12, 31))) == future_date
+
+    // Either of those would supersede this one, had it been saved.
+    expect submit(walk([2, 5])) == saved
+  })
+}
