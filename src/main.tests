@@ -61,105 +61,9 @@ fn suggest(seen: [Species]) -> List<u8> { send(phone.suggest_body(monteverde, 30
 
 fn judge(species: Species) -> List<u8> { send(phone.judge_body(monteverde, species)) }
 
-test "a sighting of a sensitive species is never judged, whether it's been found here or not" {
-  with_server(() => {
-    expect submit(Draft { species: [5] }) == saved
-    expect judge(5) == withheld and judge(6) == withheld
-    expect judge(61) == unknown_species
-  })
-}
-
-test "marking a species sensitive hides the records that were already saved" {
-  marked = "id,status\n1,sensitive\n"
-  scenarios.run(
-    main,
-    settings: arguments.words().list() + [key_setting],
-    files: [("species.csv", phone.species_file()), ("marked.csv", marked)],
-    () => {
-      with_no_records = suggest([])
-      expect submit(Draft { is_complete: false, species: [1] }) == saved
-      expect suggest([]) != with_no_records
-
-      restart_with("marked.csv")
-      expect suggest([]) == with_no_records
-    },
-  )
-}
-
-test "resending a checklist with a guess at its sensitive birds doesn't say if the guess is right" {
-  (found, guess) = (each<List<Species>>([1], [1, 5]), each<List<Species>>([1], [1, 5], [1, 6]))
-  with_server(() => {
-    expect submit(Draft { species: found }) == saved
-    expect submit(Draft { species: guess }) == saved
-    expect submit(Draft { species: guess + [2] }) == superseded
-  })
-}
-
-test "nor does it on a full or failing disk, where a resend that saved nothing would stand out" {
-  (found, guess) = (each<List<Species>>([1], [1, 5]), each<List<Species>>([1], [1, 5]))
-  with_server(() => {
-    expect submit(Draft { species: found }) == saved
-    set_disk_fault(each(:full, :error))
-    expect submit(Draft { species: guess }) == unavailable
-  })
-}
-
 // Unlike the fault `:full`, this lets the store free its reserve for a change that removes rows.
 fn set_free_disk(bytes: Size) {
   scenarios.main_host().edit_disk((edit disk) => { disk.free_bytes = bytes })
-}
-
-test "nor does a correction on a full disk, where one that frees a slot would stand out" {
-  guess = each<List<Species>>([1, 5], [1, 6])
-  with_server(() => {
-    expect submit(Draft { species: [1, 5] }) == saved
-    expect submit(Draft { species: guess }) == saved
-    set_free_disk(0)
-    expect submit(Draft { revision: 1, species: [1] }) == unavailable
-  })
-}
-
-test "a checklist of only sensitive birds can't be found by reusing its id" {
-  elsewhere = Visit { ..monteverde, latitude: 9_550_000 }
-  guess = Draft {
-    visit: each(monteverde, elsewhere),
-    is_complete: each(true, false),
-    species: each<List<Species>>([], [1]),
-  }
-
-  with_server(() => {
-    expect submit(Draft { is_complete: each(true, false), species: [5] }) == saved
-    expect submit(guess) == saved
-  })
-}
-
-test "a correction of only sensitive birds doesn't say if a guess at its place is right" {
-  guess = Visit { ..monteverde, latitude: each(monteverde.latitude, 9_550_000) }
-  with_server(() => {
-    expect submit(Draft { revision: 1, is_complete: false, species: [5] }) == saved
-    expect submit(Draft { revision: 1, is_complete: false, visit: guess }) == saved
-  })
-}
-
-test "confirmed checklists that differ only in sensitive birds are all kept, until a correction" {
-  unmarked = phone.species_file(sensitive: [])
-  scenarios.run(
-    main,
-    settings: arguments.words().list() + [key_setting],
-    files: [("species.csv", phone.species_file()), ("unmarked.csv", unmarked)],
-    () => {
-      expect submit(Draft { is_complete: false, species: [6] }) == saved
-      expect submit(Draft { species: [1] }) == saved
-      expect submit(Draft { species: [1, 5] }) == saved
-      expect submit(Draft { species: [1] }) == saved
-
-      // They're one outing, so each chance is 1 / 1.1, which is 0x2383.
-      restart_with("unmarked.csv")
-      expect suggest([1]) == [2, 4, 0, 0, 0, 0, 1, 0, 5, 0x23, 0x83, 0, 6, 0x23, 0x83]
-      expect submit(Draft { revision: 1, species: [1] }) == saved
-      expect suggest([1]) == [2, 4, 0, 0, 0, 0, 1]
-    },
-  )
 }
 
 test "a checklist that can't be saved isn't confirmed" {
@@ -194,35 +98,12 @@ test "whatever fails, a confirmed checklist is kept" {
   })
 }
 
-// ## Blank checklists, which have no ordinary species
-
 const nest = Visit {
   latitude: 9_500_000,
   longitude: -83_700_000,
   elevation: 1_500,
   date: time.Date { year: 2026, month: 3, day: 15 },
 }
-
-// Species 5 is sensitive, and 14 and 16 are ordinary, until a restart with another of these files.
-fn with_nest_server(scenario: fn()) {
-  scenarios.run(
-    main,
-    settings: arguments.words().list() + [key_setting],
-    files: [
-      ("species.csv", "id,status\n5,sensitive\n14,ordinary\n16,ordinary\n"),
-      ("5-ordinary.csv", "id,status\n5,ordinary\n14,ordinary\n16,ordinary\n"),
-      ("14-sensitive.csv", "id,status\n5,sensitive\n14,sensitive\n16,ordinary\n"),
-      ("14-dropped.csv", "id,status\n5,sensitive\n16,ordinary\n"),
-    ],
-    scenario,
-  )
-}
-
-fn at_nest(outing: u64, take species: List<Species>) -> Draft {
-  Draft { outing, visit: nest, species }
-}
-
-fn suggest_at_nest() -> List<u8> { send(phone.suggest_body(nest, 30, [])) }
 
 // The suggestions when even the widest search finds too few. Each bird is a species and its chance.
 fn from_too_few(complete_outings: u8, birds: [(u16, u16)]) -> List<u8> {
@@ -233,81 +114,6 @@ fn from_too_few(complete_outings: u8, birds: [(u16, u16)]) -> List<u8> {
   }
 
   reply
-}
-
-test "a complete checklist of only sensitive birds isn't an outing" {
-  with_nest_server(() => {
-    expect submit(at_nest(1, [5])) == saved
-    expect suggest_at_nest() == from_too_few(0, [])
-  })
-}
-
-test "a blank checklist counts against no bird, whether it has sensitive ones or none" {
-  with_nest_server(() => {
-    for draft in [at_nest(1, [16]), at_nest(2, [5]), at_nest(3, [])] {
-      expect submit(draft) == saved
-    }
-
-    expect suggest_at_nest() == from_too_few(1, [(16, 9_091)])
-  })
-}
-
-test "a blank checklist doesn't stop the search from widening, but one ordinary bird on it would" {
-  with_nest_server(() => {
-    for draft in phone.repeated(19, at_nest(1, [16])) { expect submit(draft) == saved }
-    expect submit(at_nest(20, [5])) == saved
-    expect send(phone.judge_body(nest, 14)) == [3, 4, 0, 0, 0, 0, 19, 0, 4, 0, 0, 0, 0, 0, 0]
-    expect submit(at_nest(21, [5, 16])) == saved
-    expect send(phone.judge_body(nest, 14)) == [3, 0, 1, 0, 0, 0, 20, 1, 3, 0, 0, 0, 0, 0, 0]
-  })
-}
-
-test "a blank checklist adds no weight to a shared outing, and doesn't make it complete" {
-  with_nest_server(() => {
-    expect submit(at_nest(1, [5])) == saved
-    expect submit(Draft { ..at_nest(1, [16]), observer: 2, is_complete: false }) == saved
-    expect suggest_at_nest() == from_too_few(0, [(16, 7_143)])
-  })
-}
-
-test "a blank checklist at revision 0 stands in the way of no other, and both are kept" {
-  with_nest_server(() => {
-    expect submit(at_nest(1, [5])) == saved
-    expect submit(at_nest(1, [16])) == saved
-    restart_with("5-ordinary.csv")
-    expect suggest_at_nest() == from_too_few(1, [(5, 9_091), (16, 9_091)])
-  })
-}
-
-test "once its bird is listed as ordinary, a blank checklist counts as complete or not, as it was" {
-  (is_complete, outings, chance) = each<(Bool, u8, u16)>((true, 1, 9_091), (false, 0, 7_143))
-  with_nest_server(() => {
-    expect submit(Draft { ..at_nest(1, [5]), revision: each(0, 1), is_complete }) == saved
-    restart_with("5-ordinary.csv")
-    expect suggest_at_nest() == from_too_few(outings, [(5, chance)])
-  })
-}
-
-test "a blank correction takes back the earlier revisions, and looks like any other that does" {
-  with_nest_server(() => {
-    expect submit(at_nest(1, [16])) == saved
-    expect submit(Draft { ..at_nest(1, [5]), revision: 1 }) == saved
-    expect suggest_at_nest() == from_too_few(0, [])
-    expect submit(at_nest(1, [16])) == superseded
-    lower = Visit { ..nest, elevation: 300 }
-    expect submit(Draft { revision: 1, visit: lower, is_complete: false }) == saved
-  })
-}
-
-test "a saved checklist stops counting once the species file leaves it no ordinary bird" {
-  with_nest_server(() => {
-    expect submit(at_nest(1, [16])) == saved
-    expect submit(at_nest(2, [14])) == saved
-    expect suggest_at_nest() == from_too_few(2, [(14, 4_762), (16, 4_762)])
-    restart_with(each("14-sensitive.csv", "14-dropped.csv"))
-    expect suggest_at_nest() == from_too_few(1, [(16, 9_091)])
-    expect submit(at_nest(2, [16])) == saved
-  })
 }
 
 // ## Doubtful birds

@@ -38,6 +38,17 @@ pub fn with_twenty_outings(scene: fn()) {
   })
 }
 
+pub fn restart_with(species_file: Str) {
+  scenarios.main_host()
+    .edit_disk((edit disk) => { disk.files["species.csv"] = copy species_file.bytes })
+  scenarios.start([])
+}
+
+// Unlike the fault `:full`, this lets the store free its reserve for a change that removes rows.
+pub fn set_free_disk(bytes: Size) {
+  scenarios.main_host().edit_disk((edit disk) => { disk.free_bytes = bytes })
+}
+
 // ## Checklists
 
 pub fn in_march(day: Int) -> Visit {
