@@ -66,38 +66,6 @@ fn set_free_disk(bytes: Size) {
   scenarios.main_host().edit_disk((edit disk) => { disk.free_bytes = bytes })
 }
 
-test "a checklist that can't be saved isn't confirmed" {
-  with_server(() => {
-    set_disk_fault(each(:full, :error))
-    expect submit(Draft { species: [1] }) == unavailable
-    set_disk_fault(:ok)
-    expect submit(Draft { species: [2] }) == saved
-  })
-}
-
-test "with under 16 MiB of disk left, questions are answered, and submissions wait for room" {
-  with_server(() => {
-    set_free_disk((16 << 20) - 1)
-    expect submit(Draft { species: [1] }) == unavailable
-    expect suggest([]) == [2, 4, 0, 0, 0, 0, 0]
-    set_free_disk(16 << 20)
-    expect submit(Draft { species: [2] }) == saved
-  })
-}
-
-test "whatever fails, a confirmed checklist is kept" {
-  with_server(() => {
-    reply = simulate(() => submit(Draft { revision: 1, species: [2] }))
-    power_loss()
-    start([])
-    if reply == saved {
-      expect submit(Draft { revision: 0 }, "later") == superseded
-      expect send(phone.suggest_body(monteverde, 30, []), "later")
-        == [2, 4, 0, 0, 0, 0, 1, 0, 2, 0x23, 0x83]
-    }
-  })
-}
-
 const nest = Visit {
   latitude: 9_500_000,
   longitude: -83_700_000,
@@ -162,33 +130,6 @@ fn doubt_list(complete_outings: u8, count: u8, birds: [(u16, u16)]) -> List<u8> 
 
 fn checked(complete_outings: u8, birds: [(u16, u16)]) -> List<u8> {
   concat([[5], doubt_list(complete_outings, u8(birds.size), birds)])
-}
-
-// The judgment of a bird that's on one outing of 21, where its chance is 5.03%.
-const uncommon: List<u8> = [3, 0, 1, 0, 0, 0, 21, 0, 1, 0x01, 0xf7, 0, 0, 0, 1]
-
-test "a mistaken bird stays doubtful once its checklist is saved" {
-  with_twenty_outings(() => {
-    expect check_on(16, 21, [5, 14, 16]) == checked(20, [(14, 0)])
-    expect submit(on_day(16, 21, [5, 14, 16])) == saved
-    for day in [16, 17] {
-      expect check_on(day, 21, [5, 14, 16]) == checked(20, [(14, 0)])
-    }
-
-    expect judge_on(16, 14) == uncommon
-    expect check_on(15, 21, [5, 14, 16]) == [5, 4, 0, 0, 0, 0, 0, 0, 0]
-    expect check_on(16, 21, [61]) == unknown_species
-  })
-}
-
-test "a check counts every doubtful bird, and lists the 30 least likely" {
-  with_twenty_outings(() => {
-    expect submit(on_day(15, 21, [2, 16])) == saved
-    for draft in phone.repeated(39, on_day(15, 22, [16])) { expect submit(draft) == saved }
-    expect check_on(16, 61, [2, 3, 16]) == checked(60, [(3, 0), (2, 167)])
-    expect check_on(16, 61, [2] + List.filled_by(35, i => Species(21 + i)))
-      == concat([[5], doubt_list(60, 36, List.filled_by(30, i => (u16(21 + i), u16(0))))])
-  })
 }
 
 // ## Reviewing
@@ -291,108 +232,6 @@ test "an outing's checklists are reviewed together, unless their places differ" 
     expect next_after(20, in_march(15)) == to_review(21, lower, 20, [(18, 0)], total: 1)
     expect next_after(21, lower) == to_review(21, in_march(16), 20, [(14, 0), (17, 0)], total: 3)
     expect next_after(21, in_march(16)) == no_more
-  })
-}
-
-test "a ruling can be resent, replaced and lifted, and a late copy doesn't undo that" {
-  with_twenty_outings(() => {
-    expect submit(on_day(16, 21, [14, 16])) == saved
-    expect rule(21, 14, 0, rejected) == saved
-    expect check_on(16, 21, [14, 16]) == checked(20, [(14, 0)])
-    expect judge_on(16, 14) == unrecorded(21)
-
-    for _ in 0..2 { expect rule(21, 14, 1, accepted) == saved }
-    for revision in 0..2 { expect rule(21, 14, u16(revision), rejected) == superseded }
-    expect check_on(16, 21, [14, 16]) == checked(20, [])
-    expect check_on(16, 22, [14, 16]) == checked(20, [(14, 0)])
-    expect judge_on(16, 14) == uncommon
-
-    expect rule(21, 14, 2, lifted) == saved
-    expect rule(21, 14, 1, accepted) == superseded
-    expect check_on(16, 21, [14, 16]) == checked(20, [(14, 0)])
-  })
-}
-
-test "a rejection can come first and leave a checklist with nothing, and it changes no status" {
-  with_twenty_outings(() => {
-    expect rule(21, 14, 0, rejected) == saved
-    expect submit(on_day(16, 21, [5, 14])) == saved
-    expect judge_on(16, 14) == unrecorded(20)
-    expect next_after(20, in_march(15)) == no_more
-    expect submit(on_day(16, 21, [16])) == superseded
-  })
-}
-
-test "a ruling on a sensitive or unlisted species saves nothing, and one of 3 is malformed" {
-  with_twenty_outings(() => {
-    for outing in [1, 99] { expect rule(u64(outing), 5, 0, rejected) == withheld }
-    expect rule(1, 61, 0, rejected) == unknown_species
-    expect rule(1, 16, 0, 3) == malformed
-
-    restart_with("14-sensitive.csv")
-    expect rule(21, 14, 9, rejected) == withheld
-    restart_with("species.csv")
-    expect rule(21, 14, 0, accepted) == saved
-  })
-}
-
-test "a ruling outlasts a time when its species is sensitive" {
-  with_twenty_outings(() => {
-    expect submit(on_day(16, 21, [14, 16])) == saved
-    expect rule(21, 14, 0, rejected) == saved
-    restart_with("14-sensitive.csv")
-    expect rule(21, 14, 0, lifted) == withheld and rule(21, 14, 1, lifted) == withheld
-    restart_with("species.csv")
-    expect judge_on(16, 14) == unrecorded(21)
-  })
-}
-
-// Outing 1 has species 1 and 2.
-fn with_one_outing(scenario: fn()) {
-  with_server(() => {
-    expect submit(Draft { species: [1, 2] }) == saved
-    scenario()
-  })
-}
-
-test "of two reviewers who disagree at once, one succeeds, whatever a guide sends meanwhile" {
-  with_one_outing(() => {
-    (accepting, rejecting, correcting) = simulate(
-      only: [],
-      () => tasks.all(
-        () => rule(1, 1, 0, accepted, "first"),
-        () => rule(1, 1, 0, rejected, "second"),
-        () => submit(Draft { revision: 1, species: [1, 2] }),
-      ),
-    )
-
-    expect [accepting, rejecting].sorted() == [saved, superseded] and correcting == saved
-    expect suggest([2])
-      == if rejecting == saved { from_too_few(1, []) } else { from_too_few(1, [(1, 9_091)]) }
-  })
-}
-
-test "a ruling that can't be saved isn't confirmed, and a full server refuses even a repeat" {
-  with_one_outing(() => {
-    set_disk_fault(each(:full, :error))
-    expect rule(1, 1, 0, accepted) == unavailable
-    set_disk_fault(:ok)
-    expect rule(1, 1, 0, rejected) == saved
-    set_free_disk((16 << 20) - 1)
-    expect rule(1, 1, 0, rejected) == unavailable and rule(1, 1, 1, lifted) == unavailable
-    expect suggest([2]) == from_too_few(1, [])
-  })
-}
-
-test "whatever fails, a confirmed ruling is kept" {
-  with_one_outing(() => {
-    reply = simulate(() => rule(1, 1, 1, rejected))
-    power_loss()
-    start([])
-    if reply == saved {
-      expect rule(1, 1, 0, accepted, "later") == superseded
-      expect send(phone.suggest_body(monteverde, 30, [2]), "later") == from_too_few(1, [])
-    }
   })
 }
 

@@ -104,6 +104,24 @@ pub fn judge(species: Species, at: Visit = in_march(15)) -> List<u8> {
   send(phone.judge_body(at, species))
 }
 
+pub fn check_list(birds: [Species], outing: u64, at: Visit) -> List<u8> {
+  send(phone.check_body(at, outing, birds))
+}
+
+pub fn next_after(outing: u64, at: Visit) -> List<u8> {
+  send(phone.next_body(at, outing), "reviewer", phone.reviewers_key)
+}
+
 pub const lifted: u8 = 0
 pub const accepted: u8 = 1
 pub const rejected: u8 = 2
+
+pub fn rule(
+  outing: u64,
+  species: Species,
+  ruling: u8,
+  revision: u16 = 0,
+  client: Str = "reviewer",
+) -> List<u8> {
+  send(phone.rule_body(outing, species, revision, ruling), client, phone.reviewers_key)
+}

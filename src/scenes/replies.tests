@@ -1,5 +1,7 @@
 // The replies that the scenes expect, from their status on. These are written from PROTOCOL.md, and
 // share nothing with the code that encodes a reply.
+import ../phone
+import ../visit { Visit }
 
 // A reply has this many bytes before its status.
 pub const header_size = 12
@@ -59,4 +61,27 @@ pub fn judgment(basis: Basis, verdict: Verdict, chance: u16 = 0, outings: u32 = 
     chance.be_bytes(),
     outings.be_bytes(),
   ])
+}
+
+// `left_out` is the number of doubtful birds past those that are listed.
+fn doubt_list(basis: Basis, birds: [Bird], left_out: Int) -> List<u8> {
+  concat([basis.bytes(), u16(birds.size + left_out).be_bytes(), bytes_of(birds)])
+}
+
+pub fn doubts(basis: Basis, birds: [Bird], left_out: Int = 0) -> List<u8> {
+  concat([[5], doubt_list(basis, birds, left_out)])
+}
+
+// A checklist's place, date and outing, laid out as in the request for the one after it.
+pub fn position(outing: u64, at: Visit) -> List<u8> { copy phone.next_body(at, outing)[1..] }
+
+pub fn to_review(
+  outing: u64,
+  at: Visit,
+  basis: Basis,
+  doubtful: [Bird],
+  left_out: Int = 0,
+  total: u16,
+) -> List<u8> {
+  concat([[6], position(outing, at), doubt_list(basis, doubtful, left_out), total.be_bytes()])
 }
