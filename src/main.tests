@@ -113,10 +113,6 @@ fn check_on(day: Int, outing: u64, species: [Species]) -> List<u8> {
   send(phone.check_body(in_march(day), outing, species))
 }
 
-fn judge_on(day: Int, species: Species) -> List<u8> {
-  send(phone.judge_body(in_march(day), species))
-}
-
 // A doubt list from reach 0, with enough evidence. Each bird is a species and its chance.
 fn doubt_list(complete_outings: u8, count: u8, birds: [(u16, u16)]) -> List<u8> {
   var list: List<u8> = [0, 1, 0, 0, 0, complete_outings, 0, count]
@@ -165,189 +161,6 @@ fn to_review(
   total: u8,
 ) -> List<u8> {
   concat([listing(outing, visit), checked(complete_outings, birds)[1..], [0, total]])
-}
-
-fn unrecorded(complete_outings: u8) -> List<u8> {
-  [3, 0, 1, 0, 0, 0, complete_outings, 1, 3, 0, 0, 0, 0, 0, 0]
-}
-
-fn submit_a_mistake_and_its_chaser() {
-  for draft in [
-    on_day(16, 21, [14, 16]),
-    Draft { ..on_day(16, 21, [14, 16]), observer: 2 },
-    on_day(17, 22, [14, 16]),
-    on_day(18, 23, [5]),
-  ] {
-    expect submit(draft) == saved
-  }
-}
-
-test "a reviewer gets a shared checklist once, and never one of only sensitive birds" {
-  with_twenty_outings(() => {
-    submit_a_mistake_and_its_chaser()
-    expect next_after(20, in_march(15)) == to_review(21, in_march(16), 20, [(14, 0)], total: 2)
-    expect next_after(21, in_march(16)) == to_review(22, in_march(17), 21, [], total: 2)
-    expect next_after(22, in_march(17)) == no_more
-  })
-}
-
-fn expect_no_trace_of_the_mistake() {
-  expect judge_on(17, 14) == unrecorded(22)
-
-  // The chance is 99.49%.
-  expect send(phone.suggest_body(in_march(17), 30, [])) == [2, 0, 1, 0, 0, 0, 22, 0, 16, 0x26, 0xdd]
-}
-
-test "rejecting a first report puts the next in doubt, and neither comes back" {
-  with_twenty_outings(() => {
-    submit_a_mistake_and_its_chaser()
-    expect rule(21, 14, 0, rejected) == saved
-    expect next_after(20, in_march(15)) == to_review(21, in_march(16), 20, [], total: 1)
-    expect next_after(21, in_march(16)) == to_review(22, in_march(17), 21, [(14, 0)], total: 2)
-    expect rule(22, 14, 0, rejected) == saved
-    expect_no_trace_of_the_mistake()
-
-    expect submit(Draft { ..on_day(16, 21, [14, 16]), revision: 1 }) == saved
-    expect_no_trace_of_the_mistake()
-
-    start(["BIRDS_REVIEW_KEY="])
-    expect_no_trace_of_the_mistake()
-    expect next_after(20, in_march(15)) == bad_signature
-  })
-}
-
-test "an outing's checklists are reviewed together, unless their places differ" {
-  lower = Visit { ..in_march(16), elevation: 1_490 }
-  with_twenty_outings(() => {
-    expect submit(on_day(16, 21, [14, 16])) == saved
-    expect submit(Draft { ..on_day(16, 21, [16, 17]), observer: 2 }) == saved
-    expect submit(Draft {
-      outing: 21,
-      observer: 3,
-      visit: lower,
-      is_complete: false,
-      species: [18],
-    }) == saved
-
-    expect next_after(20, in_march(15)) == to_review(21, lower, 20, [(18, 0)], total: 1)
-    expect next_after(21, lower) == to_review(21, in_march(16), 20, [(14, 0), (17, 0)], total: 3)
-    expect next_after(21, in_march(16)) == no_more
-  })
-}
-
-// ## Catching up
-
-// The time is in UTC.
-fn set_clock(day: Int, time_of_day: Duration) {
-  target = in_march(day).date.start_of_day() + time_of_day
-  scenarios.move_clock(target - Moment.from_ms(checkpoint().at))
-}
-
-test "a reviewer gets a checklist only once its date has ended everywhere, and so misses none" {
-  with_twenty_outings(() => {
-    set_clock(16, 23h)
-    expect submit(on_day(16, 900, [16])) == saved
-    expect next_after(19, in_march(15)).starts_with(listing(20, in_march(15)))
-    expect next_after_the_twenty() == no_more
-    expect submit(on_day(16, 500, [14, 16])) == saved
-
-    set_clock(17, 12h - 1s)
-    expect next_after_the_twenty() == no_more
-    set_clock(17, 12h)
-    expect next_after_the_twenty() == to_review(500, in_march(16), 20, [(14, 0)], total: 2)
-    expect next_after(500, in_march(16)) == to_review(900, in_march(16), 20, [], total: 1)
-    expect next_after(900, in_march(16)) == no_more
-  })
-}
-
-test "a checklist whose date hasn't ended counts in the other answers, and can be ruled on" {
-  with_twenty_outings(() => {
-    set_clock(16, 23h)
-    for draft in [on_day(16, 900, [16]), on_day(16, 500, [14, 16])] {
-      expect submit(draft) == saved
-    }
-
-    expect judge_on(16, 16).starts_with([3, 0, 1, 0, 0, 0, 22])
-    expect check_on(16, 500, [14, 16]) == checked(20, [(14, 0)])
-    expect rule(500, 14, 0, rejected) == saved
-    expect judge_on(16, 14) == unrecorded(22)
-  })
-}
-
-// Outing 900 is saved. Returns what a reviewer gets just after the 16th has ended, while a slow
-// disk is still saving outing 500, which came in just before.
-fn review_while_saving(species: [Species]) -> List<u8> {
-  expect submit(on_day(16, 900, [16])) == saved
-  set_disk_fault(:slow(1s))
-  set_clock(17, 12h - 200ms)
-  (status, review) = tasks.all(
-    () => submit(on_day(16, 500, species)),
-    () => {
-      scenarios.wait(400ms)
-      next_after_the_twenty()
-    },
-  )
-
-  expect status == saved
-  review
-}
-
-test "a checklist that comes in just in time isn't skipped while it's being saved" {
-  with_twenty_outings(() => {
-    expect review_while_saving([16]) == no_more
-    expect next_after_the_twenty() == to_review(500, in_march(16), 20, [], total: 1)
-  })
-}
-
-test "one of only sensitive birds doesn't hold a reviewer back, since that would show it" {
-  with_twenty_outings(() => {
-    expect review_while_saving([5]) == to_review(900, in_march(16), 20, [], total: 1)
-  })
-}
-
-// A guide's date is the one in their time zone, which is from 12 hours behind UTC to 14 ahead.
-table Zone   | hours_ahead: Int {
-  last       | -12
-  costa_rica | -6
-  first      | 14
-}
-
-type Hours = Int where 0 <= it <= 24
-
-// After some hours, a guide sends today's checklist, and then the reviewer may catch up.
-data Happening { after: Hours, outing: u8, zone: Zone, catches_up: Bool }
-
-type Happenings = List<Happening> where it.size <= 8
-
-// Goes on from the last reply in `seen`, which has each one's place, date and outing.
-fn catch_up(edit seen: List<List<u8>>) {
-  loop {
-    after = seen.last() else phone.next_body(in_march(1), 0)[1..]
-    reply = send(concat([[5], after]), "reviewer", phone.reviewers_key)
-    if reply == no_more { return }
-    seen.push(copy reply[1..23])
-  }
-}
-
-test "whenever a reviewer catches up, they get each checklist that's sent on its own date, once" (
-  happenings: Happenings,
-) {
-  with_server(() => {
-    var hour = 0, sent = Set<List<u8>>(), seen = List<List<u8>>()
-    for observer, it in happenings {
-      hour += it.after
-      set_clock(15, 1h * hour)
-      visit = in_march(15 + (hour + it.zone.hours_ahead).floor_div(24))
-      outing = u64(it.outing)
-      expect submit(Draft { outing, observer: u32(observer), visit, species: [1] }) == saved
-      sent.add(copy phone.next_body(visit, outing)[1..])
-      if it.catches_up { catch_up(edit seen) }
-    }
-
-    set_clock(31, 0h)
-    catch_up(edit seen)
-    expect seen.sorted() == sent.keys().sorted()
-  })
 }
 
 // ## Totals

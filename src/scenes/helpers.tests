@@ -49,6 +49,9 @@ pub fn set_free_disk(bytes: Size) {
   scenarios.main_host().edit_disk((edit disk) => { disk.free_bytes = bytes })
 }
 
+// The time on the server's clock.
+pub fn now() -> Moment { Moment.from_ms(scenarios.checkpoint().at) }
+
 // ## Checklists
 
 pub fn in_march(day: Int) -> Visit {
@@ -111,6 +114,9 @@ pub fn check_list(birds: [Species], outing: u64, at: Visit) -> List<u8> {
 pub fn next_after(outing: u64, at: Visit) -> List<u8> {
   send(phone.next_body(at, outing), "reviewer", phone.reviewers_key)
 }
+
+// What a reviewer gets who has been through the outings of `with_twenty_outings`.
+pub fn next_after_the_twenty() -> List<u8> { next_after(20, in_march(15)) }
 
 pub const lifted: u8 = 0
 pub const accepted: u8 = 1
