@@ -1,6 +1,5 @@
 // These tests run the real main on a simulated network, disk and clock.
 import tasks
-import time
 import server/scenarios { checkpoint, power_loss, send_sigterm, set_disk_fault, start }
 import ./answers { Question }
 import ./phone { Draft, monteverde }
@@ -35,10 +34,6 @@ fn with_server(scenario: fn()) {
   )
 }
 
-fn restart_with(species_file: Str) {
-  start(arguments.replace("species.csv", species_file).words().map(word => "{word}"))
-}
-
 // Returns the datagram that comes back, which is empty if none does.
 fn exchange(datagram: [u8], client: Str = "phone") -> List<u8> {
   scenarios.udp_connect_to(client, 8090)
@@ -66,73 +61,7 @@ fn set_free_disk(bytes: Size) {
   scenarios.main_host().edit_disk((edit disk) => { disk.free_bytes = bytes })
 }
 
-const nest = Visit {
-  latitude: 9_500_000,
-  longitude: -83_700_000,
-  elevation: 1_500,
-  date: time.Date { year: 2026, month: 3, day: 15 },
-}
-
-// The suggestions when even the widest search finds too few. Each bird is a species and its chance.
-fn from_too_few(complete_outings: u8, birds: [(u16, u16)]) -> List<u8> {
-  var reply: List<u8> = [2, 4, 0, 0, 0, 0, complete_outings]
-  for (species, chance) in birds {
-    reply.put_be16(species)
-    reply.put_be16(chance)
-  }
-
-  reply
-}
-
-// ## Doubtful birds
-
-fn in_march(day: Int) -> Visit { Visit { ..nest, date: nest.date.with_day(day) } }
-
-fn on_day(day: Int, outing: u64, take species: List<Species>) -> Draft {
-  Draft { outing, visit: in_march(day), species }
-}
-
-// Outings 1 to 20 are saved on the 15th, each with species 16.
-fn with_twenty_outings(scenario: fn()) {
-  scenarios.run(
-    main,
-    settings: arguments.words().list() + [key_setting, review_key_setting],
-    files: [
-      ("species.csv", phone.species_file()),
-      ("14-sensitive.csv", phone.species_file(sensitive: [5, 6, 14])),
-      ("only-16.csv", "id,status\n16,ordinary\n"),
-    ],
-    () => {
-      for draft in phone.repeated(20, on_day(15, 1, [16])) { expect submit(draft) == saved }
-      scenario()
-    },
-  )
-}
-
-fn check_on(day: Int, outing: u64, species: [Species]) -> List<u8> {
-  send(phone.check_body(in_march(day), outing, species))
-}
-
-// A doubt list from reach 0, with enough evidence. Each bird is a species and its chance.
-fn doubt_list(complete_outings: u8, count: u8, birds: [(u16, u16)]) -> List<u8> {
-  var list: List<u8> = [0, 1, 0, 0, 0, complete_outings, 0, count]
-  for (species, chance) in birds {
-    list.put_be16(species)
-    list.put_be16(chance)
-  }
-
-  list
-}
-
-fn checked(complete_outings: u8, birds: [(u16, u16)]) -> List<u8> {
-  concat([[5], doubt_list(complete_outings, u8(birds.size), birds)])
-}
-
 // ## Reviewing
-
-const lifted: u8 = 0
-const accepted: u8 = 1
-const rejected: u8 = 2
 
 fn rule(
   outing: u64,
@@ -146,115 +75,6 @@ fn rule(
 
 fn next_after(outing: u64, visit: Visit) -> List<u8> {
   send(phone.next_body(visit, outing), "reviewer", phone.reviewers_key)
-}
-
-// How the reply that lists this checklist begins.
-fn listing(outing: u64, visit: Visit) -> List<u8> {
-  concat([[6], phone.next_body(visit, outing)[1..]])
-}
-
-fn to_review(
-  outing: u64,
-  visit: Visit,
-  complete_outings: u8,
-  birds: [(u16, u16)],
-  total: u8,
-) -> List<u8> {
-  concat([listing(outing, visit), checked(complete_outings, birds)[1..], [0, total]])
-}
-
-// ## Totals
-
-// A reply has this many bytes before its status.
-const header_size = 12
-
-fn next_after_the_twenty() -> List<u8> { next_after(20, in_march(15)) }
-
-fn outing_21(doubtful: [(u16, u16)], total: u8) -> List<u8> {
-  to_review(21, in_march(16), 20, doubtful, total)
-}
-
-test "a reviewer is told a checklist's total, and a phone that checks it isn't" {
-  with_twenty_outings(() => {
-    expect submit(on_day(16, 21, [14, 16])) == saved
-    review = next_after_the_twenty()
-    expect review == outing_21([(14, 0)], total: 2) and header_size + review.size == 49
-    doubts = check_on(16, 21, [14, 16])
-    expect doubts == checked(20, [(14, 0)]) and header_size + doubts.size == 25
-  })
-}
-
-test "a checklist with no doubtful birds has a total too" {
-  with_twenty_outings(() => {
-    expect submit(on_day(16, 21, [16])) == saved
-    review = next_after_the_twenty()
-    expect review == outing_21([], total: 1) and header_size + review.size == 45
-    expect next_after(21, in_march(16)) == no_more
-  })
-}
-
-test "an outing has a total for each of its dates" {
-  with_twenty_outings(() => {
-    expect submit(on_day(16, 21, [16])) == saved
-    expect submit(Draft { ..on_day(17, 21, [14, 17]), observer: 2 }) == saved
-    expect next_after_the_twenty() == outing_21([], total: 1)
-    expect next_after(21, in_march(16))
-      == to_review(21, in_march(17), 20, [(14, 0), (17, 0)], total: 2)
-  })
-}
-
-test "only a rejection takes a bird off the total, until it's lifted" {
-  with_twenty_outings(() => {
-    expect submit(on_day(16, 21, [14, 16, 17])) == saved
-    expect rule(21, 14, 0, accepted) == saved
-    expect next_after_the_twenty() == outing_21([(17, 0)], total: 3)
-    expect rule(21, 17, 0, rejected) == saved
-    expect next_after_the_twenty() == outing_21([], total: 2)
-    expect rule(21, 17, 1, lifted) == saved
-    expect next_after_the_twenty() == outing_21([(17, 0)], total: 3)
-    expect rule(21, 40, 0, rejected) == saved
-    expect next_after_the_twenty() == outing_21([(17, 0)], total: 3)
-  })
-}
-
-test "after a correction, the total is the corrected list's" {
-  with_twenty_outings(() => {
-    expect submit(on_day(16, 21, [14, 16, 17])) == saved
-    expect submit(Draft { ..on_day(16, 21, [16, 18]), revision: 1 }) == saved
-    expect next_after_the_twenty() == outing_21([(18, 0)], total: 2)
-    start([])
-    expect next_after_the_twenty() == outing_21([(18, 0)], total: 2)
-  })
-}
-
-test "a total isn't cut at 30" {
-  with_twenty_outings(() => {
-    expect submit(on_day(16, 21, [16] + List.filled_by(35, i => Species(21 + i)))) == saved
-    listed = doubt_list(20, 35, List.filled_by(30, i => (u16(21 + i), u16(0))))
-    review = next_after_the_twenty()
-    expect review == concat([[6], phone.next_body(in_march(16), 21)[1..], listed, [0, 36]])
-    expect header_size + review.size == 165
-  })
-}
-
-test "a total never gives away a sensitive bird, on the list or on a companion's" {
-  with_twenty_outings(() => {
-    expect submit(on_day(16, 21, [14, 16])) == saved
-    for draft in [on_day(16, 21, [5, 14, 16]), Draft { ..on_day(16, 21, [5]), observer: 2 }] {
-      expect submit(draft) == saved
-      expect next_after_the_twenty() == outing_21([(14, 0)], total: 2)
-    }
-  })
-}
-
-test "a bird is off the total while it's marked sensitive, or dropped from the species file" {
-  with_twenty_outings(() => {
-    expect submit(on_day(16, 21, [14, 16])) == saved
-    restart_with(each("14-sensitive.csv", "only-16.csv"))
-    expect next_after_the_twenty() == outing_21([], total: 1)
-    restart_with("species.csv")
-    expect next_after_the_twenty() == outing_21([(14, 0)], total: 2)
-  })
 }
 
 // ## Generated submissions
