@@ -12,7 +12,7 @@ import ./replies { saved }
 
 // ## The server
 
-pub const arguments = "--listen 127.0.0.1:8090 --species species.csv --data data"
+const arguments = "--listen 127.0.0.1:8090 --species species.csv --data data"
 
 pub const guides_setting: Text = "BIRDS_KEY={phone.guides_key}"
 const reviewers_setting: Text = "BIRDS_REVIEW_KEY={phone.reviewers_key}"
@@ -28,6 +28,18 @@ pub fn with_server(
     files: [("species.csv", species_file)],
     scene,
   )
+}
+
+// The server exits with code 2, and its message has `naming`. `variables` are as in a shell.
+pub fn expect_bad_setting(
+  variables: Str = "BIRDS_KEY=0123456789abcdef",
+  species_file: Str = phone.species_file(),
+  naming: Str,
+) {
+  scenarios.run(main.main, autostart: false, files: [("species.csv", species_file)], () => {
+    ended = scenarios.run_command("{variables} {arguments}")
+    expect ended.exit_code == 2 and ended.stderr.contains(naming)
+  })
 }
 
 // Outings 1 to 20 are saved, each with species 16, so there's just enough evidence.
