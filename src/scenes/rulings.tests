@@ -47,6 +47,16 @@ test "a rejection can come first and leave a checklist with nothing, and it chan
   })
 }
 
+test "revision 65,535 can be repeated but not replaced, for a checklist or a ruling" {
+  with_server(() => {
+    for _ in 0..2 { expect submit(walk([14, 16], revision: 65_535)) == saved }
+    expect submit(walk([16], revision: 65_535)) == superseded
+    for _ in 0..2 { expect rule(1, 14, rejected, revision: 65_535) == saved }
+    expect rule(1, 14, lifted, revision: 65_535) == superseded
+    expect suggest() == suggestions(too_few(1), [(16, 9_091)])
+  })
+}
+
 test "of two reviewers who disagree at once, one succeeds, whatever a guide sends meanwhile" {
   with_server(() => {
     expect submit(walk([1, 2])) == saved

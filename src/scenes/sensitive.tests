@@ -68,3 +68,12 @@ test "confirmed checklists that differ only in sensitive birds are all kept, unt
     expect suggest(seen: [1]) == suggestions(too_few(1), [])
   })
 }
+
+test "once a species is unmarked, checklists that differed only in it can't be resent, but count" {
+  with_server(() => {
+    save_all([walk([16]), walk([5, 16])])
+    restart_with(species_file(sensitive: []))
+    expect submit(walk([16])) == superseded and submit(walk([5, 16])) == superseded
+    expect suggest() == suggestions(too_few(1), [(5, 9_091), (16, 9_091)])
+  })
+}

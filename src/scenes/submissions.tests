@@ -3,8 +3,8 @@ import tasks
 import time
 import server/scenarios
 import ../visit { Visit }
-import ./helpers { in_march, submit, walk, with_server }
-import ./replies { future_date, saved, superseded, unknown_species }
+import ./helpers { in_march, submit, suggest, walk, with_server }
+import ./replies { future_date, saved, suggestions, superseded, too_few, unknown_species }
 
 with scenarios
 
@@ -44,5 +44,16 @@ test "a checklist with an unknown species or a future date isn't saved" {
 
     // Either of those would supersede this one, had it been saved.
     expect submit(walk([2, 5])) == saved
+  })
+}
+
+test "a future date gets even a blank checklist refused, but not a question" {
+  future = in_9999(3, 15)
+  with_server(() => {
+    expect submit(walk([16, 61], at: future)) == unknown_species  // That's looked at first.
+    expect submit(walk([5], at: future)) == future_date
+    expect submit(walk([], at: future)) == future_date
+    expect submit(walk([16])) == saved
+    expect suggest(at: future) == suggestions(too_few(1), [(16, 9_091)])
   })
 }
