@@ -5,8 +5,8 @@ import ./checklist { Report }
 import ./doubts { Doubt }
 import ./evidence { Chance, Evidence }
 import ./method
+import ./query { Query, Sources }
 import ./search { Search }
-import ./sources { Sources }
 import ./species { Catalog, Species }
 import ./state { State }
 import ./suggestions { Count, Suggestion }
@@ -39,15 +39,9 @@ pub type Answer =
 
 // ## The right answer
 
-spec fn Basis.is_right(
-  self,
-  state: State,
-  catalog: Catalog,
-  here: Visit,
-  sources: Sources,
-) -> Bool {
-  reports = state.all_reports(here, @reach, sources, catalog)
-  search.stops_at(@reach, state, catalog, here, sources)
+spec fn Basis.is_right(self, state: State, query: Query) -> Bool {
+  reports = state.all_reports(query, @reach)
+  search.stops_at(@reach, state, query)
     and @is_enough == method.is_enough(reports)
     and @complete_outings == method.complete_outings(reports)
 }
@@ -56,10 +50,6 @@ spec fn Judgment.is_right(self, species: Species, reports: [Report]) -> Bool {
   @chance == method.chance(species, reports)
     and @verdict.fits(@chance, method.is_enough(reports))
     and @outings_with_species == method.outings_with(species, reports)
-}
-
-spec fn earlier_than(at: OutingVisit) -> Sources {
-  :earlier(other_than: at.outing, before: at.visit.date)
 }
 
 spec fn open_to_doubt(birds: [Species], outing: u64, state: State, catalog: Catalog) -> [Species] {
@@ -76,10 +66,10 @@ spec fn DoubtList.is_right(
   at: OutingVisit,
   birds: [Species],
 ) -> Bool {
-  @basis.is_right(state, catalog, at.visit, earlier_than(at))
+  @basis.is_right(state, Query.earlier(at, catalog))
     and doubts.are_flagged(
       @birds,
-      state.all_reports(at.visit, @basis.reach, earlier_than(at), catalog),
+      state.all_reports(Query.earlier(at, catalog), @basis.reach),
       open_to_doubt(birds, at.outing, state, catalog),
     )
 }
@@ -104,18 +94,18 @@ pub spec fn Answer.is_right(
 ) -> Bool {
   match question {
     :suggest(here, count, seen) => self is :suggestions(basis, birds)
-      and basis.is_right(state, catalog, here, :all)
+      and basis.is_right(state, Query.all(here, catalog))
       and suggestions.are_likeliest(
         birds,
-        state.all_reports(here, basis.reach, :all, catalog),
+        state.all_reports(Query.all(here, catalog), basis.reach),
         seen,
         count,
       )
     :judge(_, species) if not catalog.has(species) => self is :unknown_species
     :judge(_, species) if not catalog.may_show(species) => self is :withheld
     :judge(here, species) => self is :judgment(basis, judgment)
-      and basis.is_right(state, catalog, here, :all)
-      and judgment.is_right(species, state.all_reports(here, basis.reach, :all, catalog))
+      and basis.is_right(state, Query.all(here, catalog))
+      and judgment.is_right(species, state.all_reports(Query.all(here, catalog), basis.reach))
     :check_list(_, birds) if not birds.all(species => catalog.has(species)) =>
       self is :unknown_species
     :check_list(at, birds) => self is :doubts(list) and list.is_right(state, catalog, at, birds)
@@ -163,13 +153,13 @@ pub fn answer(state: State, catalog: Catalog, now: Moment, question: Question) -
 
   match question {
     :suggest(here, count, seen) => {
-      found = search.search(state, catalog, here, :all)
+      found = search.search(state, Query { here, sources: :all, catalog })
       :suggestions(basis_of(found), suggestions.likeliest(found.evidence, seen, count))
     }
     :judge(here, species) => {
       if not catalog.has(species) { return :unknown_species }
       if not catalog.may_show(species) { return :withheld }
-      found = search.search(state, catalog, here, :all)
+      found = search.search(state, Query { here, sources: :all, catalog })
       :judgment(basis_of(found), judgment_of(species, found.evidence))
     }
     :check_list(at, birds) => {
@@ -195,7 +185,7 @@ fn next_to_review(state: State, catalog: Catalog, now: Moment, after: OutingVisi
   list = doubt_list(state, catalog, at, birds)
   proof doubts.order_of_birds_is_ignored(
     list.birds,
-    state.all_reports(at.visit, list.basis.reach, earlier_than(at), catalog),
+    state.all_reports(Query.earlier(at, catalog), list.basis.reach),
     open_to_doubt(birds, at.outing, state, catalog),
     open_to_doubt(state.all_birds_at(at, catalog), at.outing, state, catalog),
   )
@@ -211,7 +201,7 @@ fn doubt_list(state: State, catalog: Catalog, at: OutingVisit, birds: [Species])
   claim result.is_right(state, catalog, at, birds)
 
   earlier = Sources.earlier(other_than: at.outing, before: at.visit.date)
-  found = search.search(state, catalog, at.visit, earlier)
+  found = search.search(state, Query { here: at.visit, sources: earlier, catalog })
   in_question = birds.filter(
     species => catalog.may_show(species) and not state.rulings.is_accepted(at.outing, species)
   )

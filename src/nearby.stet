@@ -11,35 +11,22 @@ fn cell_of(meters: Int) -> Int { meters.floor_div(cell_size) }
 fn cell_number(x: Int, y: Int, z: Int) -> Int { (x * 4_096 + y) * 4_096 + z }
 
 // The reports that a look at every saved checklist would give.
-pub spec fn State.all_reports(
-  self,
-  here: Visit,
-  reach: Reach,
-  sources: Sources,
-  catalog: Catalog,
-) -> [Report] {
+pub spec fn State.all_reports(self, query: Query, reach: Reach) -> [Report] {
   claim every report in result {
-    any key: Key { @report_at(key, here, reach, sources, catalog) == report }
+    any key: Key { @report_at(key, query, reach) == report }
   }
 
   claim every key: Key {
-    if @report_at(key, here, reach, sources, catalog) is some(report) { result.has(report) }
+    if @report_at(key, query, reach) is some(report) { result.has(report) }
   }
 
-  @checklists.entries().filter_map(((key, _)) => @report_at(key, here, reach, sources, catalog))
+  @checklists.entries().filter_map(((key, _)) => @report_at(key, query, reach))
 }
 
-spec fn State.report_at(
-  self,
-  key: Key,
-  here: Visit,
-  reach: Reach,
-  sources: Sources,
-  catalog: Catalog,
-) -> Report? {
+spec fn State.report_at(self, key: Key, query: Query, reach: Reach) -> Report? {
   saved = try @checklists.row(key)
-  if not sources.has(key.0.outing, saved.visit.date) { return none }
-  @rulings.applied_to(try saved.report(key.0.outing, here, reach, catalog))
+  if not query.sources.has(key.0.outing, saved.visit.date) { return none }
+  @rulings.applied_to(try saved.report(key.0.outing, query.here, reach, query.catalog))
 }
 
 fn State.point_at(self, key: Key) -> Point? { (try @checklists.get(key)).visit.point() }
@@ -49,16 +36,10 @@ spec fn State.is_in_cells(self, key: Key, lowest: Int, highest: Int) -> Bool {
     and lowest <= cell_number(cell_of(point.x), cell_of(point.y), cell_of(point.z)) <= highest
 }
 
-// Merges the reports of all the checklists in `sources` that are within reach of `here`.
-pub fn State.outings(
-  self,
-  here: Visit,
-  reach: Reach,
-  sources: Sources,
-  catalog: Catalog,
-) -> Outings {
+// Merges the reports of all the checklists in the query's sources that are within reach.
+pub fn State.outings(self, query: Query, reach: Reach) -> Outings {
   claim every report in result.reports {
-    every species in report.species { catalog.may_show(species) }
+    every species in report.species { query.catalog.may_show(species) }
   }
 
   // Whatever has been sent, and by whom, a rejected record isn't among them.
@@ -69,13 +50,13 @@ pub fn State.outings(
   }
 
   // The index adds nothing, and misses nothing.
-  claim every report in result.reports { @all_reports(here, reach, sources, catalog).has(report) }
-  claim every report in @all_reports(here, reach, sources, catalog) { result.reports.has(report) }
+  claim every report in result.reports { @all_reports(query, reach).has(report) }
+  claim every report in @all_reports(query, reach) { result.reports.has(report) }
 
-  center = here.point()
+  center = query.here.point()
   radius = reach.distance
   prove every key: Key {
-    if @report_at(key, here, reach, sources, catalog) is not none {
+    if @report_at(key, query, reach) is not none {
       @point_at(key) is some(point)
         and (point.x - center.x).abs() < radius
         and (point.y - center.y).abs() < radius
@@ -86,16 +67,14 @@ pub fn State.outings(
   var found = Outings.new()
   for x in cell_of(center.x - radius)..cell_of(center.x + radius) + 1 {
     invariant every key: Key {
-      if @report_at(key, here, reach, sources, catalog) is some(report)
-          and @point_at(key) is some(point) {
+      if @report_at(key, query, reach) is some(report) and @point_at(key) is some(point) {
         cell_of(point.x) >= x or found.reports.has(report)
       }
     }
 
     for y in cell_of(center.y - radius)..cell_of(center.y + radius) + 1 {
       invariant every key: Key {
-        if @report_at(key, here, reach, sources, catalog) is some(report)
-            and @point_at(key) is some(point) {
+        if @report_at(key, query, reach) is some(report) and @point_at(key) is some(point) {
           cell_of(point.x) > x
             or (cell_of(point.x) == x and cell_of(point.y) >= y)
             or found.reports.has(report)
@@ -104,7 +83,7 @@ pub fn State.outings(
 
       lowest = cell_number(x, y, cell_of(center.z - radius))
       highest = cell_number(x, y, cell_of(center.z + radius))
-      @add_from_cells(edit found, lowest, highest, here, reach, sources, catalog)
+      @add_from_cells(edit found, lowest, highest, query, reach)
     }
   }
 
@@ -116,19 +95,16 @@ fn State.add_from_cells(
   edit found: Outings,
   lowest: Int,
   highest: Int,
-  here: Visit,
+  query: Query,
   reach: Reach,
-  sources: Sources,
-  catalog: Catalog,
 ) {
   claim every report in old found.reports { found.reports.has(report) }
   claim every report in found.reports {
-    (old found.reports).has(report) or @all_reports(here, reach, sources, catalog).has(report)
+    (old found.reports).has(report) or @all_reports(query, reach).has(report)
   }
 
   claim every key: Key {
-    if @is_in_cells(key, lowest, highest)
-        and @report_at(key, here, reach, sources, catalog) is some(report) {
+    if @is_in_cells(key, lowest, highest) and @report_at(key, query, reach) is some(report) {
       found.reports.has(report)
     }
   }
@@ -155,23 +131,22 @@ fn State.add_from_cells(
   for row in take rows {
     invariant every report in old found.reports { found.reports.has(report) }
     invariant every report in found.reports {
-      (old found.reports).has(report) or @all_reports(here, reach, sources, catalog).has(report)
+      (old found.reports).has(report) or @all_reports(query, reach).has(report)
     }
 
     invariant every key: Key {
-      if @is_in_cells(key, lowest, highest)
-          and @report_at(key, here, reach, sources, catalog) is some(report) {
+      if @is_in_cells(key, lowest, highest) and @report_at(key, query, reach) is some(report) {
         _rest.rows_left().has(key) or found.reports.has(report)
       }
     }
 
     (outing, saved) = (row.key().0.outing, row.value())
-    if not sources.has(outing, saved.visit.date) { continue }
+    if not query.sources.has(outing, saved.visit.date) { continue }
 
     // On a mountain most are too high or too low, which is quicker to tell than their distance.
-    if (here.elevation - saved.visit.elevation).abs() >= reach.height { continue }
+    if (query.here.elevation - saved.visit.elevation).abs() >= reach.height { continue }
 
-    report = saved.report(outing, here, reach, catalog) else continue
+    report = saved.report(outing, query.here, reach, query.catalog) else continue
     found.add(@rulings.apply_to(report) else continue)
   }
 }

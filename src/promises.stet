@@ -3,6 +3,7 @@ import ./answers { Answer, Question }
 import ./checklist { Checklist, ChecklistId }
 import ./method
 import ./protocol
+import ./query { Query }
 import ./rulings { Record, Ruling }
 import ./species { Catalog, Species }
 import ./state { State }
@@ -182,7 +183,7 @@ pub proof fn outings_always_show_a_bird(
   }
 
   if answers.answer(state, catalog, now, question) returns :suggestions(basis, _) {
-    reports = state.all_reports(here, basis.reach, :all, catalog)
+    reports = state.all_reports(Query.all(here, catalog), basis.reach)
 
     // An outing has a report, and every report has a bird that could be suggested.
     if reports.first() is some(report) { prove method.is_recorded(report.species[0], reports) }
@@ -231,16 +232,14 @@ pub proof fn incomplete_checklists_count_against_nothing(
       and (judgment.verdict.deserves_second_look or not new_judgment.verdict.deserves_second_look)
   }
 
+  query = Query.all(here, catalog)
   prove every reach: Reach {
-    method.has_no_lower_chances(
-      more.all_reports(here, reach, :all, catalog),
-      fewer.all_reports(here, reach, :all, catalog),
-    )
+    method.has_no_lower_chances(more.all_reports(query, reach), fewer.all_reports(query, reach))
   } by {
-    state.incomplete_checklists_add_incomplete_reports(more, fewer, here, reach, :all, catalog)
+    state.incomplete_checklists_add_incomplete_reports(more, fewer, query, reach)
     method.incomplete_reports_lower_no_chance(
-      more.all_reports(here, reach, :all, catalog),
-      fewer.all_reports(here, reach, :all, catalog),
+      more.all_reports(query, reach),
+      fewer.all_reports(query, reach),
     )
   }
 }

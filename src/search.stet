@@ -1,10 +1,9 @@
 // Gathers the evidence for a visit, and widens the search while there's too little.
 import ./evidence { Evidence }
 import ./method
-import ./sources { Sources }
+import ./query { Query }
 import ./species { Catalog, Species }
 import ./state { State }
-import ./visit { Visit }
 import ./weights { Reach }
 
 pub data Search { reach: Reach, evidence: Evidence }
@@ -16,48 +15,31 @@ pub spec fn has_nothing_hidden(evidence: Evidence, catalog: Catalog) -> Bool {
 }
 
 // It's the narrowest reach that has enough evidence, or else the widest.
-pub spec fn stops_at(
-  reach: Reach,
-  state: State,
-  catalog: Catalog,
-  here: Visit,
-  sources: Sources,
-) -> Bool {
-  (method.is_enough(state.all_reports(here, reach, sources, catalog)) or reach is :region)
+pub spec fn stops_at(reach: Reach, state: State, query: Query) -> Bool {
+  (method.is_enough(state.all_reports(query, reach)) or reach is :region)
     and every narrower: Reach {
-      if Int(narrower) < Int(reach) {
-        not method.is_enough(state.all_reports(here, narrower, sources, catalog))
-      }
+      if Int(narrower) < Int(reach) { not method.is_enough(state.all_reports(query, narrower)) }
     }
 }
 
-pub fn search(state: State, catalog: Catalog, here: Visit, sources: Sources) -> Search {
-  claim stops_at(result.reach, state, catalog, here, sources)
-  claim result.evidence.sums_up(state.all_reports(here, result.reach, sources, catalog))
-  claim has_nothing_hidden(result.evidence, catalog)
+pub fn search(state: State, query: Query) -> Search {
+  claim stops_at(result.reach, state, query)
+  claim result.evidence.sums_up(state.all_reports(query, result.reach))
+  claim has_nothing_hidden(result.evidence, query.catalog)
 
   var reach = Reach.trail
   loop {
-    evidence = evidence_within(state, catalog, here, reach, sources)
+    evidence = evidence_within(state, query, reach)
     if evidence.is_enough() { return Search { reach, evidence } }
     reach = Reach.all.get(Int(reach) + 1) else return Search { reach, evidence }
   }
 }
 
-fn evidence_within(
-  state: State,
-  catalog: Catalog,
-  here: Visit,
-  reach: Reach,
-  sources: Sources,
-) -> Evidence {
-  claim has_nothing_hidden(result, catalog)
-  claim result.sums_up(state.all_reports(here, reach, sources, catalog))
+fn evidence_within(state: State, query: Query, reach: Reach) -> Evidence {
+  claim has_nothing_hidden(result, query.catalog)
+  claim result.sums_up(state.all_reports(query, reach))
 
-  nearby = state.outings(here, reach, sources, catalog)
-  proof method.same_reports_have_same_totals(
-    nearby.reports,
-    state.all_reports(here, reach, sources, catalog),
-  )
+  nearby = state.outings(query, reach)
+  proof method.same_reports_have_same_totals(nearby.reports, state.all_reports(query, reach))
   Evidence.of(nearby)
 }

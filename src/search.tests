@@ -1,8 +1,11 @@
 import time
 import ./phone { Draft, monteverde, repeated }
+import ./query { Sources }
+import ./visit { Visit }
 
 fn search_among(drafts: [Draft], sources: Sources = :all) -> Search {
-  search(phone.state_with(drafts), phone.catalog(), monteverde, sources)
+  catalog = phone.catalog()
+  search(phone.state_with(drafts), Query { here: monteverde, sources, catalog })
 }
 
 const uphill = Visit { ..monteverde, elevation: 1_720 }

@@ -7,10 +7,10 @@ import server/store
 import ./checklist { Checklist, ChecklistId, Report }
 import ./method
 import ./outings { Outings }
+import ./query { Query }
 import ./rulings { Record, Ruling, Rulings }
-import ./sources { Sources }
 import ./species { Catalog, Species }
-import ./visit { OutingVisit, Point, Visit }
+import ./visit { OutingVisit, Point }
 import ./weights { Reach }
 
 // An id nearly always has one checklist, in slot 0. But one that differs from a saved one only in

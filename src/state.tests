@@ -1,6 +1,6 @@
 import ./outings { Outing }
 import ./phone { Draft, monteverde }
-import ./visit { Latitude, Longitude }
+import ./visit { Latitude, Longitude, Visit }
 
 // Returns a grid of checklists around `here`, which goes a little further than `reach`.
 fn grid_around(here: Visit, reach: Reach) -> List<Draft> {
@@ -23,12 +23,13 @@ test "the index finds just what a look at every checklist finds" (here: Visit, r
   drafts = grid_around(here, reach)
   expected =
     drafts.filter_map(draft => draft.checklist().report(draft.outing, here, reach, catalog))
-  found = phone.state_with(drafts).outings(here, reach, :all, catalog)
+  found = phone.state_with(drafts).outings(Query { here, sources: :all, catalog }, reach)
   expect found.by_id == phone.merge(expected).by_id
 }
 
 fn on_trail(state: State, here: Visit) -> Map<u64, Outing> {
-  state.outings(here, :trail, :all, phone.catalog()).by_id
+  catalog = phone.catalog()
+  state.outings(Query { here, sources: :all, catalog }, :trail).by_id
 }
 
 test "a checklist whose place is corrected is found only at the new one" {

@@ -1,38 +1,23 @@
 // Why a question has only one right answer.
 part of answers
 
-spec fn have_same_totals(
-  a: State,
-  b: State,
-  catalog: Catalog,
-  here: Visit,
-  sources: Sources,
-) -> Bool {
+spec fn have_same_totals(a: State, b: State, query: Query) -> Bool {
   every reach: Reach {
-    method.have_same_totals(
-      a.all_reports(here, reach, sources, catalog),
-      b.all_reports(here, reach, sources, catalog),
-    )
+    method.have_same_totals(a.all_reports(query, reach), b.all_reports(query, reach))
   }
 }
 
-proof fn totals_agree(a: State, b: State, catalog: Catalog, here: Visit, sources: Sources) {
-  require a.counts_like(b, catalog)
+proof fn totals_agree(a: State, b: State, query: Query) {
+  require a.counts_like(b, query.catalog)
 
-  claim have_same_totals(a, b, catalog, here, sources)
+  claim have_same_totals(a, b, query)
 
   prove every reach: Reach {
-    method.have_same_totals(
-      a.all_reports(here, reach, sources, catalog),
-      b.all_reports(here, reach, sources, catalog),
-    )
+    method.have_same_totals(a.all_reports(query, reach), b.all_reports(query, reach))
   } by {
-    state.has_no_more_reports(a, b, here, reach, sources, catalog)
-    state.has_no_more_reports(b, a, here, reach, sources, catalog)
-    method.same_reports_have_same_totals(
-      a.all_reports(here, reach, sources, catalog),
-      b.all_reports(here, reach, sources, catalog),
-    )
+    state.has_no_more_reports(a, b, query, reach)
+    state.has_no_more_reports(b, a, query, reach)
+    method.same_reports_have_same_totals(a.all_reports(query, reach), b.all_reports(query, reach))
   }
 }
 
@@ -52,18 +37,18 @@ pub proof fn only_one_answer(
 
   match question {
     :suggest(here, count, seen) => {
-      totals_agree(a, b, catalog, here, :all)
+      totals_agree(a, b, Query.all(here, catalog))
       if in_a is :suggestions(basis_a, birds_a) and in_b is :suggestions(basis_b, birds_b) {
         prove basis_a == basis_b
-        reports = a.all_reports(here, basis_a.reach, :all, catalog)
+        reports = a.all_reports(Query.all(here, catalog), basis_a.reach)
         prove suggestions.are_likeliest(birds_b, reports, seen, count)
         only_one_list(birds_a, birds_b, reports, seen, count)
       }
     }
-    :judge(here, _) => totals_agree(a, b, catalog, here, :all)
+    :judge(here, _) => totals_agree(a, b, Query.all(here, catalog))
     :check_list(at, birds) => {
       // A check rests on the totals of the earlier checklists.
-      totals_agree(a, b, catalog, at.visit, earlier_than(at))
+      totals_agree(a, b, Query.earlier(at, catalog))
       if in_a is :doubts(list_a) and in_b is :doubts(list_b) {
         only_one_doubt_list(a, b, catalog, at, birds, birds, list_a, list_b)
       }
@@ -91,7 +76,7 @@ proof fn only_one_to_review(
   next_b: OutingVisit? = if in_b is :to_review(at, _, _) { at } else { none }
   state.only_one_is_next(a, b, after, now, next_a, next_b, catalog)
   if in_a is :to_review(at, list_a, _) and in_b is :to_review(_, list_b, _) {
-    totals_agree(a, b, catalog, at.visit, earlier_than(at))
+    totals_agree(a, b, Query.earlier(at, catalog))
     state.has_no_more_birds(a, b, at, catalog)
 
     // The same holds the other way.
@@ -142,15 +127,15 @@ pub proof fn only_earlier_checklists_matter(
 
   prove every reach: Reach {
     method.have_same_totals(
-      a.all_reports(at.visit, reach, earlier_than(at), catalog),
-      b.all_reports(at.visit, reach, earlier_than(at), catalog),
+      a.all_reports(Query.earlier(at, catalog), reach),
+      b.all_reports(Query.earlier(at, catalog), reach),
     )
   } by {
     state.has_no_more_earlier_reports(a, b, at, reach, catalog)
     state.has_no_more_earlier_reports(b, a, at, reach, catalog)
     method.same_reports_have_same_totals(
-      a.all_reports(at.visit, reach, earlier_than(at), catalog),
-      b.all_reports(at.visit, reach, earlier_than(at), catalog),
+      a.all_reports(Query.earlier(at, catalog), reach),
+      b.all_reports(Query.earlier(at, catalog), reach),
     )
   }
 
@@ -167,7 +152,7 @@ proof fn only_one_doubt_list(
   in_a: DoubtList,
   in_b: DoubtList,
 ) {
-  require have_same_totals(a, b, catalog, at.visit, earlier_than(at))
+  require have_same_totals(a, b, Query.earlier(at, catalog))
   require a.rulings.accepts_the_same_as(b.rulings, catalog)
   require every species in birds_a { birds_b.has(species) }
   require every species in birds_b { birds_a.has(species) }
@@ -180,8 +165,8 @@ proof fn only_one_doubt_list(
   doubts.only_one_list(
     in_a.birds,
     in_b.birds,
-    a.all_reports(at.visit, in_a.basis.reach, earlier_than(at), catalog),
-    b.all_reports(at.visit, in_a.basis.reach, earlier_than(at), catalog),
+    a.all_reports(Query.earlier(at, catalog), in_a.basis.reach),
+    b.all_reports(Query.earlier(at, catalog), in_a.basis.reach),
     open_to_doubt(birds_a, at.outing, a, catalog),
     open_to_doubt(birds_b, at.outing, b, catalog),
   )

@@ -1,30 +1,18 @@
 // How the reports of two states compare, and what a submission does to that.
 part of state
 
-pub proof fn has_no_more_reports(
-  a: State,
-  b: State,
-  here: Visit,
-  reach: Reach,
-  sources: Sources,
-  catalog: Catalog,
-) {
-  require a.counts_no_more_than(b, catalog)
+pub proof fn has_no_more_reports(a: State, b: State, query: Query, reach: Reach) {
+  require a.counts_no_more_than(b, query.catalog)
 
-  claim every report in a.all_reports(here, reach, sources, catalog) {
-    b.all_reports(here, reach, sources, catalog).has(report)
-  }
+  claim every report in a.all_reports(query, reach) { b.all_reports(query, reach).has(report) }
 
   prove every key: Key {
-    if a.report_at(key, here, reach, sources, catalog) is some(report) {
-      b.all_reports(here, reach, sources, catalog).has(report)
-    }
+    if a.report_at(key, query, reach) is some(report) { b.all_reports(query, reach).has(report) }
   } by {
     // The checklist's twin gives the same report.
     prove every twin: Key {
-      if a.is_twin(key, b, twin, catalog) {
-        a.report_at(key, here, reach, sources, catalog)
-          == b.report_at(twin, here, reach, sources, catalog)
+      if a.is_twin(key, b, twin, query.catalog) {
+        a.report_at(key, query, reach) == b.report_at(twin, query, reach)
       }
     }
   }
@@ -113,24 +101,19 @@ pub proof fn saving_keeps_look_alikes(
 pub proof fn incomplete_checklists_add_incomplete_reports(
   more: State,
   fewer: State,
-  here: Visit,
+  query: Query,
   reach: Reach,
-  sources: Sources,
-  catalog: Catalog,
 ) {
   require more.adds_only_incomplete_to(fewer)
 
-  claim method.adds_only_incomplete(
-    more.all_reports(here, reach, sources, catalog),
-    fewer.all_reports(here, reach, sources, catalog),
-  )
+  claim method.adds_only_incomplete(more.all_reports(query, reach), fewer.all_reports(query, reach))
 
-  has_no_more_reports(fewer, more, here, reach, sources, catalog)
+  has_no_more_reports(fewer, more, query, reach)
   prove every key: Key {
     if more.checklists.row(key) is not none
-        and more.report_at(key, here, reach, sources, catalog) is some(report)
+        and more.report_at(key, query, reach) is some(report)
         and report.is_complete {
-      fewer.all_reports(here, reach, sources, catalog).has(report)
+      fewer.all_reports(query, reach).has(report)
     }
   }
 }
@@ -142,17 +125,13 @@ pub proof fn has_no_more_earlier_reports(
   reach: Reach,
   catalog: Catalog,
 ) {
-  spec earlier = Sources.earlier(other_than: at.outing, before: at.visit.date)
+  spec query = Query.earlier(at, catalog)
 
   require a.has_nothing_new_before(at, b), identical(a.rulings, b.rulings)
 
-  claim every report in a.all_reports(at.visit, reach, earlier, catalog) {
-    b.all_reports(at.visit, reach, earlier, catalog).has(report)
-  }
+  claim every report in a.all_reports(query, reach) { b.all_reports(query, reach).has(report) }
 
   prove every key: Key {
-    if a.report_at(key, at.visit, reach, earlier, catalog) is some(report) {
-      b.report_at(key, at.visit, reach, earlier, catalog) == report
-    }
+    if a.report_at(key, query, reach) is some(report) { b.report_at(key, query, reach) == report }
   }
 }
