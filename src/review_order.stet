@@ -82,39 +82,44 @@ pub spec fn State.is_next_ready(
 pub fn State.next_to_review(self, after: OutingVisit, catalog: Catalog) -> OutingVisit? {
   claim @is_next(result, after, catalog)
 
-  var day = day_of(after)
+  var outing_day = day_of(after)
   loop {
     invariant every key: Key {
       if @counted_at(key, catalog) is some(other) and after.comes_before(other) {
-        day <= day_of(other)
+        outing_day <= day_of(other)
       }
     }
 
-    if @first_on(day, after, catalog) is some(next) { return next }
-    day = try @day_after(day)
+    if @first_on(outing_day, after, catalog) is some(next) { return next }
+    outing_day = try @next_outing(outing_day)
   }
 }
 
-fn State.day_after(self, day: OutingDay) -> OutingDay? {
+// Every saved checklist is in both indexes. But one function gives it both of its keys, so the
+// prover knows that only where working out its point for the index `cell` doesn't panic.
+spec fn State.is_indexed(self, key: Key) -> Bool { @point_at(key) is not none }
+
+// Returns the next outing of the same day, or else the first of the next day that has one.
+fn State.next_outing(self, after: OutingDay) -> OutingDay? {
   claim every key: Key {
-    if @point_at(key) is not none
+    if @is_indexed(key)
         and @checklists.row(key) is some(saved)
-        and day < day_of(outing_visit(key, saved)) {
+        and after < day_of(outing_visit(key, saved)) {
       result is some(next) and next <= day_of(outing_visit(key, saved))
     }
   }
 
   prove every key: Key {
-    if @point_at(key) is not none and @checklists.row(key) is some(saved) {
+    if @is_indexed(key) and @checklists.row(key) is some(saved) {
       @checklists.rows_with(it => it.day, day_of(outing_visit(key, saved))).has(key)
     }
   }
 
-  later = @checklists.all_by(it => it.day).after(day)
+  later = @checklists.all_by(it => it.day).after(after)
   prove every key: Key {
-    if @point_at(key) is not none
+    if @is_indexed(key)
         and @checklists.row(key) is some(saved)
-        and day < day_of(outing_visit(key, saved)) {
+        and after < day_of(outing_visit(key, saved)) {
       later.rows_left().has(key)
     }
   }
