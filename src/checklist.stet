@@ -1,6 +1,6 @@
 // One observer's list of the birds found on one outing. Its species are private to this module, and
-// reach a reply only through `shown_species`, `report` and `supersedes`, which leave out the hidden
-// ones. A species is hidden if it's sensitive or unlisted.
+// reach a reply only through `shown_species`, `is_blank`, `report` and `supersedes`, which leave
+// out the hidden ones. A species is hidden if it's sensitive or unlisted.
 import server/store
 import ./species { Catalog, Species }
 import ./visit { Visit }
@@ -54,11 +54,11 @@ pub spec fn Checklist.ordinary_species(self, catalog: Catalog) -> [Species] {
   @species.filter(species => catalog.may_show(species))
 }
 
-spec fn Checklist.shows_nothing(self, catalog: Catalog) -> Bool {
+pub spec fn Checklist.shows_nothing(self, catalog: Catalog) -> Bool {
   every species in @species { not catalog.may_show(species) }
 }
 
-pub spec fn Checklist.is_only_hidden_records(self, catalog: Catalog) -> Bool {
+pub spec fn Checklist.shows_nothing_at_revision_0(self, catalog: Catalog) -> Bool {
   @revision == 0 and @shows_nothing(catalog)
 }
 
@@ -68,8 +68,7 @@ pub spec fn Checklist.shows_the_same_as(self, other: Checklist, catalog: Catalog
       or (@visit == other.visit
         and @minutes == other.minutes
         and @is_complete == other.is_complete
-        and @species.filter(species => catalog.may_show(species))
-          == other.species.filter(species => catalog.may_show(species))))
+        and @ordinary_species(catalog) == other.ordinary_species(catalog)))
 }
 
 pub fn Checklist.shown_species(self, catalog: Catalog) -> List<Species> {
@@ -79,13 +78,15 @@ pub fn Checklist.shown_species(self, catalog: Catalog) -> List<Species> {
 }
 
 // It has no species that may be shown, so it counts for nothing, even if it's complete.
-fn Checklist.is_blank(self, catalog: Catalog) -> Bool {
+pub fn Checklist.is_blank(self, catalog: Catalog) -> Bool {
+  claim result == @shows_nothing(catalog)
+
   not @species.any(species => catalog.may_show(species))
 }
 
 // Without its hidden records, there would have been nothing to send. That isn't so of a blank
 // correction, which takes back an earlier revision.
-fn Checklist.is_wholly_hidden(self, catalog: Catalog) -> Bool {
+fn Checklist.is_blank_at_revision_0(self, catalog: Catalog) -> Bool {
   @revision == 0 and @is_blank(catalog)
 }
 
@@ -96,19 +97,20 @@ fn Checklist.looks_like(self, other: Checklist, catalog: Catalog) -> Bool {
   @visit == other.visit
     and @minutes == other.minutes
     and @is_complete == other.is_complete
-    and @species.filter(species => catalog.may_show(species))
-      == other.species.filter(species => catalog.may_show(species))
+    and @shown_species(catalog) == other.shown_species(catalog)
 }
 
 // Whether this saved checklist makes the server refuse `sent`, which has the same id. The sender
 // learns the result, so it mustn't depend on a hidden record.
 pub fn Checklist.supersedes(self, sent: Checklist, catalog: Catalog) -> Bool {
   claim result
-    == (not @is_only_hidden_records(catalog)
+    == (not @shows_nothing_at_revision_0(catalog)
       and @revision >= sent.revision
       and not @shows_the_same_as(sent, catalog))
 
-  not @is_wholly_hidden(catalog) and @revision >= sent.revision and not @looks_like(sent, catalog)
+  not @is_blank_at_revision_0(catalog)
+    and @revision >= sent.revision
+    and not @looks_like(sent, catalog)
 }
 
 // ## Reports
@@ -127,7 +129,7 @@ pub fn Checklist.report(self, outing: u64, here: Visit, reach: Reach, catalog: C
     report.outing == outing
       and report.is_complete == @is_complete
       and report.weight == weights.weigh(gaps, @minutes, @is_complete, reach)
-      and report.species == @species.filter(species => catalog.may_show(species))
+      and report.species == @ordinary_species(catalog)
   }
 
   weight = weights.weigh(visit.gaps_between(here, @visit), @minutes, @is_complete, reach)
@@ -135,20 +137,4 @@ pub fn Checklist.report(self, outing: u64, here: Visit, reach: Reach, catalog: C
   shown = @shown_species(catalog)
   if shown.is_empty() { return none }
   Report { outing, weight, is_complete: @is_complete, species: shown }
-}
-
-// Two checklists that differ only in their sensitive species can't be told apart by their reports.
-pub proof fn sensitive_records_change_nothing(
-  a: Checklist,
-  b: Checklist,
-  outing: u64,
-  here: Visit,
-  reach: Reach,
-  catalog: Catalog,
-) {
-  require a.visit == b.visit, a.minutes == b.minutes, a.is_complete == b.is_complete
-  require a.species.filter(species => catalog.may_show(species))
-    == b.species.filter(species => catalog.may_show(species))
-
-  claim a.report(outing, here, reach, catalog) == b.report(outing, here, reach, catalog)
 }

@@ -36,7 +36,7 @@ pub spec fn State.looks_like(self, other: State, catalog: Catalog) -> Bool {
 pub spec fn State.shows_no_more_than(self, other: State, catalog: Catalog) -> Bool {
   every key: Key {
     if @checklists.row(key) is some(saved) {
-      saved.is_only_hidden_records(catalog) or other.has_look_alike(key.0, saved, catalog)
+      saved.shows_nothing_at_revision_0(catalog) or other.has_look_alike(key.0, saved, catalog)
     }
   }
 }

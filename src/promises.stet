@@ -159,7 +159,7 @@ pub fn hidden_checklist_leaves_no_trace(
   id: ChecklistId,
   sent: Checklist,
 ) -> ProofOnly<Bool> fails nothing {
-  proved require sent.is_only_hidden_records(catalog)
+  proved require sent.shows_nothing_at_revision_0(catalog)
   claim result
 
   spec before = state

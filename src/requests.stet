@@ -6,7 +6,7 @@ import time
 import server/rules
 import server/saved_state
 import ./answers { Question }
-import ./arrivals { Arrivals }
+import ./arrivals
 import ./checklist { Checklist, ChecklistId }
 import ./protocol { Envelope, Refusal, Reply, Request }
 import ./room
@@ -116,12 +116,7 @@ fn carry_out(setup: Setup, request: Signed) -> Reply fails Refusal {
   claim never uses Rulings.rule except [rule]
 
   match protocol.parse_request(request.body) {
-    :submit(id, checklist) => {
-      // A blank checklist is never listed, and holding a reviewer back would show that it was sent.
-      is_blank = checklist.shown_species(setup.catalog).is_empty()
-      _arrival = if is_blank { none } else { Arrivals.add(Clock.now()) }
-      in_turn(Submissions, () => submit(setup, id, checklist))
-    }
+    :submit(id, checklist) => submit_in_turn(setup, id, checklist)
     :ask(question) => in_turn(Questions, () => ask(setup.catalog, question))
     :rule(record, ruling) => in_turn(Submissions, () => rule(setup, record, ruling))
   }
@@ -139,6 +134,16 @@ fn ask(catalog: Catalog, question: Question) -> Reply fails nothing {
   now = arrivals.settled_until()
   saved = database.state()
   :answered(serving.yielding_cancelable(() => answers.answer(saved, catalog, now, question)))
+}
+
+// Reviewers are held back from when a checklist comes in, and so while it waits for its turn too.
+fn submit_in_turn(setup: Setup, id: ChecklistId, checklist: Checklist) -> Reply fails Refusal {
+  // A blank checklist is never listed, and holding a reviewer back would show that it was sent.
+  if checklist.is_blank(setup.catalog) {
+    return in_turn(Submissions, () => submit(setup, id, checklist))
+  }
+
+  arrivals.hold_reviewers_back(() => in_turn(Submissions, () => submit(setup, id, checklist)))
 }
 
 // Replies only once the checklist is on disk.
