@@ -72,7 +72,7 @@ The search takes the first of these reaches that has enough evidence, which is 2
 | 4 | 100 km | 500 m | 184 days, which is all year |
 
 - **A checklist with no ordinary species** is *blank*, and counts for nothing, even if it's complete. It adds no outing and no weight, counts against no bird, and doesn't change how far the search goes. Otherwise an hour at a sensitive bird's nest would show as a walk that found nothing. It's still kept, and counts in full if one of its species is later listed as ordinary.
-- **A checklist's weight** is the product of its closeness in those three ways, and its effort. Each closeness falls steadily from 1 to 0 at the edge of the reach. Effort is 2m / (m + 60) for m minutes, so an hour is 1. An incomplete checklist gets a quarter of that weight.
+- **A checklist's weight** is the product of its closeness in those three ways, and a factor for its time. Each closeness falls steadily from 1 to 0 at the edge of the reach. The factor is 2m / (m + 60) for m minutes, so an hour is 1. An incomplete checklist gets a quarter of that weight.
 - **An outing** counts *for* each species that anyone on it reported, with the weight of its heaviest checklist. It counts *against* the others with the weight of its heaviest complete checklist, if it has one.
 - **A species' chance** is for / (for + against + 0.1). It's the chance that an outing finds the bird, and not that the bird is there.
 - **A sighting** is expected from 10%, uncommon from 2%, rare below that, and unrecorded with no records. The last two deserve a second look. With too few checklists, the server says that it can't tell.

@@ -130,10 +130,10 @@ fn model_heaviest(party: [Series], level: Int) -> Int {
 }
 
 fn model_basis(world: [Series], level: Int) -> Basis {
-  efforts = model_parties(world, level)
+  complete_weights = model_parties(world, level)
     .map(party => model_heaviest(party.filter(series => series.is_complete), level))
-  complete_outings = efforts.count(effort => effort > 0)
-  is_enough = complete_outings >= 20 and efforts.sum() >= 200_000_000
+  complete_outings = complete_weights.count(weight => weight > 0)
+  is_enough = complete_outings >= 20 and complete_weights.sum() >= 200_000_000
   Basis { reach: Reach.all[level], is_enough, complete_outings }
 }
 

@@ -11,18 +11,18 @@ import ./weights { ideal_hour }
 pub type Chance = Int where 0 <= it <= 10_000
 
 // This is added to every denominator, so that one faint record doesn't make a bird certain.
-const doubt = ideal_hour / 10
+const smoothing_weight = ideal_hour / 10
 
 // Evidence is too thin with fewer complete outings than this, or if they weigh less than this.
 const min_complete_outings = 20
-const min_effort = 2 * ideal_hour
+const min_complete_weight = 2 * ideal_hour
 
 // The totals of the outings that reported one species.
-data Sightings { outings: Size = 0, presence: Size = 0, effort: Size = 0 }
+data Sightings { outings: Size = 0, presence: Size = 0, complete_weight: Size = 0 }
 
 pub type Evidence {
   pub readonly complete_outings: Size,
-  effort: Size,  // the total weight of the complete outings
+  complete_weight: Size,  // the total weight of those
   sightings: Map<Species, Sightings>,
 }
 
@@ -46,7 +46,7 @@ pub spec fn Evidence.share_of(self, species: Species) -> Int {
 // It has the totals that the method gives for these reports.
 pub spec fn Evidence.sums_up(self, reports: [Report]) -> Bool {
   @complete_outings == method.complete_outings(reports)
-    and @effort == method.effort(reports)
+    and @complete_weight == method.complete_weight(reports)
     and every species: Species {
       @presence(species) == method.weight_for(species, reports)
         and @absence(species) == method.weight_against(species, reports)
@@ -68,7 +68,7 @@ fn totals_of(by_id: Map<u64, Outing>) -> Evidence {
   spec outings = by_id.values()
 
   claim result.complete_outings == outings.count(outing => outing.absence > 0)
-  claim result.effort == outings.sum(outing => outing.absence)
+  claim result.complete_weight == outings.sum(outing => outing.absence)
 
   // Each outing counts once for each species, either for it or against it.
   claim every species: Species {
@@ -81,7 +81,7 @@ fn totals_of(by_id: Map<u64, Outing>) -> Evidence {
     result.has_record_of(species) == any outing in outings { outing.has(species) }
   }
 
-  var evidence = Evidence { complete_outings: 0, effort: 0, sightings: Map() }
+  var evidence = Evidence { complete_outings: 0, complete_weight: 0, sightings: Map() }
   for done in 0..by_id.size {
     // The totals are those of the outings so far.
     invariant every species: Species {
@@ -98,7 +98,7 @@ fn totals_of(by_id: Map<u64, Outing>) -> Evidence {
 
 fn Evidence.add(edit self, outing: Outing) {
   claim @complete_outings == old @complete_outings + if outing.absence > 0 { 1 } else { 0 }
-  claim @effort == old @effort + outing.absence
+  claim @complete_weight == old @complete_weight + outing.absence
   claim every species: Species {
     if outing.has(species) {
       @sightings_of(species).is_one_more(than: (old self).sightings_of(species), outing: outing)
@@ -112,19 +112,19 @@ fn Evidence.add(edit self, outing: Outing) {
   }
 
   if outing.absence > 0 { @complete_outings += 1 }
-  @effort += outing.absence
+  @complete_weight += outing.absence
   for species in outing.species() {
     edit sightings = @sightings.get_or_insert(species, Sightings {})
     sightings.outings += 1
     sightings.presence += outing.presence
-    sightings.effort += outing.absence
+    sightings.complete_weight += outing.absence
   }
 }
 
 spec fn Sightings.is_one_more(self, than: Sightings, outing: Outing) -> Bool {
   @outings == than.outings + 1
     and @presence == than.presence + outing.presence
-    and @effort == than.effort + outing.absence
+    and @complete_weight == than.complete_weight + outing.absence
 }
 
 // ## Reading
@@ -139,16 +139,18 @@ pub fn Evidence.outings_with(self, species: Species) -> Size { @sightings_of(spe
 
 fn Evidence.presence(self, species: Species) -> Size { @sightings_of(species).presence }
 
-fn Evidence.absence(self, species: Species) -> Int { @effort - @sightings_of(species).effort }
+fn Evidence.absence(self, species: Species) -> Int {
+  @complete_weight - @sightings_of(species).complete_weight
+}
 
 pub fn Evidence.is_enough(self) -> Bool {
-  @complete_outings >= min_complete_outings and @effort >= min_effort
+  @complete_outings >= min_complete_outings and @complete_weight >= min_complete_weight
 }
 
 // The chance that an outing like the visit finds the species.
 pub fn Evidence.chance(self, species: Species) -> Chance {
   // It's the species' share of the weight, rounded up.
-  spec whole = @presence(species) + @absence(species) + doubt
+  spec whole = @presence(species) + @absence(species) + smoothing_weight
   claim (result - 1) * whole < 10_000 * @presence(species) <= result * whole
   claim result == @share_of(species)
 
@@ -160,6 +162,7 @@ fn chance_from(presence: Size, absence: Size) -> Chance {
   claim (result > 0) == (presence > 0)
 
   Chance(
-    presence.mul_div(10_000, presence + absence + doubt, :ceiling) else panic("it's at most 10,000")
+    presence.mul_div(10_000, presence + absence + smoothing_weight, :ceiling)
+      else panic("it's at most 10,000")
   )
 }

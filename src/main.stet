@@ -18,7 +18,7 @@ import ./requests { Setup }
 import ./rulings { Rulings }
 import ./species { Catalog }
 import ./state { State, database }
-import ./turns { Questions, Submissions, max_questions, max_submissions }
+import ./turns { Questions, Saves, max_questions, max_saves }
 
 // Nothing is sent but what `respond` returns, and nothing else searches, lists, submits or rules.
 claim before Udp.reply(_, _, bytes) inside handle_datagram {
@@ -78,7 +78,7 @@ fn serve_until_stopped(address: net.Address, setup: Setup) {
   socket = net.listen_udp(address.host, address.port)
   Console.line("listening on {address}")
   with Questions = Semaphore.new(max_questions),
-      Submissions = Semaphore.new(max_submissions),
+      Saves = Semaphore.new(max_saves),
       Arrivals = Unsaved.new() {
     was_told_to_stop =
       tasks.cancel_when(() => serve(socket, setup), () => { _ = Signal.wait_for_term() })

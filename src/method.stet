@@ -55,7 +55,7 @@ pub spec fn complete_outings(reports: [Report]) -> Int {
   outing_ids(reports).sum(id => if heaviest_complete(id, reports) > 0 { 1 } else { 0 })
 }
 
-pub spec fn effort(reports: [Report]) -> Int {
+pub spec fn complete_weight(reports: [Report]) -> Int {
   outing_ids(reports).sum(id => heaviest_complete(id, reports))
 }
 
@@ -84,7 +84,7 @@ pub spec fn is_recorded(species: Species, reports: [Report]) -> Bool {
 }
 
 pub spec fn is_enough(reports: [Report]) -> Bool {
-  complete_outings(reports) >= 20 and effort(reports) >= 200_000_000
+  complete_outings(reports) >= 20 and complete_weight(reports) >= 200_000_000
 }
 
 // In hundredths of a percent, rounded up.
@@ -109,12 +109,14 @@ pub spec fn are_same_reports(a: [Report], b: [Report]) -> Bool {
 
 // So every estimate is the same too.
 pub spec fn have_same_totals(a: [Report], b: [Report]) -> Bool {
-  complete_outings(a) == complete_outings(b) and effort(a) == effort(b) and every species: Species {
-    weight_for(species, a) == weight_for(species, b)
-      and weight_against(species, a) == weight_against(species, b)
-      and outings_with(species, a) == outings_with(species, b)
-      and is_recorded(species, a) == is_recorded(species, b)
-  }
+  complete_outings(a) == complete_outings(b)
+    and complete_weight(a) == complete_weight(b)
+    and every species: Species {
+      weight_for(species, a) == weight_for(species, b)
+        and weight_against(species, a) == weight_against(species, b)
+        and outings_with(species, a) == outings_with(species, b)
+        and is_recorded(species, a) == is_recorded(species, b)
+    }
 }
 
 pub spec fn adds_only_incomplete(more: [Report], fewer: [Report]) -> Bool {
@@ -125,6 +127,6 @@ pub spec fn adds_only_incomplete(more: [Report], fewer: [Report]) -> Bool {
 // It rests on just as much evidence, and no bird is less likely.
 pub spec fn has_no_lower_chances(more: [Report], fewer: [Report]) -> Bool {
   complete_outings(more) == complete_outings(fewer)
-    and effort(more) == effort(fewer)
+    and complete_weight(more) == complete_weight(fewer)
     and every species: Species { chance(species, more) >= chance(species, fewer) }
 }

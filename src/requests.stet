@@ -13,7 +13,7 @@ import ./room
 import ./rulings { Record, Ruling, Rulings }
 import ./species { Catalog }
 import ./state { State, database }
-import ./turns { Questions, Submissions, in_turn }
+import ./turns { Questions, Saves, in_turn }
 
 // What the operator gave the server at startup.
 pub data Setup { guides_key: keys.Key, reviewers_key: keys.Key?, catalog: Catalog, data: Path }
@@ -118,7 +118,7 @@ fn carry_out(setup: Setup, request: Signed) -> Reply fails Refusal {
   match protocol.parse_request(request.body) {
     :submit(id, checklist) => submit_in_turn(setup, id, checklist)
     :ask(question) => in_turn(Questions, () => ask(setup.catalog, question))
-    :rule(record, ruling) => in_turn(Submissions, () => rule(setup, record, ruling))
+    :rule(record, ruling) => in_turn(Saves, () => rule(setup, record, ruling))
   }
 }
 
@@ -139,11 +139,9 @@ fn ask(catalog: Catalog, question: Question) -> Reply fails nothing {
 // Reviewers are held back from when a checklist comes in, and so while it waits for its turn too.
 fn submit_in_turn(setup: Setup, id: ChecklistId, checklist: Checklist) -> Reply fails Refusal {
   // A blank checklist is never listed, and holding a reviewer back would show that it was sent.
-  if checklist.is_blank(setup.catalog) {
-    return in_turn(Submissions, () => submit(setup, id, checklist))
-  }
+  if checklist.is_blank(setup.catalog) { return in_turn(Saves, () => submit(setup, id, checklist)) }
 
-  arrivals.hold_reviewers_back(() => in_turn(Submissions, () => submit(setup, id, checklist)))
+  arrivals.hold_reviewers_back(() => in_turn(Saves, () => submit(setup, id, checklist)))
 }
 
 // Replies only once the checklist is on disk.
@@ -158,7 +156,7 @@ fn submit(setup: Setup, id: ChecklistId, checklist: Checklist) -> Reply fails Re
   claim if saved_state.Database<State>.change<Bool> returned false { fails :superseded }
   claim (fails :unknown_species) == not checklist.is_all_listed(setup.catalog)
 
-  // The store never gets to choose which submissions to take when it's full.
+  // The store never gets to choose which checklists to take when it's full.
   claim before saved_state.Database<State>.change<Bool> { room.shortage(setup.data) returned none }
   claim never uses saved_state.Store except [saved_state.Database.change]
 

@@ -1,17 +1,17 @@
-// Whether the server has room for checklists.
+// Whether the server has room to save a checklist or a ruling.
 //
-// A full store refuses a change that adds data, but takes one that doesn't, and which of those a
-// submission is depends on hidden records. So every submission is refused before it gets that full.
+// A full store refuses a change that adds data, but takes one that doesn't, and whether a checklist
+// adds any depends on hidden records. So every save is refused before the store gets that full.
 import unix { FileInfo }
 import server/config
 
-// This covers the submissions that are under way, and the store's own reserve.
+// This covers the saves that are under way, and the store's own reserve.
 const min_free_disk = 16 << 20
 
 pub type Shortage = memory | disk
 
-// `data` is the folder that holds the checklists. Memory is short from 70% of its limit, and the
-// store begins to refuse at 75%.
+// `data` is the folder that holds the checklists and rulings. Memory is short from 70% of its
+// limit, and the store begins to refuse at 75%.
 pub fn shortage(data: Path) -> Shortage? {
   if not config.has_memory_for_growth() { return :memory }
   :ok(space) = FileInfo.disk_space(data) else return :disk

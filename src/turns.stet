@@ -1,5 +1,5 @@
-// Limits how many requests are carried out at once. Questions and submissions take turns
-// separately, so that slow ones of one kind can't shut out the other.
+// Limits how many requests are carried out at once. Questions and saves take turns separately, so
+// that slow ones of one kind can't shut out the other.
 import semaphore { Semaphore }
 import tasks
 import ./protocol { Refusal, Reply }
@@ -8,14 +8,14 @@ import ./protocol { Refusal, Reply }
 // still wait for all of these.
 pub const max_questions = 8
 
-// These share the disk's syncs. A ruling takes its turn as a submission.
-pub const max_submissions = 32
+// A save is of a checklist or a ruling. These share the disk's syncs.
+pub const max_saves = 32
 
 // A phone has sent its request again by then, so a longer queue would only hold stale copies.
 const max_wait = 2s
 
 pub shared port Questions = Semaphore
-pub shared port Submissions = Semaphore
+pub shared port Saves = Semaphore
 
 pub fn in_turn(turns: port Semaphore, work: fn() -> Reply fails Refusal) -> Reply fails Refusal {
   semaphore.with_permit(turns, max_wait, work) catch tasks.CancelReason(_) {

@@ -41,7 +41,7 @@ fn similarity(gaps: Gaps, reach: Reach) -> Int {
 }
 
 // A percentage of an hour's worth. Each extra hour finds fewer birds, so it never reaches 200.
-fn effort(minutes: Minutes) -> Int {
+fn time_factor(minutes: Minutes) -> Int {
   claim 0 < result < 200
 
   200 * minutes / (minutes + 60)
@@ -51,7 +51,7 @@ pub fn weigh(gaps: Gaps, minutes: Minutes, is_complete: Bool, reach: Reach) -> W
   // Every checklist within reach counts for something, and no other does.
   claim (result > 0) == is_within(gaps, reach)
 
-  weight = similarity(gaps, reach) * effort(minutes)
+  weight = similarity(gaps, reach) * time_factor(minutes)
 
   // An incomplete checklist tends to have just the highlights, which it would make look common.
   if is_complete { weight } else { weight.ceil_div(4) }
@@ -75,5 +75,5 @@ pub proof fn closer_and_longer_count_more(
   prove closeness(near.height, reach.height) >= closeness(far.height, reach.height)
   prove closeness(near.days, reach.days) >= closeness(far.days, reach.days)
   prove similarity(near, reach) >= similarity(far, reach)
-  prove effort(long) >= effort(short)
+  prove time_factor(long) >= time_factor(short)
 }

@@ -5,7 +5,7 @@ proof fn merged_totals(merged: Map<u64, Outing>, reports: [Report]) {
   require outings.is_merge_of(merged, reports)
 
   claim merged.values().count(outing => outing.absence > 0) == method.complete_outings(reports)
-  claim merged.values().sum(outing => outing.absence) == method.effort(reports)
+  claim merged.values().sum(outing => outing.absence) == method.complete_weight(reports)
   claim every species: Species {
     weight_for(species, merged.values()) == method.weight_for(species, reports)
   }
