@@ -1,4 +1,6 @@
 // Picks the likeliest birds that the guests haven't seen yet.
+part lemmas/suggestions
+
 import ./checklist { Report }
 import ./evidence { Chance, Evidence }
 import ./method

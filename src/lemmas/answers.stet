@@ -42,7 +42,7 @@ pub proof fn only_one_answer(
         prove basis_a == basis_b
         reports = a.all_reports(Query.all(here, catalog), basis_a.reach)
         prove suggestions.are_likeliest(birds_b, reports, seen, count)
-        only_one_list(birds_a, birds_b, reports, seen, count)
+        suggestions.only_one_likeliest_list(birds_a, birds_b, reports, seen, count)
       }
     }
     :judge(here, _) => totals_agree(a, b, Query.all(here, catalog))
@@ -162,7 +162,7 @@ proof fn only_one_doubt_list(
 
   prove in_a.basis == in_b.basis
 
-  doubts.only_one_list(
+  doubts.only_one_flagged_list(
     in_a.birds,
     in_b.birds,
     a.all_reports(Query.earlier(at, catalog), in_a.basis.reach),
@@ -170,58 +170,4 @@ proof fn only_one_doubt_list(
     open_to_doubt(birds_a, at.outing, a, catalog),
     open_to_doubt(birds_b, at.outing, b, catalog),
   )
-}
-
-proof fn only_one_list(
-  a: [Suggestion],
-  b: [Suggestion],
-  reports: [Report],
-  seen: [Species],
-  count: Count,
-) {
-  require suggestions.are_likeliest(a, reports, seen, count),
-    suggestions.are_likeliest(b, reports, seen, count)
-
-  claim a == b
-
-  lists_begin_alike(a, b, reports, seen, count, max(a.size, b.size))
-}
-
-proof fn lists_begin_alike(
-  a: [Suggestion],
-  b: [Suggestion],
-  reports: [Report],
-  seen: [Species],
-  count: Count,
-  size: Int,
-) {
-  require suggestions.are_likeliest(a, reports, seen, count),
-    suggestions.are_likeliest(b, reports, seen, count)
-  require 0 <= size <= max(a.size, b.size)
-  decreases size
-
-  claim size <= a.size and size <= b.size and every i in 0..size { a[i] == b[i] }
-
-  if size > 0 {
-    lists_begin_alike(a, b, reports, seen, count, size - 1)
-    if size <= a.size { next_ranks_as_high(a, b, reports, seen, count, size - 1) }
-
-    // Each list's next bird ranks as high as the other's, so they're the same bird.
-    if size <= b.size { next_ranks_as_high(b, a, reports, seen, count, size - 1) }
-  }
-}
-
-proof fn next_ranks_as_high(
-  a: [Suggestion],
-  b: [Suggestion],
-  reports: [Report],
-  seen: [Species],
-  count: Count,
-  at: Int,
-) {
-  require suggestions.are_likeliest(a, reports, seen, count),
-    suggestions.are_likeliest(b, reports, seen, count)
-  require 0 <= at < a.size, at <= b.size, every i in 0..at { a[i] == b[i] }
-
-  claim at < b.size and (b[at] == a[at] or b[at].ranks_above(a[at].species, a[at].chance))
 }
