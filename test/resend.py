@@ -1,49 +1,16 @@
-#!/usr/bin/env python3
-"""Runs the demo phone's submit against the built server, when it can't tell what was saved.
-
-The test runner sets PROGRAM and PORT, and starts this in an empty folder.
-"""
-import contextlib
+#!/usr/bin/env -S python3 -B
+"""Runs the demo phone's submit against the built server, when it can't tell what was saved."""
 import itertools
-import os
-import pathlib
 import re
 import select
 import signal
 import socket
 import subprocess
-import sys
 
-DEMO = pathlib.Path(__file__).resolve().parent.parent / "demo"
-PORT = int(os.environ["PORT"])
-ENVIRONMENT = {**os.environ, "BIRDS_KEY": "a key that's only for this test"}
+from harness import DEMO_SPECIES, PORT, phone_command, run_phone, running, running_server
+
 HERE = ["9.5", "-83.7", "1500", "2026-03-15"]
 WALK = ["submit", *HERE, "14", "16", "--minutes", "60"]
-
-
-@contextlib.contextmanager
-def running(command):
-    with subprocess.Popen(command, env=ENVIRONMENT, stdout=subprocess.PIPE, stderr=subprocess.PIPE, text=True) as process:
-        try:
-            yield process
-        finally:
-            process.kill()
-
-
-@contextlib.contextmanager
-def running_server(data):
-    options = ["--listen", f"127.0.0.1:{PORT}", "--species", DEMO / "species.csv", "--data", data]
-    with running([os.environ["PROGRAM"], *options]) as server:
-        assert server.stdout.readline().startswith("listening on")
-        yield server
-
-
-def phone_command(arguments, port=PORT):
-    return [sys.executable, DEMO / "phone.py", "--port", str(port), *arguments]
-
-
-def run_phone(*arguments):
-    return subprocess.run(phone_command(arguments), env=ENVIRONMENT, capture_output=True, text=True, timeout=60)
 
 
 def advised_outing(code, errors):
@@ -57,7 +24,7 @@ def judgment():
 
 
 def check_paused_server():
-    with running_server("paused") as server:
+    with running_server(DEMO_SPECIES, "paused") as server:
         server.send_signal(signal.SIGSTOP)
         ended = run_phone(*WALK)
         outing = advised_outing(ended.returncode, ended.stderr)
@@ -76,9 +43,13 @@ def udp_socket():
     return relay
 
 
+def phone_through(relay, arguments):
+    return running(phone_command(arguments, relay.getsockname()[1]), stderr=subprocess.PIPE)
+
+
 def send_through_relay(arguments, is_delivered, ending):
     """The phone is never told that its checklist was saved. Returns the outing that it advises."""
-    with udp_socket() as relay, running(phone_command(arguments, relay.getsockname()[1])) as phone:
+    with udp_socket() as relay, phone_through(relay, arguments) as phone:
         request, sender = relay.recvfrom(8192)
         if is_delivered:
             relay.sendto(request, ("127.0.0.1", PORT))
@@ -96,7 +67,7 @@ def send_through_relay(arguments, is_delivered, ending):
 def check_every_ending():
     """However a submit ends, and whether or not it was saved, following the advice adds one outing."""
     endings = ["status 130", "Ctrl-C", "server gone"]
-    with running_server("endings"):
+    with running_server(DEMO_SPECIES, "endings"):
         for walks, (ending, is_delivered) in enumerate(itertools.product(endings, [True, False]), 1):
             outing = send_through_relay(WALK, is_delivered, ending)
             again = [*WALK, "--outing", outing]
@@ -107,11 +78,11 @@ def check_every_ending():
 
 def check_corrections():
     """A correction is sent only if it names its outing, which may be 0."""
-    with running_server("corrections"):
+    with running_server(DEMO_SPECIES, "corrections"):
         for revision in "1", "65535":
             with udp_socket() as relay:
                 correction = [*WALK, "--revision", revision]
-                with running(phone_command(correction, relay.getsockname()[1])) as phone:
+                with phone_through(relay, correction) as phone:
                     assert "--outing" in phone.communicate(timeout=60)[1] and phone.returncode != 0
                 assert not select.select([relay], [], [], 0)[0]
             assert run_phone(*correction, "--outing", "0").stdout == "saved as outing 0\n"

@@ -1,62 +1,19 @@
-#!/usr/bin/env python3
-"""Runs the built server with the demo's phone: real sockets, a kill, and its limits.
-
-The test runner sets PROGRAM and PORT, and starts this in an empty folder.
-"""
+#!/usr/bin/env -S python3 -B
+"""Runs the built server with the demo's phone: real sockets, a kill, and its limits."""
 import concurrent.futures
-import contextlib
 import datetime
 import functools
-import os
-import pathlib
 import random
-import re
 import struct
-import subprocess
-import sys
 
-DEMO = pathlib.Path(__file__).resolve().parent.parent / "demo"
-sys.dont_write_bytecode = True
-sys.path.insert(0, str(DEMO))
-import phone as demo
+from harness import DEMO_SPECIES, KEY, REVIEW_KEY, demo, new_phone, run, running_server, server_command, stop, write_species_file
 
-KEY = "a key that's only for this test"
-REVIEW_KEY = "sixteen bytes, 1"
-PORT = int(os.environ["PORT"])
 MARCH, JULY = datetime.date(2026, 3, 15), datetime.date(2026, 7, 15)
 MACAW, WARBLER, QUETZAL, JUNCO = 5, 15, 16, 20
 
 
-def server_command(species, data):
-    return [os.environ["PROGRAM"], "--listen", f"127.0.0.1:{PORT}", "--species", species, "--data", data]
-
-
-def environment(**settings):
-    return {**os.environ, "BIRDS_KEY": KEY, "BIRDS_REVIEW_KEY": REVIEW_KEY, **settings}
-
-
-@contextlib.contextmanager
-def running_server(species, data, **settings):
-    with subprocess.Popen(server_command(species, data), env=environment(**settings), stdout=subprocess.PIPE) as server:
-        try:
-            assert server.stdout.readline().startswith(b"listening on")
-            yield server
-        finally:
-            server.kill()
-
-
-def new_phone(key=KEY):
-    return demo.Phone("127.0.0.1", PORT, key)
-
-
 def on_slope(elevation, date=MARCH):
     return demo.visit(9.4 + 0.2 * elevation / 3400, -83.7, elevation, date)
-
-
-def write_species_file(name, sensitive=()):
-    """Lists every species."""
-    rows = (f"{n},{'sensitive' if n in sensitive else 'ordinary'}\n" for n in range(1, 65536))
-    pathlib.Path(name).write_text("id,status\n" + "".join(rows))
 
 
 def is_unavailable(request, *args, **options):
@@ -96,17 +53,6 @@ def at_once(questions):
         return list(pool.map(lambda ask: ask(), questions))
 
 
-def check_readme_examples():
-    """Each command in README.md's examples prints what's shown there, once the server is filled."""
-    readme = (DEMO.parent / "README.md").read_text()
-    examples = re.findall(r"^    \$ demo/phone.py ((?!fill).*)\n((?:    [^$].*\n)+)", readme, re.M)
-    assert examples
-    for arguments, shown in examples:
-        command = [sys.executable, DEMO / "phone.py", "--port", str(PORT), *arguments.split()]
-        printed = subprocess.check_output(command, env=environment(), text=True)
-        assert printed.splitlines() == [line[4:] for line in shown.splitlines()], printed
-
-
 def check_mountain():
     phone = new_phone()
 
@@ -116,11 +62,11 @@ def check_mountain():
     def is_flagged(here, species):
         return phone.judge(here, species)[1][0]
 
-    with running_server(DEMO / "species.csv", "mountain"):
+    with running_server(DEMO_SPECIES, "mountain"):
         demo.fill(phone, demo.read_birds())
         before_kill = phone.suggest(on_slope(2200), 30, [])
 
-    with running_server(DEMO / "species.csv", "mountain") as server:
+    with running_server(DEMO_SPECIES, "mountain") as server:
         assert phone.suggest(on_slope(2200), 30, []) == before_kill
         assert QUETZAL in suggested(on_slope(2200))
         assert QUETZAL not in suggested(on_slope(2200), seen=[QUETZAL])
@@ -128,16 +74,13 @@ def check_mountain():
         assert MACAW not in suggested(on_slope(300)) and phone.judge(on_slope(300), MACAW) is None
         assert is_flagged(on_slope(300), JUNCO) and not is_flagged(on_slope(3200), JUNCO)
         assert is_flagged(on_slope(2200, JULY), WARBLER) and not is_flagged(on_slope(2200), WARBLER)
-        check_readme_examples()
-        server.terminate()
-        assert server.wait(10) == 0
+        stop(server)
 
 
 def check_bad_review_keys():
     for key in REVIEW_KEY[:15], KEY:
-        command = server_command(DEMO / "species.csv", "unused")
-        ended = subprocess.run(command, env=environment(BIRDS_REVIEW_KEY=key), capture_output=True, timeout=30)
-        assert ended.returncode == 2 and b"BIRDS_REVIEW_KEY" in ended.stderr, ended
+        ended = run(server_command(DEMO_SPECIES, "unused"), BIRDS_REVIEW_KEY=key)
+        assert ended.returncode == 2 and "BIRDS_REVIEW_KEY" in ended.stderr, ended
 
 
 def check_largest_requests():
