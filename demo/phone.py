@@ -13,11 +13,14 @@ import socket
 import struct
 import sys
 
+# The kinds of request, and then the statuses of a reply.
+SUBMIT, SUGGEST, JUDGE, CHECK, NEXT, RULE = 1, 2, 3, 4, 5, 6
 SAVED, SUGGESTIONS, JUDGMENT, WITHHELD, DOUBTS, TO_REVIEW, NO_MORE = 1, 2, 3, 4, 5, 6, 7
+UNAVAILABLE = 130
 REFUSALS = {
     128: "the request is malformed",
     129: "a different checklist or ruling is saved with this revision or a later one",
-    130: "the server can't do that now",
+    UNAVAILABLE: "the server can't do that now",
     131: "the key is wrong",
     132: "the server doesn't know that species",
     133: "the date is in the future",
@@ -56,6 +59,31 @@ def species_list(species):
     return bytes(out)
 
 
+def submit_body(here, outing, minutes, birds, complete=True, observer=1, revision=0):
+    """In each of these, `here` comes from `visit`, and a list of birds from `species_list`."""
+    return bytes([SUBMIT]) + here + struct.pack(">QIHH?", outing, observer, revision, minutes, complete) + birds
+
+
+def suggest_body(here, count, seen=b""):
+    return bytes([SUGGEST]) + here + bytes([count]) + seen
+
+
+def judge_body(here, species):
+    return bytes([JUDGE]) + here + struct.pack(">H", species)
+
+
+def check_body(here, outing, birds):
+    return bytes([CHECK]) + here + struct.pack(">Q", outing) + birds
+
+
+def next_body(here, outing):
+    return bytes([NEXT]) + here + struct.pack(">Q", outing)
+
+
+def rule_body(outing, species, ruling, revision):
+    return bytes([RULE]) + struct.pack(">QHHB", outing, species, revision, RULINGS.index(ruling))
+
+
 def read_doubt_list(reply):
     """Returns the basis, the number of doubtful birds, and the first few as (species, chance)."""
     *basis, count = struct.unpack(">B?IH", reply[:8])
@@ -83,44 +111,43 @@ class Phone:
                     pass  # It's a late reply to an earlier request.
             except socket.timeout:
                 continue
-            if reply[12] == 130:
-                raise Unavailable(REFUSALS[130])
+            if reply[12] == UNAVAILABLE:
+                raise Unavailable(REFUSALS[UNAVAILABLE])
             if reply[12] in REFUSALS:
                 raise Refused(REFUSALS[reply[12]])
             return reply[12], reply[13:]
         raise TimeoutError("the server didn't reply")
 
     def submit(self, here, outing, minutes, species, complete=True, observer=1, revision=0):
-        fields = struct.pack(">QIHH?", outing, observer, revision, minutes, complete)
-        self.request(b"\1" + here + fields + species_list(species))
+        self.request(submit_body(here, outing, minutes, species_list(species), complete, observer, revision))
 
     def suggest(self, here, count, seen):
         """Returns the basis, and a list of (species, chance)."""
-        _, reply = self.request(b"\2" + here + bytes([count]) + species_list(seen))
+        _, reply = self.request(suggest_body(here, count, species_list(seen)))
         return struct.unpack(">B?I", reply[:6]), list(struct.iter_unpack(">HH", reply[6:]))
 
     def judge(self, here, species):
         """Returns the basis and the judgment, or None if that's withheld."""
-        status, reply = self.request(b"\3" + here + struct.pack(">H", species))
+        status, reply = self.request(judge_body(here, species))
         if status == WITHHELD:
             return None
         return struct.unpack(">B?I", reply[:6]), struct.unpack(">?BHI", reply[6:])
 
     def check(self, here, outing, species):
         """Returns the doubt list."""
-        _, reply = self.request(b"\4" + here + struct.pack(">Q", outing) + species_list(species))
+        _, reply = self.request(check_body(here, outing, species_list(species)))
         return read_doubt_list(reply)
 
     def next_to_review(self, here, outing):
         """Returns the next checklist's visit, outing, doubt list and total, or None if there are no more."""
-        status, reply = self.request(b"\5" + here + struct.pack(">Q", outing))
+        status, reply = self.request(next_body(here, outing))
         if status == NO_MORE:
             return None
         return *struct.unpack(">14sQ", reply[:22]), read_doubt_list(reply[22:-2]), *struct.unpack(">H", reply[-2:])
 
     def rule(self, outing, species, ruling, revision=0):
         """Returns False if the species is sensitive, so that nothing was saved."""
-        status, _ = self.request(b"\6" + struct.pack(">QHHB", outing, species, revision, RULINGS.index(ruling)))
+        status, _ = self.request(rule_body(outing, species, ruling, revision))
         return status == SAVED
 
 

@@ -7,7 +7,7 @@ import signal
 import socket
 import subprocess
 
-from harness import DEMO_SPECIES, PORT, phone_command, run_phone, running, running_server
+from harness import DEMO_SPECIES, PORT, demo, phone_command, run_phone, running, running_server
 
 HERE = ["9.5", "-83.7", "1500", "2026-03-15"]
 WALK = ["submit", *HERE, "14", "16", "--minutes", "60"]
@@ -53,9 +53,9 @@ def send_through_relay(arguments, is_delivered, ending):
         request, sender = relay.recvfrom(8192)
         if is_delivered:
             relay.sendto(request, ("127.0.0.1", PORT))
-            assert relay.recv(8192)[12] == 1
+            assert relay.recv(8192)[12] == demo.SAVED
         if ending == "status 130":
-            relay.sendto(b"BRA1" + request[4:12] + bytes([130]), sender)
+            relay.sendto(b"BRA1" + request[4:12] + bytes([demo.UNAVAILABLE]), sender)
         elif ending == "Ctrl-C":
             phone.send_signal(signal.SIGINT)
         else:

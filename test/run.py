@@ -4,7 +4,6 @@ import concurrent.futures
 import datetime
 import functools
 import random
-import struct
 
 from harness import DEMO_SPECIES, KEY, REVIEW_KEY, demo, new_phone, run, running_server, server_command, stop, write_species_file
 
@@ -20,7 +19,7 @@ def is_unavailable(request, *args, **options):
     try:
         request(*args, **options)
     except demo.Refused as refusal:
-        assert str(refusal) == demo.REFUSALS[130], refusal
+        assert str(refusal) == demo.REFUSALS[demo.UNAVAILABLE], refusal
         return True
     return False
 
@@ -31,7 +30,7 @@ def patiently(request, *args):
         try:
             return request(*args)
         except demo.Refused as refusal:
-            assert str(refusal) == demo.REFUSALS[130], refusal
+            assert str(refusal) == demo.REFUSALS[demo.UNAVAILABLE], refusal
     return request(*args)
 
 
@@ -40,7 +39,7 @@ def submit_all(here, checklists):
     phone, under_way = new_phone(), 0
     phone.socket.settimeout(30)
     for outing, observer, birds in checklists:
-        phone.socket.send(phone.datagram(b"\1" + here + struct.pack(">QIHH?", outing, observer, 0, 60, True) + birds))
+        phone.socket.send(phone.datagram(demo.submit_body(here, outing, 60, birds, observer=observer)))
         under_way += 1
         if under_way == (64 if len(birds) < 500 else 8):  # More could overflow the socket's buffer.
             assert phone.socket.recv(2048)[12] == demo.SAVED
@@ -168,10 +167,10 @@ def check_memory_of_questions():
     write_species_file("all.csv")
     here, next_day = on_slope(1500), on_slope(1500, MARCH + datetime.timedelta(1))
     questions = [
-        (KEY, b"\2" + here + b"\x1e"),
-        (KEY, b"\3" + here + b"\0\1"),
-        (KEY, b"\4" + next_day + bytes(8) + b"\1"),
-        (REVIEW_KEY, b"\5" + here + b"\xff" * 8),
+        (KEY, demo.suggest_body(here, 30)),
+        (KEY, demo.judge_body(here, 1)),
+        (KEY, demo.check_body(next_day, 0, demo.species_list([1]))),
+        (REVIEW_KEY, demo.next_body(here, 2**64 - 1)),
     ]
 
     def ask_once(key, body):
@@ -191,7 +190,8 @@ def check_memory_of_questions():
             submit_all(here, ((outing, observer, dice.choice(lists)) for outing in outings for observer in range(party)))
             new_phone().submit(next_day, 0, 60, [1])
             alone = [ask_once(*question) for question in questions]
-            assert [reply[0] for reply in alone] == [2, 3, 5, 6], (birds, party, alone)
+            statuses = [reply[0] for reply in alone]
+            assert statuses == [demo.SUGGESTIONS, demo.JUDGMENT, demo.DOUBTS, demo.TO_REVIEW], (birds, party, alone)
             together = at_once([functools.partial(ask_once, *question) for question in questions * 2])
             assert together == alone * 2, (birds, party, [reply[0] for reply in together])
 
@@ -222,7 +222,7 @@ def check_overload():
 
     def slow_question():
         here = on_slope(random.randrange(2900, 3100))
-        return phone.datagram(random.choice([b"\2" + here + b"\1", b"\3" + here + b"\0\1"]))
+        return phone.datagram(random.choice([demo.suggest_body(here, 1), demo.judge_body(here, 1)]))
 
     replayed = [slow_question()] * 500  # Sending these takes no key.
     distinct = [slow_question() for _ in range(500)]
