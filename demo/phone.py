@@ -176,18 +176,6 @@ def fill(phone, birds):
         complete = dice.random() < 0.8
         here = visit(9.4 + 0.2 * climb, dice.gauss(-83.7, 0.01), elevation, date)
         phone.submit(here, outing, minutes, found if complete else found[:1], complete)
-    print("saved 3000 made-up checklists")
-
-
-def submit_walk(phone, here, args):
-    """If the checklist may have been saved, this names its outing, since another would count it twice."""
-    outing = secrets.randbits(64) if args.outing is None else args.outing
-    try:
-        phone.submit(here, outing, args.minutes, args.species, not args.incomplete, args.observer, args.revision)
-        print(f"saved as outing {outing}")
-    except (Unavailable, OSError, KeyboardInterrupt) as error:
-        reason = str(error) or "interrupted"
-        sys.exit(f"phone: {reason}. The checklist may have been saved, so send it again with --outing {outing}")
 
 
 def print_basis(reach, is_enough, outings):
@@ -204,6 +192,73 @@ def print_doubt_list(doubt_list, birds, total=None):
     print(f"{count} doubtful" if total is None else f"{count} doubtful, of {total} species")
     print_chances(first, birds)
     print_basis(*basis)
+
+
+def visit_of(args):
+    return visit(args.latitude, args.longitude, args.elevation, args.date)
+
+
+def run_fill(phone, _args, birds):
+    fill(phone, birds)
+    print("saved 3000 made-up checklists")
+
+
+def run_submit(phone, args, _birds):
+    """If the checklist may have been saved, this names its outing, since another would count it twice."""
+    here = visit_of(args)
+    outing = secrets.randbits(64) if args.outing is None else args.outing
+    try:
+        phone.submit(here, outing, args.minutes, args.species, not args.incomplete, args.observer, args.revision)
+        print(f"saved as outing {outing}")
+    except (Unavailable, OSError, KeyboardInterrupt) as error:
+        reason = str(error) or "interrupted"
+        sys.exit(f"phone: {reason}. The checklist may have been saved, so send it again with --outing {outing}")
+
+
+def run_suggest(phone, args, birds):
+    basis, suggestions = phone.suggest(visit_of(args), args.count, args.seen)
+    print_chances(suggestions, birds)
+    print_basis(*basis)
+
+
+def run_judge(phone, args, _birds):
+    if answer := phone.judge(visit_of(args), args.species):
+        basis, (is_flagged, verdict, chance, outings) = answer
+        advice = ". Take a second look!" if is_flagged else ""
+        print(f"{VERDICTS[verdict]}: {chance / 100:.1f}%, reported on {outings} outings{advice}")
+        print_basis(*basis)
+    else:
+        print("withheld: that species is sensitive")
+
+
+def run_check(phone, args, birds):
+    print_doubt_list(phone.check(visit_of(args), args.outing, args.species), birds)
+
+
+def run_next(phone, args, birds):
+    if found := phone.next_to_review(visit_of(args), args.outing):
+        there, outing, doubt_list, total = found
+        print("{:.6f} {:.6f} {} {} --outing {}".format(*read_visit(there), outing))
+        print_doubt_list(doubt_list, birds, total)
+    else:
+        print("no more checklists")
+
+
+def run_rule(phone, args, _birds):
+    is_saved = phone.rule(args.outing, args.species, args.ruling, args.revision)
+    print("saved" if is_saved else "not saved: that species is sensitive")
+
+
+# Each command's function, and the variable that holds its key.
+COMMANDS = {
+    "fill": (run_fill, "BIRDS_KEY"),
+    "submit": (run_submit, "BIRDS_KEY"),
+    "suggest": (run_suggest, "BIRDS_KEY"),
+    "judge": (run_judge, "BIRDS_KEY"),
+    "check": (run_check, "BIRDS_KEY"),
+    "next": (run_next, "BIRDS_REVIEW_KEY"),
+    "rule": (run_rule, "BIRDS_REVIEW_KEY"),
+}
 
 
 def parse_arguments():
@@ -248,37 +303,9 @@ def parse_arguments():
 
 def main():
     args = parse_arguments()
-    setting = "BIRDS_REVIEW_KEY" if args.command in ("next", "rule") else "BIRDS_KEY"
+    run, setting = COMMANDS[args.command]
     key = os.environ.get(setting) or sys.exit(f"phone: {setting} isn't set")
-    phone, birds = Phone(args.host, args.port, key), read_birds()
-    if args.command == "fill":
-        return fill(phone, birds)
-    if args.command == "rule":
-        is_saved = phone.rule(args.outing, args.species, args.ruling, args.revision)
-        return print("saved" if is_saved else "not saved: that species is sensitive")
-
-    here = visit(args.latitude, args.longitude, args.elevation, args.date)
-    if args.command == "submit":
-        submit_walk(phone, here, args)
-    elif args.command == "suggest":
-        basis, suggestions = phone.suggest(here, args.count, args.seen)
-        print_chances(suggestions, birds)
-        print_basis(*basis)
-    elif args.command == "check":
-        print_doubt_list(phone.check(here, args.outing, args.species), birds)
-    elif args.command == "next":
-        if not (found := phone.next_to_review(here, args.outing)):
-            return print("no more checklists")
-        there, outing, doubt_list, total = found
-        print("{:.6f} {:.6f} {} {} --outing {}".format(*read_visit(there), outing))
-        print_doubt_list(doubt_list, birds, total)
-    elif answer := phone.judge(here, args.species):
-        basis, (is_flagged, verdict, chance, outings) = answer
-        advice = ". Take a second look!" if is_flagged else ""
-        print(f"{VERDICTS[verdict]}: {chance / 100:.1f}%, reported on {outings} outings{advice}")
-        print_basis(*basis)
-    else:
-        print("withheld: that species is sensitive")
+    run(Phone(args.host, args.port, key), args, read_birds())
 
 
 if __name__ == "__main__":
