@@ -25,7 +25,7 @@ def check_backup_and_restore():
 
     shutil.move("restored", "replaced")
     shutil.copytree("backup", "restored")
-    with running_server("species.csv", "restored"):
+    with running_server("species.csv", "restored", DATA_THERE="1", BACKUP_SENT="none"):
         assert new_phone().suggest(HERE, 30, []) == JUST_16
 
 
@@ -38,6 +38,12 @@ def check_second_server():
         assert new_phone().suggest(HERE, 30, []) == JUST_16
 
 
+def check_missing_folder():
+    ended = run(server_command("species.csv", "mistyped"), DATA_THERE="1")
+    assert ended.returncode == 2 and "DATA_THERE" in ended.stderr, ended
+
+
 write_species_file("species.csv", sensitive=[5], last=60)
 check_backup_and_restore()
 check_second_server()
+check_missing_folder()
