@@ -65,11 +65,11 @@ To stop the server, send it SIGTERM, as `kill %1` does.
 ## What's proved
 `stet prove` proves these for every input. They hold once a request gets as far as the search or the saved data, and any request may instead be told to try again later (status 130).
 
-- Answers follow [the method below](#how-it-estimates), and miss no checklist that it would use. Being closer or taking longer never makes a checklist weigh less.
+- Answers follow [the method below](#how-it-estimates), and miss no checklist that it would use. Being closer or taking longer never makes a checklist weigh less, though its distance and exact weight are only tested.
 - The suggestions are the likeliest birds that haven't been seen, likeliest first. A sighting is flagged exactly when there's enough evidence and its chance is under 2%.
 - An outing counts once, and a companion's copy of a checklist changes no answer.
 - Adding an incomplete checklist never lowers a bird's chance in a judgment, or gets it flagged.
-- A check finds just the doubtful birds. The outing's own checklists change nothing in it, and nor do any from that date or later.
+- A check finds just the doubtful birds, though cutting the list to 30 is only tested. The outing's own checklists change nothing in it, and nor do any from that date or later.
 - A reviewer gets the next checklist that counts, with its doubtful birds and its total, once its date has ended. Going on from it skips none that's sent later and on time, unless the server's clock is set back.
 - A rejected record counts in no answer, and lifting a ruling restores every answer. A submission changes no ruling, and a ruling changes no checklist.
 - A sensitive or unlisted species is never suggested, doubted or judged, and its records change no byte of any answer. Nor do those records decide whether a checklist or a ruling is refused as a conflict (status 129). A checklist of only such birds, at revision 0, might as well not have been sent.

@@ -16,6 +16,8 @@ proof fn totals_agree(a: State, b: State, query: Query) {
     method.have_same_totals(a.all_reports(query, reach), b.all_reports(query, reach))
   } by {
     state.has_no_more_reports(a, b, query, reach)
+
+    // The same holds the other way.
     state.has_no_more_reports(b, a, query, reach)
     method.same_reports_have_same_totals(a.all_reports(query, reach), b.all_reports(query, reach))
   }
@@ -132,6 +134,8 @@ pub proof fn only_earlier_checklists_matter(
     )
   } by {
     state.has_no_more_earlier_reports(a, b, at, reach, catalog)
+
+    // The same holds the other way.
     state.has_no_more_earlier_reports(b, a, at, reach, catalog)
     method.same_reports_have_same_totals(
       a.all_reports(Query.earlier(at, catalog), reach),
